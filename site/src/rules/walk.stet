@@ -1,0 +1,114 @@
+// A walk is one go at reaching the bottle. It has no randomness, so the same gait under the same
+// conditions always walks the same way.
+import json { Json }
+import ./body { Body, ticks_a_second }
+import ./gait { Gait, Leg }
+import ./ground { Ground }
+import ./sling { Load, Support }
+
+pub const bottle_centimeters = 1000
+pub const longest_ticks = 8 * ticks_a_second
+
+pub type Centimeters = Int where 0 <= it <= bottle_centimeters
+pub type Ticks = Int where 0 <= it <= longest_ticks
+
+pub data Conditions is Json { support: Support, ground: Ground }
+
+pub type Ending = fell | out_of_time | reached_bottle
+pub Ending is Json
+
+// `load` is the most that the sling bore since the print before.
+pub data Hoofprint { leg: Leg, x: F64, load: Load }
+
+pub data Outcome is Json {
+  ending: Ending,
+  distance: Centimeters,
+  ticks: Ticks,
+  // The sling's average share of the calf's weight. It's rounded up, so 0 means none at all.
+  sling_percent: Int,
+}
+
+pub fn Outcome.is_unaided(self) -> Bool { @sling_percent == 0 }
+
+// Farther is better. Of two walks that reach the bottle, the sooner is better.
+pub fn Outcome.score(self) -> Int {
+  @distance + (if @ending == :reached_bottle { longest_ticks - @ticks } else { 0 })
+}
+
+pub type Walk {
+  pub readonly gait: Gait,
+  pub readonly ground: Ground,
+  pub readonly body: Body,
+  // What the sling bore at each tick so far.
+  pub readonly loads: List<Load> = [],
+  pub readonly prints: List<Hoofprint> = [],
+  load_since_print: Load = 0,
+}
+  // No hoofprint shows help from the sling unless the walk has that on record.
+  claim if @loads.sum() == 0 {
+    @load_since_print == 0 and @prints.all(print => print.load == 0)
+  }
+
+pub fn Walk.new(gait: Gait, ground: Ground) -> Walk { Walk { gait, ground, body: Body() } }
+
+pub fn Walk.seconds(self) -> F64 { F64(@loads.size) / F64(ticks_a_second) }
+
+pub fn Walk.distance(self) -> Centimeters {
+  (@body.position.x * 100.0).floor().to_int_clamped(0, bottle_centimeters)
+}
+
+// This is none while the walk is still going.
+pub fn Walk.ending(self) -> Ending? {
+  if @body.has_fallen() { return :fell }
+  if @distance() == bottle_centimeters { return :reached_bottle }
+  if @loads.size >= longest_ticks { return :out_of_time }
+  none
+}
+
+// Moves on by one tick. The support is given each time, since the sling can move during a walk.
+pub fn Walk.advance(edit self, support: Support) {
+  // Whatever the sling bears is put on record, and nothing is ever taken off.
+  claim @loads == old @loads + [sling.load(support, old @body.position.y, old @body.velocity.y)]
+
+  load = sling.load(support, @body.position.y, @body.velocity.y)
+  were_down = Leg.all.map(leg => @body.hooves[Int(leg)].is_down())
+  @body.advance(@gait, :stepping(@seconds()), @ground, load)
+  @loads.push(load)
+  @load_since_print = max(@load_since_print, load)
+
+  for leg in Leg.all {
+    hoof = @body.hooves[Int(leg)]
+    if hoof.is_down() and not were_down[Int(leg)] {
+      @prints.push(Hoofprint { leg, x: hoof.reach.x, load: @load_since_print })
+      @load_since_print = load
+    }
+  }
+}
+
+// How the walk has gone so far.
+pub fn Walk.outcome(self) -> Outcome {
+  // A walk is unaided just when the sling bore nothing, at any moment of any step.
+  claim result.is_unaided() == (every load in @loads { load == 0 })
+  claim if result.is_unaided() {
+    every print in @prints { print.load == 0 }
+  }
+
+  Outcome {
+    ending: @ending() else :out_of_time,
+    distance: @distance(),
+    ticks: min(@loads.size, longest_ticks),
+    sling_percent: @loads.sum().ceil_div(10 * max(@loads.size, 1)),
+  }
+}
+
+// A whole walk, with the sling held still.
+pub fn finished(gait: Gait, conditions: Conditions) -> Walk {
+  var walk = Walk(gait, conditions.ground)
+  while walk.ending() is none { walk.advance(conditions.support) }
+
+  walk
+}
+
+pub fn outcome_of(gait: Gait, conditions: Conditions) -> Outcome {
+  finished(gait, conditions).outcome()
+}

@@ -1,0 +1,65 @@
+pub const trot = Gait {
+  tempo: 100,
+  contact: 4,
+  fore_stiffness: 49,
+  hind_stiffness: 61,
+  beats: [0, 51, 54, 2],
+}
+
+pub const floppy = Gait { ..trot, fore_stiffness: 5, hind_stiffness: 5 }
+
+fn on_grass(support: Support) -> Conditions { Conditions { support, ground: :grass } }
+
+test "a firm trot reaches the bottle by itself, and leaves four prints to a stride" {
+  walk = finished(trot, on_grass(0))
+  expect walk.outcome().ending == :reached_bottle and walk.outcome().is_unaided()
+  expect walk.outcome().distance == 1000
+
+  // It takes three strides a second, once it has waited half a second.
+  expect F64(walk.prints.size).is_near((walk.seconds() - 0.5) * 12.0, 4.0)
+}
+
+test "a floppy gait reaches the bottle in a high sling, and falls at the start without it" {
+  carried = outcome_of(floppy, on_grass(90))
+  expect carried.ending == :reached_bottle and carried.sling_percent > 70
+
+  alone = outcome_of(floppy, on_grass(0))
+  expect alone.ending == :fell and alone.distance == 0
+}
+
+test "a sling that stays slack is no help" {
+  expect outcome_of(trot, on_grass(10)) == outcome_of(trot, on_grass(0))
+}
+
+test "one touch of the sling spoils an unaided walk, even before the first print or after the last" {
+  touch_at = each(0, 200, finished(trot, on_grass(0)).loads.size - 1)
+  var walk = Walk(trot, :grass)
+  while walk.ending() is none {
+    walk.advance(if walk.loads.size == touch_at { 60 } else { 0 })
+  }
+
+  expect walk.loads.count(load => load > 0) == 1
+  expect walk.outcome().sling_percent == 1 and not walk.outcome().is_unaided()
+}
+
+test "only the step that the sling touched is marked as helped" {
+  var walk = Walk(trot, :grass)
+  while walk.ending() is none {
+    walk.advance(if walk.loads.size == 205 { 60 } else { 0 })
+  }
+
+  expect walk.prints.count(print => print.load > 0) == 1
+}
+
+test "straw and mud are slower than grass" {
+  on = outcome_of(trot, Conditions { support: 0, ground: each(Ground.straw, Ground.mud) })
+  expect on.score() < outcome_of(trot, on_grass(0)).score()
+}
+
+test "farther scores better, and then sooner" {
+  fall = Outcome { ending: :fell, distance: 400, ticks: 200, sling_percent: 0 }
+  plod = Outcome { ..fall, ending: :out_of_time, distance: 999, ticks: 960 }
+  late = Outcome { ..fall, ending: :reached_bottle, distance: 1000, ticks: 960 }
+  soon = Outcome { ..late, ticks: 959 }
+  expect [fall, plod, late, soon].map(outcome => outcome.score()) == [400, 999, 1000, 1001]
+}
