@@ -1,0 +1,128 @@
+// The calf learns by trial and error. Only this file can change its gait.
+import json { Json }
+import random
+import ./gait { Boldness, Gait, Variation, largest_nudge }
+import ./ground { Ground }
+import ./walk { Conditions, Outcome, outcome_of }
+
+// These are on the calf's clock, which runs only while it walks or naps.
+pub const hour_seconds = 3600
+pub const walk_seconds = 15
+pub const nap_seconds = 180
+
+// With less energy than this, the calf's variations get smaller.
+pub const drowsy_energy = 40
+
+pub type Energy = Int where 0 <= it <= 100
+
+const names: List<Text> = [
+  "Pili", "Tamu", "Kito", "Zuri", "Bahati", "Neema", "Jua", "Wimbo", "Upepo", "Asali", "Nyota",
+]
+
+// How a variation and the old gait each did, under the same conditions.
+pub data Verdict { tried: Outcome, usual: Outcome, is_kept: Bool }
+
+pub type Calf {
+  // The seed decides the gait that it's born with, and the variations that occur to it.
+  pub readonly seed: u32,
+  pub readonly gait: Gait,
+  pub readonly tries: Size = 0,
+  pub readonly seconds: Size = 0,
+  pub readonly energy: Energy = 100,
+  // The variation from its last try, if that was kept. It often has another go at the same.
+  hunch: Variation? = none,
+}
+
+pub Calf is Json
+
+pub fn Calf.new(seed: u32) -> Calf {
+  var rng = random.new(seed)
+  Calf { seed, gait: Gait.newborn(edit rng) }
+}
+
+pub fn Calf.name(self) -> Text { names[Int(@seed) % names.size] }
+
+pub fn Calf.is_worn_out(self) -> Bool { @energy == 0 }
+
+pub fn Calf.can_nap(self) -> Bool { @energy < 100 }
+
+fn Calf.boldness(self) -> Boldness {
+  2 + (largest_nudge - 2) * min(@energy, drowsy_energy) / drowsy_energy
+}
+
+// What it will try next. This stays the same until a try is finished or it naps.
+pub fn Calf.next_variation(self) -> Variation {
+  var rng = random.stream(@seed, @tries + 1)
+  if @hunch is some(hunch) and @energy >= drowsy_energy and rng.chance(0.6) { return hunch }
+  Variation.random(edit rng, @boldness())
+}
+
+pub fn Calf.next_gait(self) -> Gait { @gait.varied(@next_variation()) }
+
+// Tries the next variation. The old gait is scored afresh each time, since a score that it earned
+// with another support or on other ground says nothing about these.
+pub fn Calf.practice(edit self, conditions: Conditions) -> Verdict? {
+  spec tried = outcome_of(old @next_gait(), conditions)
+  spec usual = outcome_of(old @gait, conditions)
+  spec is_better = tried.score() > usual.score()
+
+  // It keeps the new gait if that scores better under the same support and ground, and only then.
+  claim if old @is_worn_out() {
+    result is none and identical(self, old self)
+  } else {
+    result == Verdict { tried, usual, is_kept: is_better }
+      and @gait == (if is_better { old @next_gait() } else { old @gait })
+  }
+
+  // Practice never leaves it stopping farther from the bottle than it did.
+  claim outcome_of(@gait, conditions).distance >= usual.distance
+
+  if @is_worn_out() { return none }
+  variation = @next_variation()
+  candidate = @gait.varied(variation)
+  (new, kept) = (outcome_of(candidate, conditions), outcome_of(@gait, conditions))
+  is_kept = new.score() > kept.score()
+  if is_kept { @gait = candidate }
+  @hunch = if is_kept { variation } else { none }
+  @tries += 1
+  @spend_walk(new, conditions)
+  Verdict { tried: new, usual: kept, is_kept }
+}
+
+// Walks the gait that it has with no sling, to see what it has really learned.
+pub fn Calf.walk_alone(edit self, ground: Ground) -> Outcome? {
+  claim @gait == old @gait
+  claim (result is none) == old @is_worn_out()
+  claim if result is some(outcome) {
+    outcome == outcome_of(@gait, Conditions { support: 0, ground })
+  }
+
+  if @is_worn_out() { return none }
+  conditions = Conditions { support: 0, ground }
+  outcome = outcome_of(@gait, conditions)
+  @spend_walk(outcome, conditions)
+  outcome
+}
+
+pub fn Calf.nap(edit self) {
+  // A nap gives back energy and takes time, and changes nothing that it has learned.
+  claim identical(self, Calf { ..old self, energy: 100, seconds: @seconds })
+  claim @seconds == old @seconds + (if old @can_nap() { nap_seconds } else { 0 })
+
+  if not @can_nap() { return }
+  @energy = 100
+  @seconds += nap_seconds
+}
+
+fn Calf.spend_walk(edit self, outcome: Outcome, conditions: Conditions) {
+  @seconds += walk_seconds
+  @energy = max(0, @energy - effort(outcome, conditions))
+}
+
+// It's tiring to carry its own weight, to wade through mud, and to fall on anything but straw.
+fn effort(outcome: Outcome, conditions: Conditions) -> Size {
+  carrying = if outcome.sling_percent < 50 { 3 } else { 2 }
+  wading = if conditions.ground == :mud { 1 } else { 0 }
+  falling = if outcome.ending == :fell and conditions.ground != :straw { 3 } else { 0 }
+  carrying + wading + falling
+}
