@@ -1,0 +1,47 @@
+// The things that a calf can achieve in its first hour. It has to do each one by itself.
+import ./body { ticks_a_second }
+import ./ground { Ground }
+import ./walk { Outcome }
+
+const run_ticks = 5 * ticks_a_second
+
+pub table Milestone | title: Str         | goal: Str {
+  first_steps       | "First steps"      | "Cover 1 m"
+  upright           | "On its feet"      | "End a walk without falling"
+  bottle            | "The bottle"       | "Go all 10 m"
+  stones            | "Sure-footed"      | "Reach the bottle over stones"
+  mud               | "Mudlark"          | "Reach the bottle through mud"
+  run               | "A run of its own" | "Reach the bottle in 5 s or less"
+}
+
+pub fn Milestone.is_met(self, outcome: Outcome, ground: Ground) -> Bool {
+  claim if result { outcome.is_unaided() }
+
+  has_arrived = outcome.ending == :reached_bottle
+  outcome.is_unaided() and match self {
+    :first_steps => outcome.distance >= 100
+    :upright => outcome.ending != :fell
+    :bottle => has_arrived
+    :stones => has_arrived and ground == :stones
+    :mud => has_arrived and ground == :mud
+    :run => has_arrived and outcome.ticks <= run_ticks
+  }
+}
+
+fn met_by(outcome: Outcome, ground: Ground) -> List<Milestone> {
+  Milestone.all.filter(milestone => milestone.is_met(outcome, ground))
+}
+
+test "each milestone needs just what its goal says" {
+  fall = Outcome { ending: :fell, distance: 99, ticks: 300, sling_percent: 0 }
+  expect met_by(fall, :mud) == []
+  expect met_by(Outcome { ..fall, distance: 100 }, :mud) == [:first_steps]
+  expect met_by(Outcome { ..fall, ending: :out_of_time }, :stones) == [:upright]
+
+  walk = Outcome { ending: :reached_bottle, distance: 1000, ticks: 601, sling_percent: 0 }
+  expect met_by(walk, :grass) == [:first_steps, :upright, :bottle]
+  expect met_by(walk, :mud) == [:first_steps, :upright, :bottle, :mud]
+  expect met_by(Outcome { ..walk, ticks: 600 }, :stones)
+    == [:first_steps, :upright, :bottle, :stones, :run]
+  expect met_by(Outcome { ..walk, ticks: 600, sling_percent: 1 }, :stones) == []
+}
