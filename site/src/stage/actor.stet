@@ -1,0 +1,53 @@
+// An actor is a calf as it's seen on the screen: waiting, walking, or coming to a stop afterward.
+import ../rules/body { Body, Effort, ticks_a_second }
+import ../rules/gait { Gait }
+import ../rules/ground { Ground }
+import ../rules/sling { Load, Support }
+import ../rules/walk { Ending, Walk }
+
+pub type Actor {
+  pub readonly gait: Gait,
+  pub readonly ground: Ground,
+  pub readonly body: Body,
+  pub readonly walk: Walk? = none,
+  // What the sling is bearing at this moment.
+  pub readonly load: Load = 0,
+  // How long it has been waiting, or how long ago its walk ended.
+  pub readonly still_ticks: Int = 0,
+}
+
+pub fn Actor.waiting(gait: Gait, ground: Ground) -> Actor { Actor { gait, ground, body: Body() } }
+
+pub fn Actor.walking(gait: Gait, ground: Ground) -> Actor {
+  Actor { gait, ground, body: Body(), walk: Walk(gait, ground) }
+}
+
+pub fn Actor.ending(self) -> Ending? {
+  if @walk is some(walk) { walk.ending() } else { none }
+}
+
+pub fn Actor.still_seconds(self) -> F64 { F64(@still_ticks) / F64(ticks_a_second) }
+
+pub fn Actor.advance(edit self, support: Support) {
+  if edit @walk is some(walk) and walk.ending() is none {
+    walk.advance(support)
+    @body = walk.body
+    @load = walk.loads.last() else 0
+    return
+  }
+
+  @settle(if @ending() == Ending.fell { :limp } else { :standing }, support)
+}
+
+// This is only for show, so it can cheat a little to bring the calf to a neat stop.
+fn Actor.settle(edit self, effort: Effort, support: Support) {
+  @load = sling.load(support, @body.position.y, @body.velocity.y)
+  @body.advance(@gait, effort, @ground, @load)
+  if effort == :standing {
+    @body.velocity.x *= 0.85
+    @body.pitch *= 0.95
+    @body.roll *= 0.95
+  }
+
+  @still_ticks += 1
+}

@@ -1,0 +1,23 @@
+import ../rules/walk { Conditions, finished, floppy, trot }
+
+fn after_ten_seconds(take actor: Actor, support: Support) -> Actor {
+  for _ in 0..10 * ticks_a_second { actor.advance(support) }
+
+  actor
+}
+
+test "the walk that's shown is the very one that's scored" (gait: Gait, conditions: Conditions) {
+  actor = after_ten_seconds(Actor.walking(gait, conditions.ground), conditions.support)
+  expect actor.walk == finished(gait, conditions)
+}
+
+test "a calf stops on its feet at the bottle" {
+  actor = after_ten_seconds(Actor.walking(trot, :grass), 0)
+  expect 10.0 <= actor.body.position.x < 10.2 and not actor.body.has_fallen()
+}
+
+test "raising the sling picks up a waiting calf that has sunk to the ground" {
+  sunk = after_ten_seconds(Actor.waiting(floppy, :grass), 0)
+  expect sunk.body.has_fallen()
+  expect not after_ten_seconds(sunk, 70).body.has_fallen()
+}
