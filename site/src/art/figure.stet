@@ -12,7 +12,7 @@ pub const tawny = Coat {
   far_fur: "#a5662f",
   pale: "#fdf3e1",
   dark: "#3a2418",
-  ear: "#eeb9a0",
+  ear: "#96553c",
 }
 
 const trunk = points([

@@ -89,6 +89,18 @@ pub fn Pen.taper(self, color: Str, from: Vector, from_radius: F64, to: Vector, t
   @fill(color)
 }
 
+// The picture's y points up and its unit is a meter, so text has to be flipped and shrunk to suit.
+pub fn Pen.label(self, color: Str, text: Str, center: Vector, size: F64) {
+  @placed(center, () => {
+    @context.scale(size / 20.0, -size / 20.0)
+    @context.font = "bold 20px system-ui, sans-serif"
+    @context.text_align = :center
+    @context.text_baseline = :middle
+    @context.fill_style = color
+    @context.fill_text(text, 0, 1)
+  })
+}
+
 fn Pen.fill(self, color: Str) {
   @context.fill_style = color
   @context.fill()

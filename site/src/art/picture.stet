@@ -1,25 +1,26 @@
 // Puts the whole picture together.
 import browser
 import ../rules/sling { Support }
+import ../rules/vector { at }
 import ../stage/actor { Actor }
+import ./camera { Camera, view_height }
 import ./figure { draw_calf, tawny }
 import ./pen { Pen }
 import ./pose { Pose }
 import ./rig { draw_rig }
-
-// How many meters the canvas shows from top to bottom, and how many of those are below the hooves.
-pub const view_height = 2.1
-const foreground = 0.36
+import ./savanna { draw_savanna }
+import ./track { draw_track }
 
 pub fn draw(canvas: HTMLCanvasElement, actor: Actor, support: Support, seconds: F64) {
   pen = Pen.of(canvas) else return
-  (width, height) = (F64(canvas.client_width), F64(canvas.client_height))
-  scale = height / view_height
-  pen.context.fill_style = "#f7dcb0"
-  pen.context.fill_rect(0, 0, width, height)
+  (width, height) = (F64(canvas.client_width), F64(max(canvas.client_height, 1)))
+  camera = Camera.following(actor.body.position.x, width / height)
+  pen.context.scale(height / view_height, -height / view_height)
+  pen.context.translate(-camera.left, -camera.top())
 
-  pen.context.translate(0.4 * width, height - foreground * scale)
-  pen.context.scale(scale, -scale)
+  draw_savanna(pen, camera, 0.0)
+  draw_track(pen, camera, actor.ground)
   pose = Pose.of(actor, seconds, 0.0)
+  pen.oval("rgb(50 30 10 / 0.16)", at(pose.center.x, 0.0), 0.5, 0.035)
   draw_calf(pen, pose, tawny, () => draw_rig(pen, pose, support, actor.load))
 }

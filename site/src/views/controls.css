@@ -1,0 +1,61 @@
+.controls {
+  display: flex;
+  flex-direction: column;
+  justify-content: space-between;
+  gap: 0.9rem;
+  padding: 1rem;
+  border-radius: 1rem;
+  background: var(--card);
+  box-shadow: 0 0 0 1px var(--border);
+}
+
+.control {
+  display: grid;
+  gap: 0.35rem;
+}
+
+.heading {
+  display: flex;
+  align-items: baseline;
+  justify-content: space-between;
+  font-variant-numeric: tabular-nums;
+}
+
+.heading > :first-child {
+  font-size: inherit;
+  font-weight: 600;
+}
+
+small {
+  color: var(--muted-foreground);
+}
+
+input[type="range"] {
+  width: 100%;
+  margin: 0;
+}
+
+.grounds {
+  display: grid;
+  grid-template-columns: repeat(4, 1fr);
+  gap: 0.4rem;
+}
+
+.grounds button {
+  min-width: 0;
+  padding: 0 0 0.55rem;
+  min-height: 2.6rem;
+  border: 1px solid var(--border);
+  background: linear-gradient(to top, var(--swatch) 0.6rem, var(--card) 0.6rem);
+}
+
+.grounds button[aria-pressed="true"] {
+  border-color: var(--primary);
+  box-shadow: 0 0 0 1.5px var(--primary);
+  font-weight: 700;
+}
+
+.ground-straw { --swatch: #ecc55f; }
+.ground-grass { --swatch: #9db85a; }
+.ground-mud { --swatch: #8b6847; }
+.ground-stones { --swatch: #b9ae9c; }
