@@ -7,7 +7,8 @@ import ./ground { Ground }
 import ./sling { Load, Support }
 
 pub const bottle_centimeters = 1000
-pub const longest_ticks = 8 * ticks_a_second
+pub const longest_seconds = 8
+const longest_ticks = longest_seconds * ticks_a_second
 
 pub type Centimeters = Int where 0 <= it <= bottle_centimeters
 pub type Ticks = Int where 0 <= it <= longest_ticks
@@ -30,9 +31,12 @@ pub data Outcome is Json {
 
 pub fn Outcome.is_unaided(self) -> Bool { @sling_percent == 0 }
 
+// How long it took, in hundredths of a second.
+pub fn Outcome.hundredths(self) -> Int { @ticks * 100 / ticks_a_second }
+
 // Farther is better. Of two walks that reach the bottle, the sooner is better.
 pub fn Outcome.score(self) -> Int {
-  @distance + (if @ending == :reached_bottle { longest_ticks - @ticks } else { 0 })
+  @distance + (if @ending == :reached_bottle { 100 * longest_seconds - @hundredths() } else { 0 })
 }
 
 pub type Walk {

@@ -10,6 +10,7 @@ pub type Actor {
   pub readonly ground: Ground,
   pub readonly body: Body,
   pub readonly walk: Walk? = none,
+  pub readonly is_asleep: Bool = false,
   // What the sling is bearing at this moment.
   pub readonly load: Load = 0,
   // How long it has been waiting, or how long ago its walk ended.
@@ -21,6 +22,12 @@ pub fn Actor.waiting(gait: Gait, ground: Ground) -> Actor { Actor { gait, ground
 pub fn Actor.walking(gait: Gait, ground: Ground) -> Actor {
   Actor { gait, ground, body: Body(), walk: Walk(gait, ground) }
 }
+
+pub fn Actor.asleep(gait: Gait, ground: Ground) -> Actor {
+  Actor { gait, ground, body: Body(), is_asleep: true }
+}
+
+pub fn Actor.is_walking(self) -> Bool { @walk is some(walk) and walk.ending() is none }
 
 pub fn Actor.ending(self) -> Ending? {
   if @walk is some(walk) { walk.ending() } else { none }
@@ -36,7 +43,7 @@ pub fn Actor.advance(edit self, support: Support) {
     return
   }
 
-  @settle(if @ending() == Ending.fell { :limp } else { :standing }, support)
+  @settle(if @is_asleep or @ending() == Ending.fell { :limp } else { :standing }, support)
 }
 
 // This is only for show, so it can cheat a little to bring the calf to a neat stop.

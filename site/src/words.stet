@@ -1,0 +1,43 @@
+// Puts the calf's doings into words.
+import ./rules/gait { Gait, Leg }
+import ./rules/walk { Outcome }
+
+fn hundredths(count: Int) -> Text { "{count / 100}.{(count % 100).zero_pad(2)}" }
+
+pub fn clock(seconds: Int) -> Text { "{seconds / 60}:{(seconds % 60).zero_pad(2)}" }
+
+pub fn how_far(outcome: Outcome) -> Text {
+  match outcome.ending {
+    :fell if outcome.distance == 0 => "fell at the start"
+    :fell => "fell at {hundredths(outcome.distance)} m"
+    :out_of_time => "walked {hundredths(outcome.distance)} m"
+    :reached_bottle => "reached the bottle in {hundredths(outcome.hundredths())} s"
+  }
+}
+
+pub fn how_helped(outcome: Outcome) -> Text {
+  if outcome.is_unaided() { "unaided" } else { "with {outcome.sling_percent}% on the sling" }
+}
+
+// Says how one gait differs from another, as in "quicker steps, stiffer forelegs".
+pub fn difference(from: Gait, to: Gait) -> Text {
+  var changes = [
+    either(to.tempo - from.tempo, "quicker steps", "slower steps"),
+    either(to.contact - from.contact, "longer footfalls", "shorter footfalls"),
+    either(to.fore_stiffness - from.fore_stiffness, "stiffer forelegs", "looser forelegs"),
+    either(to.hind_stiffness - from.hind_stiffness, "stiffer hind legs", "looser hind legs"),
+  ].filter_map(change => change)
+  for leg in Leg.all {
+    // Beats go round, so this takes the short way from one to the other.
+    lead = (to.beats[Int(leg)] - from.beats[Int(leg)] + 50).floor_mod(100) - 50
+    if either(lead, "{leg.label} sooner", "{leg.label} later") is some(change) {
+      changes.push(change)
+    }
+  }
+
+  if changes.is_empty() { "the same again" } else { changes.join(", ") }
+}
+
+fn either(change: Int, more: Str, less: Str) -> Text? {
+  if change > 0 { more } else if change < 0 { less } else { none }
+}
