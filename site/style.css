@@ -7,6 +7,7 @@
   --radius: 0.6rem;
 }
 
+html,
 body {
   background: light-dark(#faf3e6, #1d1814);
 }

@@ -1,4 +1,4 @@
-import test_tabs { css, open_tab, wait }
+import test_tabs { BrowserTab, css, open_tab, wait }
 
 with test_tabs
 
@@ -16,4 +16,53 @@ test "the track is drawn in the ground that's chosen" {
     expect [40.0, 90.0, 140.0].any(x => tab.color_at(css("#paddock"), x, bottom).r == red)
     expect tab.attribute(label, "aria-pressed") == "true"
   }
+}
+
+fn news(tab: BrowserTab) -> Text { tab.texts(css("#news")).join("") }
+
+fn doing(tab: BrowserTab) -> Text { tab.texts(css("#doing")).join("") }
+
+// A few frames a second are enough, since the walk is the same at any rate.
+fn open_slowly() -> BrowserTab {
+  tab = open_tab("/")
+  tab.set_frame_rate(4)
+  tab
+}
+
+test "a try is judged when its walk ends, and the next begins by itself" {
+  tab = open_slowly()
+  tab.click("Practice")
+  wait(7s)
+  expect doing(tab).starts_with("Trying ") and not news(tab).starts_with("Try ")
+  wait(2s)
+  expect news(tab).starts_with("Try 1 ")
+
+  tab.click("10×")
+  wait(1s)
+  expect news(tab).starts_with("Try 2 ")
+}
+
+test "moving the sling spoils a try, which then starts again" {
+  tab = open_slowly()
+  tab.click("Practice")
+  wait(7s)
+  trying = doing(tab)
+  tab.type("Sling height", "80")
+  expect doing(tab) == "The sling moved, so this walk won’t count."
+
+  wait(8s)
+  expect doing(tab) == trying and not news(tab).starts_with("Try ")
+  wait(2s)
+  expect news(tab).starts_with("Try 1 ")
+}
+
+test "a try doesn't count if it's paused, or if the ground changes" {
+  tab = open_slowly()
+  tab.click("Practice")
+  wait(7s)
+  tab.click("Straw")
+  wait(7s)
+  tab.click("Pause")
+  wait(3s)
+  expect doing(tab).contains("is waiting") and not news(tab).starts_with("Try ")
 }

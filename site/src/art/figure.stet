@@ -15,6 +15,19 @@ pub const tawny = Coat {
   ear: "#96553c",
 }
 
+// The old gait is a pale shadow of the calf.
+const mist = "rgb(255 255 255 / 0.42)"
+const nothing = "transparent"
+
+pub const ghostly = Coat {
+  fur: mist,
+  back: nothing,
+  far_fur: mist,
+  pale: nothing,
+  dark: nothing,
+  ear: nothing,
+}
+
 const trunk = points([
   (-0.37, 0.15), (-0.15, 0.15), (0.05, 0.115), (0.3, 0.16), (0.37, -0.02), (0.24, -0.13),
   (-0.05, -0.115), (-0.22, -0.06), (-0.36, -0.07),

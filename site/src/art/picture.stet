@@ -1,26 +1,52 @@
 // Puts the whole picture together.
 import browser
-import ../rules/sling { Support }
-import ../rules/vector { at }
-import ../stage/actor { Actor }
+import ../rules/calf { Calf, drowsy_energy, hour_seconds }
+import ../rules/vector { at, progress }
+import ../rules/walk { Walk }
+import ../stage/scene { Scene }
 import ./camera { Camera, view_height }
-import ./figure { draw_calf, tawny }
+import ./figure { draw_calf, ghostly, tawny }
 import ./pen { Pen }
 import ./pose { Pose }
+import ./prints { draw_print }
 import ./rig { draw_rig }
 import ./savanna { draw_savanna }
+import ./signs { draw_course, draw_load, draw_tag }
 import ./track { draw_track }
 
-pub fn draw(canvas: HTMLCanvasElement, actor: Actor, support: Support, seconds: F64) {
+// `is_kept` is the verdict on the scene's try, once it has one. `seconds` is any steady clock.
+pub fn draw(canvas: HTMLCanvasElement, scene: Scene, calf: Calf, is_kept: Bool?, seconds: F64) {
   pen = Pen.of(canvas) else return
   (width, height) = (F64(canvas.client_width), F64(max(canvas.client_height, 1)))
-  camera = Camera.following(actor.body.position.x, width / height)
+  camera = Camera.following(scene.actor.body.position.x, width / height)
   pen.context.scale(height / view_height, -height / view_height)
   pen.context.translate(-camera.left, -camera.top())
 
-  draw_savanna(pen, camera, 0.0)
-  draw_track(pen, camera, actor.ground)
-  pose = Pose.of(actor, seconds, 0.0)
+  draw_savanna(pen, camera, progress(F64(calf.seconds), 0.0, F64(hour_seconds)))
+  draw_track(pen, camera, scene.conditions.ground)
+  if scene.actor.walk is some(walk) { draw_trail(pen, camera, walk) }
+  if scene.rival is some(rival) {
+    // It walks a little farther from the eye, and so a little higher.
+    pen.placed(at(0.0, 0.04), () => draw_calf(pen, Pose.of(rival, seconds, 0.0), ghostly, () => {}))
+  }
+
+  pose = Pose.of(scene.actor, seconds, progress(F64(calf.energy), F64(drowsy_energy), 0.0))
   pen.oval("rgb(50 30 10 / 0.16)", at(pose.center.x, 0.0), 0.5, 0.035)
-  draw_calf(pen, pose, tawny, () => draw_rig(pen, pose, support, actor.load))
+  draw_calf(pen, pose, tawny, () => draw_rig(pen, pose, scene.support, scene.actor.load))
+
+  draw_load(pen, scene)
+  draw_course(pen, camera, scene)
+  if is_kept is some(kept) {
+    place = at(pose.center.x + 0.7, 1.32 + 0.04 * min(scene.actor.still_seconds(), 1.0))
+    (word, color) = if kept { ("Kept!", "#3f7d2c") } else { ("Dropped", "#7a6a5c") }
+    draw_tag(pen, word, place, color, size: 0.1)
+  }
+}
+
+fn draw_trail(pen: Pen, camera: Camera, walk: Walk) {
+  for print in walk.prints {
+    if print.x < camera.left - 0.1 { continue }
+    place = at(print.x, walk.ground.height(print.x) - (if print.leg.is_left { 0.0 } else { 0.065 }))
+    pen.placed(place, () => draw_print(pen, print.load), scale: 0.06)
+  }
 }

@@ -5,6 +5,7 @@ import ../rules/gait { Leg }
 import ../rules/vector { Vector, at, progress }
 import ../rules/walk { Ending }
 import ../stage/actor { Actor }
+import ./track { teat }
 
 const bone_length = 0.302
 
@@ -31,12 +32,18 @@ pub fn Pose.of(actor: Actor, seconds: F64, weariness: F64) -> Pose {
   is_drinking = actor.ending() == Ending.reached_bottle
   slump = max(lowness(body), 0.6 * weariness)
   bob = at(0.006 * (seconds * 1.7).sin(), 0.006 * (seconds * 2.3).sin() - 0.02 * body.velocity.y)
-  stretch = if is_drinking { 1.0 } else { progress(body.velocity.x, 0.5, 3.0) }
+  stretch = progress(body.velocity.x, 0.5, 3.0)
+  head = mix(at(0.39 + 0.05 * stretch, 0.37 - 0.05 * stretch), at(0.5, 0.17), slump) + bob
+  thirst = if is_drinking { progress(actor.still_seconds(), 0.0, 0.3) - lowness(body) } else { 0.0 }
   Pose {
     center: body.position,
     pitch: body.pitch,
     limbs: Leg.all.map(leg => limb(actor, leg, seconds)),
-    head: mix(at(0.39 + 0.05 * stretch, 0.37 - 0.05 * stretch), at(0.5, 0.17), slump) + bob,
+    head: mix(
+      head,
+      (teat - at(0.145, -0.01) - body.position).turned(-body.pitch),
+      max(thirst, 0.0),
+    ),
     nod: if is_drinking { 0.15 + 0.05 * (seconds * 14.0).sin() } else { -0.25 - 0.5 * body.pitch },
     droop: max(lowness(body), weariness),
     wag: if is_drinking { 0.7 * (seconds * 24.0).sin() } else { 0.2 * (seconds * 3.0).sin() },

@@ -7,7 +7,7 @@ import ./pen { Pen, points }
 import ./savanna { draw_tuft }
 
 // Distances are measured to the calf's middle, so the teat is a neck's length past the last post.
-const teat = at(10.72, 0.92)
+pub const teat = at(10.7, 0.88)
 
 pub table colors(ground: Ground) -> (Literal, Literal, Literal) {
   :straw  => ("#ecc55f", "#cf9f3c", "#fbe9a6")

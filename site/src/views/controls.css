@@ -14,6 +14,18 @@
   gap: 0.35rem;
 }
 
+.pair {
+  display: grid;
+  grid-template-columns: 1fr auto;
+  align-items: center;
+  gap: 0.6rem;
+}
+
+.primary {
+  min-height: 2.6rem;
+  font-size: 1.05rem;
+}
+
 .heading {
   display: flex;
   align-items: baseline;

@@ -1,4 +1,5 @@
 // The things that a keeper decides.
+import icons { Icon }
 import ../rules/ground { Ground }
 import ../session
 
@@ -11,9 +12,33 @@ table ground_hint(ground: Ground) -> Str {
 
 pub view Controls() {
   <aside class="controls" aria-label="Your choices">
+    <PracticeControl/>
     <SlingControl/>
     <GroundControl/>
   </aside>
+}
+
+view PracticeControl() {
+  <div class="pair">
+    <button
+      class="primary"
+      disabled={session.calf.is_worn_out()}
+      on.click={session.toggle_practice()}
+    >
+      if session.is_practicing {
+        <Icon name={icons.pause}/>"Pause"
+      } else {
+        <Icon name={icons.play}/>"Practice"
+      }
+    </button>
+    <div class="segmented" role="group" aria-label="Speed of practice">
+      for speed in session.speeds {
+        <button aria-pressed={session.speed == speed} on.click={session.set_speed(speed)}>
+          "{speed}×"
+        </button>
+      }
+    </div>
+  </div>
 }
 
 view SlingControl() {
@@ -21,7 +46,7 @@ view SlingControl() {
     <div class="heading">
       <label for="sling">"Sling height"</label>
       <span id="sling-setting">
-        if session.support == 0 { "Off" } else { "{session.support}" }
+        if session.conditions.support == 0 { "Off" } else { "{session.conditions.support}" }
       </span>
     </div>
     <input
@@ -29,7 +54,7 @@ view SlingControl() {
       type="range"
       min="0"
       max="100"
-      value={session.support}
+      value={session.conditions.support}
       on.input={session.set_support(value)}
     />
   </div>
@@ -42,13 +67,13 @@ view GroundControl() {
       for ground in Ground.all {
         <button
           class="ground-{ground.name}"
-          aria-pressed={session.ground == ground}
+          aria-pressed={session.conditions.ground == ground}
           on.click={session.set_ground(ground)}
         >
           {ground.label}
         </button>
       }
     </div>
-    <small>{ground_hint(session.ground)}</small>
+    <small>{ground_hint(session.conditions.ground)}</small>
   </div>
 }

@@ -1,7 +1,27 @@
-// The canvas that the calf lives on.
+// The canvas that the calf lives on, and the caption under it.
 import browser
 import ../art/picture
 import ../session
+import ../words
+
+live doing = describe_scene()
+
+fn describe_scene() -> Text {
+  (scene, name) = (session.scene, session.calf.name())
+  if scene.is_disturbed() { return "The sling moved, so this walk won’t count." }
+  if scene.rival is some(rival) {
+    return "Trying {words.difference(rival.gait, scene.actor.gait)}."
+  }
+
+  "{name} is waiting."
+}
+
+// The verdict on the try that's on the screen, if it has had one.
+fn verdict_shown() -> Bool? {
+  scene = session.scene
+  if scene.act != :practice or scene.actor.is_walking() or scene.is_disturbed() { return none }
+  if session.news is some(:tried(_, verdict)) { verdict.is_kept } else { none }
+}
 
 fn animate(canvas: HTMLCanvasElement) {
   var last_frame = await Window.next_frame()
@@ -11,17 +31,36 @@ fn animate(canvas: HTMLCanvasElement) {
     // A hidden tab gets no frames, so a long gap counts as a short one.
     session.pass_time(min(now - last_frame, 250.0) / 1000.0)
     last_frame = now
-    picture.draw(canvas, session.actor, session.support, now / 1000.0)
+    picture.draw(canvas, session.scene, session.calf, verdict_shown(), now / 1000.0)
   }
 }
 
 pub view Paddock() {
-  <div class="paddock">
-    <canvas
-      id="paddock"
-      role="img"
-      aria-label="The calf"
-      on.mount={await animate(element)}
-    ></canvas>
-  </div>
+  <figure>
+    <div class="frame">
+      <canvas
+        id="paddock"
+        role="img"
+        aria-label="An antelope calf on the savanna, with a bottle 10 meters ahead"
+        on.mount={await animate(element)}
+      ></canvas>
+    </div>
+    <figcaption>
+      <p id="doing">{@doing}</p>
+      <p id="news"><News/></p>
+    </figcaption>
+  </figure>
+}
+
+view News() {
+  match session.news {
+    none => "The pale calf that walks beside each try is the gait it has to beat."
+    some(:tried(number, verdict)) => {
+      <b class.kept={verdict.is_kept}>
+        "Try {number} {if verdict.is_kept { "kept" } else { "dropped" }}: "
+      </b>
+      "{words.how_far(verdict.tried)}, {words.how_helped(verdict.tried)}. "
+      "The old gait {words.how_far(verdict.usual)}."
+    }
+  }
 }

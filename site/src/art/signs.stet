@@ -1,0 +1,53 @@
+// Draws the words and markers that float over the scene.
+import ../rules/vector { Vector, at, progress }
+import ../stage/actor { Actor }
+import ../stage/scene { Scene }
+import ./camera { Camera }
+import ./pen { Pen }
+
+const ink = "#3a2418"
+const paper = "#fdf3e1"
+
+pub fn draw_tag(pen: Pen, text: Str, center: Vector, color: Str, size: F64 = 0.065) {
+  half = at(0.27 * size * F64(text.char_count()), 0.0)
+  pen.line(color, 1.8 * size, center - half, center + half)
+  pen.label("#ffffff", text, center, size)
+}
+
+// The share of the calf that's on the sling. During a walk, it's the average so far.
+pub fn draw_load(pen: Pen, scene: Scene) {
+  actor = scene.actor
+  if scene.support == 0 { return }
+  percent = if actor.walk is some(walk) {
+    walk.outcome().sling_percent
+  } else {
+    actor.load.ceil_div(10)
+  }
+
+  place = at(actor.body.position.x - 0.48, 0.98)
+  if percent == 0 {
+    draw_tag(pen, "sling slack", place, ink)
+  } else {
+    draw_tag(pen, "{percent}% on sling", place, "#1f7a80")
+  }
+}
+
+// A small map of the whole track, since the bottle is usually out of sight.
+pub fn draw_course(pen: Pen, camera: Camera, scene: Scene) {
+  end = at(camera.right() - 0.2, camera.top() - 0.15)
+  start = end - at(0.3 * camera.width, 0.0)
+  pen.line("rgb(58 36 24 / 0.3)", 0.15, start - at(0.02, 0.0), end + at(0.06, 0.0))
+  pen.line(paper, 0.008, start, end)
+  pen.line("#ffffff", 0.045, end + at(0.05, -0.025), end + at(0.05, 0.01))
+  pen.line("#d9705a", 0.018, end + at(0.05, 0.035), end + at(0.05, 0.05))
+  if scene.rival is some(rival) {
+    pen.disc("rgb(255 255 255 / 0.7)", along(rival, start, end), 0.03)
+  }
+
+  pen.disc(paper, along(scene.actor, start, end), 0.036)
+  pen.disc("#d9822f", along(scene.actor, start, end), 0.027)
+}
+
+fn along(actor: Actor, start: Vector, end: Vector) -> Vector {
+  start + (end - start) * progress(actor.body.position.x, 0.0, 10.0)
+}
