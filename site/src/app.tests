@@ -66,3 +66,37 @@ test "a try doesn't count if it's paused, or if the ground changes" {
   wait(3s)
   expect doing(tab).contains("is waiting") and not news(tab).starts_with("Try ")
 }
+
+fn energy(tab: BrowserTab) -> Text { tab.texts(css("#energy")).join("") }
+
+test "a newborn that's let go falls, and then waits in its sling again" {
+  tab = open_slowly()
+  tab.click("Practice")
+  tab.click("Let go")
+  expect tab.is_disabled("Let go")
+  wait(4s)
+  expect news(tab) == "On its own: fell at the start." and energy(tab) == "94%"
+  expect doing(tab).contains("is waiting") and tab.value("Sling height") == "60"
+}
+
+test "a worn-out calf does nothing until it has napped, and then goes back to practice" {
+  tab = open_slowly()
+  expect tab.is_disabled("Nap")
+  tab.type("Sling height", "0")
+  tab.click("10×")
+  tab.click("Practice")
+  wait(6s)
+
+  // Each fall on grass takes 6% of its energy.
+  expect news(tab).starts_with("Try 17 dropped") and energy(tab) == "0%"
+  expect doing(tab).contains("is worn out")
+    and tab.is_disabled("Practice")
+    and tab.is_disabled("Let go")
+
+  tab.click("Nap")
+  tab.click("Straw")
+  tab.type("Sling height", "70")
+  expect doing(tab).contains("is napping") and energy(tab) == "100%" and tab.is_disabled("Nap")
+  wait(1.75s)
+  expect doing(tab).starts_with("Trying ")
+}

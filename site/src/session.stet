@@ -4,13 +4,13 @@ import ./rules/calf { Verdict }
 import ./rules/ground { Ground }
 import ./rules/hour { Hour }
 import ./rules/sling { Support }
-import ./rules/walk { Conditions }
+import ./rules/walk { Conditions, Outcome }
 import ./stage/scene { Cue, Scene }
 
 pub const speeds = [1, 3, 10]
 
 // The result of the latest walk that counted.
-pub type News = tried(number: Int, verdict: Verdict)
+pub type News = tried(number: Int, verdict: Verdict) | alone(Outcome)
 
 pub var hour = Hour(u32(Random.below(1_000_000_000)))
 pub var conditions = Conditions { support: 60, ground: :grass }
@@ -27,6 +27,7 @@ var spare_ticks = 0.0
 pub live calf = @hour.calf
 pub live act = @scene.act
 pub live is_practicing = @wants_practice and not @calf.is_worn_out()
+pub live can_let_go = not @calf.is_worn_out() and @act != :alone and @act != :nap
 
 pub fn set_support(support: Support) {
   @conditions.support = support
@@ -36,7 +37,7 @@ pub fn set_support(support: Support) {
 pub fn set_ground(ground: Ground) {
   if ground == @conditions.ground { return }
   @conditions.ground = ground
-  next_scene()
+  if @act == :nap { @scene.move_bed(ground) } else { next_scene() }
 }
 
 pub fn set_speed(times: Int) { @speed = times }
@@ -44,11 +45,28 @@ pub fn set_speed(times: Int) { @speed = times }
 pub fn toggle_practice() {
   if @calf.is_worn_out() { return }
   @wants_practice = not @wants_practice
-  next_scene()
+  if @act != :nap { next_scene() }
+}
+
+pub fn let_go() {
+  if not @can_let_go { return }
+  @wants_practice = false
+  @scene = Scene.walking(:alone, @calf.gait, Conditions { ..@conditions, support: 0 })
+}
+
+pub fn nap() {
+  if not @calf.can_nap() { return }
+  @hour.nap()
+  @scene = Scene.nap(@calf.gait, @conditions.ground)
 }
 
 pub fn pass_time(seconds: F64) {
-  pace = if @act == :practice { @speed } else { 1 }
+  pace = match @act {
+    :practice => @speed
+    :nap => min(@speed, 3)
+    else => 1
+  }
+
   @spare_ticks += seconds * F64(pace * ticks_a_second)
   while @spare_ticks >= 1.0 {
     @spare_ticks -= 1.0
@@ -60,7 +78,12 @@ pub fn pass_time(seconds: F64) {
 }
 
 fn count_walk() {
-  if @hour.practice(@scene.conditions) is some(verdict) { @news = :tried(@calf.tries, verdict) }
+  shown = @scene.conditions
+  match @act {
+    :practice => if @hour.practice(shown) is some(verdict) { @news = :tried(@calf.tries, verdict) }
+    :alone => if @hour.walk_alone(shown.ground) is some(outcome) { @news = :alone(outcome) }
+    else => {}
+  }
 }
 
 // A walk that's cut short by this doesn't count, and takes none of the calf's time or energy.

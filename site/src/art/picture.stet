@@ -11,7 +11,7 @@ import ./pose { Pose }
 import ./prints { draw_print }
 import ./rig { draw_rig }
 import ./savanna { draw_savanna }
-import ./signs { draw_course, draw_load, draw_tag }
+import ./signs { draw_course, draw_load, draw_snores, draw_tag }
 import ./track { draw_track }
 
 // `is_kept` is the verdict on the scene's try, once it has one. `seconds` is any steady clock.
@@ -34,6 +34,7 @@ pub fn draw(canvas: HTMLCanvasElement, scene: Scene, calf: Calf, is_kept: Bool?,
   pen.oval("rgb(50 30 10 / 0.16)", at(pose.center.x, 0.0), 0.5, 0.035)
   draw_calf(pen, pose, tawny, () => draw_rig(pen, pose, scene.support, scene.actor.load))
 
+  if scene.act == :nap { draw_snores(pen, scene) }
   draw_load(pen, scene)
   draw_course(pen, camera, scene)
   if is_kept is some(kept) {

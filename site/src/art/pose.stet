@@ -28,6 +28,7 @@ pub fn mix(from: Vector, to: Vector, amount: F64) -> Vector { from + (to - from)
 
 // `seconds` is any steady clock, and `weariness` is from 0 to 1.
 pub fn Pose.of(actor: Actor, seconds: F64, weariness: F64) -> Pose {
+  if actor.is_asleep { return asleep(actor.body, seconds) }
   body = actor.body
   is_drinking = actor.ending() == Ending.reached_bottle
   slump = max(lowness(body), 0.6 * weariness)
@@ -49,6 +50,26 @@ pub fn Pose.of(actor: Actor, seconds: F64, weariness: F64) -> Pose {
     wag: if is_drinking { 0.7 * (seconds * 24.0).sin() } else { 0.2 * (seconds * 3.0).sin() },
     is_eye_open: seconds.floor_mod(3.7) > 0.12
       and not (is_drinking and actor.still_seconds() > 0.4),
+  }
+}
+
+// It folds its legs under it as it sinks, and rests its chin on the ground.
+fn asleep(body: Body, seconds: F64) -> Pose {
+  center = body.position + at(0.0, 0.004 * (seconds * 2.5).sin() - 0.012)
+  Pose {
+    center,
+    pitch: 0.0,
+    limbs: Leg.all.map(leg => {
+      forward = if leg.is_fore { 1.0 } else { -1.0 }
+      hip = center + at(forward * half_length, 0.0)
+      knee = at(hip.x + forward * lowness(body) * 0.2, max(0.03, hip.y - bone_length))
+      Limb { hip, knee, hoof: at(hip.x - forward * lowness(body) * 0.1, 0.0) }
+    }),
+    head: mix(at(0.39, 0.37), at(0.48, 0.04), lowness(body)),
+    nod: -0.3,
+    droop: 0.35,
+    wag: 0.0,
+    is_eye_open: false,
   }
 }
 

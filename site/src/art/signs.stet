@@ -51,3 +51,11 @@ pub fn draw_course(pen: Pen, camera: Camera, scene: Scene) {
 fn along(actor: Actor, start: Vector, end: Vector) -> Vector {
   start + (end - start) * progress(actor.body.position.x, 0.0, 10.0)
 }
+
+pub fn draw_snores(pen: Pen, scene: Scene) {
+  for i in 0..3 {
+    age = (0.4 * scene.seconds() + F64(i) / 3.0).floor_mod(1.0)
+    place = at(0.62 + 0.3 * age + 0.04 * (9.0 * age).sin(), 0.4 + 0.55 * age)
+    pen.faded(progress(age, 1.0, 0.7), () => pen.label(ink, "z", place, 0.09 + 0.11 * age))
+  }
+}

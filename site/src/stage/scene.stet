@@ -65,6 +65,11 @@ pub fn Scene.move_sling(edit self, support: Support) {
   @support = support
 }
 
+// A sleeping calf doesn't wake when its ground is changed.
+pub fn Scene.move_bed(edit self, ground: Ground) {
+  if @act == :nap { @conditions.ground = ground }
+}
+
 pub fn Scene.advance(edit self) -> Cue? {
   claim @is_disturbed() == old @is_disturbed()
   claim if result == Cue.fair_walk_ended { not @is_disturbed() and @support == @conditions.support }

@@ -21,7 +21,7 @@
   gap: 0.6rem;
 }
 
-.primary {
+.pair > .primary:first-child {
   min-height: 2.6rem;
   font-size: 1.05rem;
 }
@@ -45,6 +45,28 @@ small {
 input[type="range"] {
   width: 100%;
   margin: 0;
+}
+
+.pair > small + button {
+  min-width: 6.2rem;
+}
+
+.gauge {
+  height: 0.5rem;
+  margin-bottom: 0.2rem;
+  overflow: hidden;
+  border-radius: 1rem;
+  background: var(--border);
+}
+
+.gauge div {
+  height: 100%;
+  background: #7da345;
+  transition: width 0.3s;
+}
+
+.gauge.drowsy div {
+  background: #d9822f;
 }
 
 .grounds {

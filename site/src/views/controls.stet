@@ -1,5 +1,6 @@
 // The things that a keeper decides.
 import icons { Icon }
+import ../rules/calf { drowsy_energy }
 import ../rules/ground { Ground }
 import ../session
 
@@ -15,6 +16,7 @@ pub view Controls() {
     <PracticeControl/>
     <SlingControl/>
     <GroundControl/>
+    <NapControl/>
   </aside>
 }
 
@@ -57,6 +59,12 @@ view SlingControl() {
       value={session.conditions.support}
       on.input={session.set_support(value)}
     />
+    <div class="pair">
+      <small>"See what it can do with no sling at all."</small>
+      <button disabled={not session.can_let_go} on.click={session.let_go()}>
+        <Icon name={icons.hand}/>"Let go"
+      </button>
+    </div>
   </div>
 }
 
@@ -75,5 +83,29 @@ view GroundControl() {
       }
     </div>
     <small>{ground_hint(session.conditions.ground)}</small>
+  </div>
+}
+
+view NapControl() {
+  live energy = session.calf.energy
+
+  <div class="control">
+    <div class="heading">
+      <span>"Energy"</span>
+      <span id="energy">"{@energy}%"</span>
+    </div>
+    <div class="gauge" class.drowsy={@energy < drowsy_energy} aria-hidden="true">
+      <div style.width="{@energy}%"></div>
+    </div>
+    <div class="pair">
+      <small>"A nap takes 3 minutes of the hour, and loses nothing."</small>
+      <button
+        class.primary={@energy == 0}
+        disabled={not session.calf.can_nap()}
+        on.click={session.nap()}
+      >
+        <Icon name={icons.moon}/>"Nap"
+      </button>
+    </div>
   </div>
 }

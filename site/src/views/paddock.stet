@@ -13,7 +13,11 @@ fn describe_scene() -> Text {
     return "Trying {words.difference(rival.gait, scene.actor.gait)}."
   }
 
-  "{name} is waiting."
+  match scene.act {
+    :alone => "No sling. {name} is on its own."
+    :nap => "{name} is napping, and will remember every step."
+    else => if session.calf.is_worn_out() { "{name} is worn out." } else { "{name} is waiting." }
+  }
 }
 
 // The verdict on the try that's on the screen, if it has had one.
@@ -55,6 +59,10 @@ pub view Paddock() {
 view News() {
   match session.news {
     none => "The pale calf that walks beside each try is the gait it has to beat."
+    some(:alone(outcome)) => {
+      <b>"On its own: "</b>
+      "{words.how_far(outcome)}."
+    }
     some(:tried(number, verdict)) => {
       <b class.kept={verdict.is_kept}>
         "Try {number} {if verdict.is_kept { "kept" } else { "dropped" }}: "
