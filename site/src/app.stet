@@ -1,12 +1,15 @@
+import widgets/dialog
 import ./views/controls { Controls }
+import ./views/masthead { Masthead }
 import ./views/paddock { Paddock }
 
 view Page() {
   <main>
-    <h1>"First Hour on Legs"</h1>
+    <Masthead/>
     <div class="play">
       <Paddock/>
       <Controls/>
     </div>
+    <dialog.ConfirmDialog/>
   </main>
 }

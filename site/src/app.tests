@@ -1,4 +1,5 @@
-import test_tabs { BrowserTab, css, open_tab, wait }
+import test_tabs { css, open_tab, wait }
+import ./tests/helpers { doing, news, open_slowly, text }
 
 with test_tabs
 
@@ -16,17 +17,6 @@ test "the track is drawn in the ground that's chosen" {
     expect [40.0, 90.0, 140.0].any(x => tab.color_at(css("#paddock"), x, bottom).r == red)
     expect tab.attribute(label, "aria-pressed") == "true"
   }
-}
-
-fn news(tab: BrowserTab) -> Text { tab.texts(css("#news")).join("") }
-
-fn doing(tab: BrowserTab) -> Text { tab.texts(css("#doing")).join("") }
-
-// A few frames a second are enough, since the walk is the same at any rate.
-fn open_slowly() -> BrowserTab {
-  tab = open_tab("/")
-  tab.set_frame_rate(4)
-  tab
 }
 
 test "a try is judged when its walk ends, and the next begins by itself" {
@@ -67,15 +57,13 @@ test "a try doesn't count if it's paused, or if the ground changes" {
   expect doing(tab).contains("is waiting") and not news(tab).starts_with("Try ")
 }
 
-fn energy(tab: BrowserTab) -> Text { tab.texts(css("#energy")).join("") }
-
 test "a newborn that's let go falls, and then waits in its sling again" {
   tab = open_slowly()
   tab.click("Practice")
   tab.click("Let go")
   expect tab.is_disabled("Let go")
   wait(4s)
-  expect news(tab) == "On its own: fell at the start." and energy(tab) == "94%"
+  expect news(tab) == "On its own: fell at the start." and text(tab, "#energy") == "94%"
   expect doing(tab).contains("is waiting") and tab.value("Sling height") == "60"
 }
 
@@ -88,7 +76,7 @@ test "a worn-out calf does nothing until it has napped, and then goes back to pr
   wait(6s)
 
   // Each fall on grass takes 6% of its energy.
-  expect news(tab).starts_with("Try 17 dropped") and energy(tab) == "0%"
+  expect news(tab).starts_with("Try 17 dropped") and text(tab, "#energy") == "0%"
   expect doing(tab).contains("is worn out")
     and tab.is_disabled("Practice")
     and tab.is_disabled("Let go")
@@ -96,7 +84,9 @@ test "a worn-out calf does nothing until it has napped, and then goes back to pr
   tab.click("Nap")
   tab.click("Straw")
   tab.type("Sling height", "70")
-  expect doing(tab).contains("is napping") and energy(tab) == "100%" and tab.is_disabled("Nap")
+  expect doing(tab).contains("is napping")
+    and text(tab, "#energy") == "100%"
+    and tab.is_disabled("Nap")
   wait(1.75s)
   expect doing(tab).starts_with("Trying ")
 }

@@ -1,4 +1,5 @@
 // The page's state, and everything that a person can do to it.
+import storage
 import ./rules/body { ticks_a_second }
 import ./rules/calf { Verdict }
 import ./rules/ground { Ground }
@@ -12,9 +13,12 @@ pub const speeds = [1, 3, 10]
 // The result of the latest walk that counted.
 pub type News = tried(number: Int, verdict: Verdict) | alone(Outcome)
 
-pub var hour = Hour(u32(Random.below(1_000_000_000)))
-pub var conditions = Conditions { support: 60, ground: :grass }
-pub var scene = Scene.waiting(@hour.calf.gait, @conditions)
+// This is the calf that a first visit gets.
+var newborn = random_hour()
+live saved = storage.slot("hour", @newborn, on.outside_change: take_up_hour())
+
+pub var conditions = last_conditions(@saved.value)
+pub var scene = Scene.waiting(@saved.value.calf.gait, @conditions)
 pub var news: News? = none
 pub var speed = 1
 
@@ -24,10 +28,35 @@ var wants_practice = false
 // The part of a tick that the last frame had left over.
 var spare_ticks = 0.0
 
+pub live hour = @saved.value
 pub live calf = @hour.calf
 pub live act = @scene.act
 pub live is_practicing = @wants_practice and not @calf.is_worn_out()
 pub live can_let_go = not @calf.is_worn_out() and @act != :alone and @act != :nap
+
+fn random_hour() -> Hour { Hour(u32(Random.below(1_000_000_000))) }
+
+fn last_conditions(from: Hour) -> Conditions {
+  practiced = from.diary.last_where(entry => entry.kind != :alone)
+  practiced?.conditions else Conditions { support: 60, ground: :grass }
+}
+
+pub fn start_again() {
+  @saved.set(random_hour())
+  take_up_hour()
+}
+
+// What was on the screen belonged to an hour that has been replaced, here or in another tab.
+fn take_up_hour() {
+  @conditions = last_conditions(@hour)
+  @news = none
+  pause()
+}
+
+pub fn pause() {
+  @wants_practice = false
+  next_scene()
+}
 
 pub fn set_support(support: Support) {
   @conditions.support = support
@@ -56,7 +85,7 @@ pub fn let_go() {
 
 pub fn nap() {
   if not @calf.can_nap() { return }
-  @hour.nap()
+  @saved.change(it => it.nap())
   @scene = Scene.nap(@calf.gait, @conditions.ground)
 }
 
@@ -80,8 +109,12 @@ pub fn pass_time(seconds: F64) {
 fn count_walk() {
   shown = @scene.conditions
   match @act {
-    :practice => if @hour.practice(shown) is some(verdict) { @news = :tried(@calf.tries, verdict) }
-    :alone => if @hour.walk_alone(shown.ground) is some(outcome) { @news = :alone(outcome) }
+    :practice => if @saved.change(it => it.practice(shown)) is some(verdict) {
+      @news = :tried(@calf.tries, verdict)
+    }
+    :alone => if @saved.change(it => it.walk_alone(shown.ground)) is some(outcome) {
+      @news = :alone(outcome)
+    }
     else => {}
   }
 }

@@ -1,0 +1,102 @@
+import test_tabs { css, wait }
+import ./helpers { doing, news, open_slowly, open_with, saved, text }
+import ../rules/calf { on_grass }
+import ../rules/hour { Hour, well_taught }
+import ../rules/walk { Conditions }
+import ../words
+
+with test_tabs
+
+test "the page learns, says and saves just what the rules give, at any speed" {
+  var hour = Hour(2)
+  tab = open_with(hour)
+  tab.type("Sling height", "75")
+  tab.click("Mud")
+  tab.click(each("3×", "10×"))
+  tab.click("Practice")
+  for number in 1..=5 {
+    while not news(tab).starts_with("Try {number} ") { wait(250ms) }
+
+    verdict = hour.practice(Conditions { support: 75, ground: :mud }) else panic("it's worn out")
+    word = if verdict.tried.score() > verdict.usual.score() { "kept" } else { "dropped" }
+    tried = "{words.how_far(verdict.tried)}, with {verdict.tried.sling_percent}% on the sling"
+    expect news(tab) == "Try {number} {word}: {tried}. The old gait {words.how_far(verdict.usual)}."
+  }
+
+  expect saved(tab) == hour and text(tab, "#clock") == "1:15 of 60:00"
+  expect 0 < hour.diary.size < 5
+}
+
+test "a nap moves the clock on by three minutes, and the calf walks as well as before" {
+  var hour = Hour(2)
+  for _ in 0..4 { _ = hour.practice(on_grass(60)) }
+
+  tab = open_with(hour)
+  tab.double_click("Nap")
+  expect text(tab, "#clock") == "4:00 of 60:00" and tab.count(css(".nap")) == 1
+  expect saved(tab)?.calf.gait == hour.calf.gait and hour.calf.gait != Hour(2).calf.gait
+}
+
+test "catching the calf with the sling spoils its walk alone" {
+  hour = well_taught()
+  tab = open_with(hour)
+  tab.click("Let go")
+  wait(4s)
+  tab.type("Sling height", "70")
+  wait(5s)
+  expect saved(tab) == hour and doing(tab).contains("is waiting")
+
+  tab.click("Let go")
+  wait(8s)
+  expect news(tab).starts_with("On its own: reached the bottle in ")
+}
+
+test "after a reload, the sling is where the calf last learned something" {
+  var hour = well_taught()
+  _ = hour.walk_alone(:mud)
+  tab = open_with(hour)
+  expect tab.value("Sling height") == "36" and tab.attribute("Grass", "aria-pressed") == "true"
+}
+
+test "a new calf comes only once that's confirmed" {
+  hour = well_taught()
+  tab = open_with(hour)
+  tab.click("Practice")
+  tab.click("New calf")
+  wait(10s)
+  tab.click("Stay with Kito")
+  expect saved(tab) == hour
+
+  tab.click("New calf")
+  tab.click("Start again")
+  expect text(tab, "#clock") == "0:00 of 60:00" and tab.value("Sling height") == "60"
+  expect saved(tab)?.diary == [] and doing(tab).contains("is waiting")
+}
+
+test "two tabs share one calf, and the one that hears of a try stops its own" {
+  (first, second) = (open_with(Hour(2)), open_slowly())
+  first.click("Practice")
+  wait(1s)
+  second.click("Practice")
+  wait(9s)
+  expect text(first, "#clock") == "0:15 of 60:00" and text(second, "#clock") == "0:15 of 60:00"
+  expect first.is_visible("Pause") and second.is_visible("Practice")
+}
+
+test "a save that can't be read gives a newborn" {
+  tab = open_slowly()
+  tab.store(:local, "hour", `{"calf":{"seed":1,"gait":{"tempo":900}}}`)
+  tab.reload()
+  tab.click("Let go")
+  wait(1s)
+  expect news(tab) == "On its own: fell at the start."
+}
+
+test "the calf goes on learning when nothing can be saved" {
+  tab = open_slowly()
+  tab.set_storage_full(true)
+  tab.click("10×")
+  tab.click("Practice")
+  wait(3s)
+  expect news(tab).starts_with("Try 3 ") and saved(tab) is none
+}

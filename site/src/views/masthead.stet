@@ -1,0 +1,50 @@
+// The title, the calf's clock, and the way to start again.
+import widgets/dialog
+import ../rules/calf { hour_seconds, nap_seconds }
+import ../session
+import ../words
+
+action ask_for_new_calf() {
+  skip if running
+
+  session.pause()
+  name = session.calf.name()
+  is_sure = await dialog.confirm(
+    "Start again with a new calf?",
+    detail: "{name} will join the herd, and its hoofprints will be gone from this page.",
+    accept: "Start again",
+    decline: "Stay with {name}",
+    is_destructive: true,
+  )
+  if is_sure { session.start_again() }
+}
+
+fn percent_of_hour(seconds: Int) -> F64 {
+  100.0 * F64(min(seconds, hour_seconds)) / F64(hour_seconds)
+}
+
+pub view Masthead() {
+  <header>
+    <hgroup>
+      <h1>"First Hour on Legs"</h1>
+      <p>"Help a newborn antelope learn to run, without teaching it to lean."</p>
+    </hgroup>
+    <div class="clock">
+      <p>
+        <b id="name">{session.calf.name()}</b>
+        <span id="clock">"{words.clock(session.calf.seconds)} of 60:00"</span>
+      </p>
+      <div class="hour" aria-hidden="true">
+        <div class="spent" style.width="{percent_of_hour(session.calf.seconds)}%"></div>
+        for start in session.hour.naps {
+          <div
+            class="nap"
+            style.left="{percent_of_hour(start)}%"
+            style.width="{percent_of_hour(nap_seconds)}%"
+          ></div>
+        }
+      </div>
+    </div>
+    <button class="ghost" on.click={ask_for_new_calf()}>"New calf"</button>
+  </header>
+}
