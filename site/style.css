@@ -27,6 +27,15 @@ main {
   gap: 0.9rem;
 }
 
+.ground-straw { --swatch: #ecc55f; }
+.ground-grass { --swatch: #9db85a; }
+.ground-mud { --swatch: #8b6847; }
+.ground-stones { --swatch: #b9ae9c; }
+
+h2 {
+  font-size: 1.25rem;
+}
+
 @media (max-width: 52rem) {
   main {
     padding-inline: 0.75rem;

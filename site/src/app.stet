@@ -1,7 +1,9 @@
 import widgets/dialog
+import widgets/tooltips
 import ./views/controls { Controls }
 import ./views/masthead { Masthead }
 import ./views/paddock { Paddock }
+import ./views/strip { Strip }
 
 view Page() {
   <main>
@@ -10,6 +12,8 @@ view Page() {
       <Paddock/>
       <Controls/>
     </div>
+    <Strip/>
+    <tooltips.Tooltips/>
     <dialog.ConfirmDialog/>
   </main>
 }

@@ -83,6 +83,13 @@ pub fn let_go() {
   @scene = Scene.walking(:alone, @calf.gait, Conditions { ..@conditions, support: 0 })
 }
 
+// A replay is only for watching. It takes none of the hour, and teaches the calf nothing.
+pub fn replay(index: Size) {
+  entry = @hour.diary.get(index) else return
+  @wants_practice = false
+  @scene = Scene.walking(:replay(index), entry.gait, entry.conditions)
+}
+
 pub fn nap() {
   if not @calf.can_nap() { return }
   @saved.change(it => it.nap())

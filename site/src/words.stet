@@ -1,5 +1,6 @@
 // Puts the calf's doings into words.
 import ./rules/gait { Gait, Leg }
+import ./rules/hour { Entry }
 import ./rules/walk { Outcome }
 
 fn hundredths(count: Int) -> Text { "{count / 100}.{(count % 100).zero_pad(2)}" }
@@ -17,6 +18,22 @@ pub fn how_far(outcome: Outcome) -> Text {
 
 pub fn how_helped(outcome: Outcome) -> Text {
   if outcome.is_unaided() { "unaided" } else { "with {outcome.sling_percent}% on the sling" }
+}
+
+// The time if it reached the bottle, and otherwise the distance. Neither is rounded in its favor.
+pub fn briefly(outcome: Outcome) -> Text {
+  (count, unit) = if outcome.ending == :reached_bottle {
+    (outcome.hundredths() + 9, "s")
+  } else {
+    (outcome.distance, "m")
+  }
+
+  "{count / 100}.{count / 10 % 10} {unit}"
+}
+
+pub fn story(entry: Entry) -> Text {
+  (outcome, ground) = (entry.outcome, entry.conditions.ground)
+  "At {clock(entry.seconds)} on {ground.name}, it {how_far(outcome)}, {how_helped(outcome)}."
 }
 
 // Says how one gait differs from another, as in "quicker steps, stiffer forelegs".

@@ -20,3 +20,10 @@ test "a difference names only what really changed" {
     == "slower steps, looser hind legs"
   expect difference(trot, trot) == "the same again"
 }
+
+test "a brief outcome never flatters" {
+  walk = Outcome { ending: :out_of_time, distance: 999, ticks: 602, sling_percent: 0 }
+  expect briefly(walk) == "9.9 m"
+  expect briefly(Outcome { ..walk, ending: :reached_bottle }) == "5.1 s"
+  expect briefly(Outcome { ..walk, ending: :reached_bottle, ticks: 600 }) == "5.0 s"
+}

@@ -7,7 +7,10 @@ import ./sling { Load }
 import ./vector { Vector, at, progress }
 
 pub const ticks_a_second = 120
-pub const leg_length = 0.6
+
+// The calf stands for this long before its first step.
+pub const pause_seconds = 0.5
+const leg_length = 0.6
 
 // How far the shoulders are in front of the body's center, and the hips behind it.
 pub const half_length = 0.24
@@ -117,9 +120,9 @@ fn spring_force(stiffness: F64, depth: F64, depth_before: F64) -> F64 {
 }
 
 // Where a hoof is, from the place where it would stand. It sweeps back along the ground, and then
-// comes forward in an arc. The calf waits half a second, and eases into its stride.
+// comes forward in an arc. The calf eases into its stride.
 fn Body.swing(self, gait: Gait, leg: Leg, seconds: F64) -> Vector {
-  eagerness = progress(seconds, 0.5, 1.3)
+  eagerness = progress(seconds, pause_seconds, 1.3)
 
   // Legs that are folded under a sagging body have no room to swing.
   reach = half_stride(gait, leg) * eagerness * progress(@position.y, 0.3, 0.52)

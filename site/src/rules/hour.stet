@@ -51,6 +51,13 @@ pub fn Hour.first_to_meet(self, milestone: Milestone) -> Entry? {
 
 pub fn Hour.has_met(self, milestone: Milestone) -> Bool { @first_to_meet(milestone) is not none }
 
+// Whether the calf slept between an entry and the one before it.
+pub fn Hour.napped_before(self, index: Size) -> Bool {
+  entry = @diary.get(index) else return false
+  since = if index == 0 { 0 } else { @diary[index - 1].seconds }
+  @naps.any(start => since <= start < entry.seconds)
+}
+
 pub fn Hour.practice(edit self, conditions: Conditions) -> Verdict? {
   claim only_adds_true_entries(old @diary, @diary)
   claim @calf.gait == old @calf.gait

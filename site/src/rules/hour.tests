@@ -61,6 +61,10 @@ test "a rested calf won't nap" {
   hour.nap()
   hour.nap()
   expect hour.naps == [15]
+
+  for _ in 0..2 { _ = hour.walk_alone(:grass) }
+
+  expect [0, 1, 2].map(index => hour.napped_before(index)) == [false, true, false]
 }
 
 test "an hour reads back from JSON as it was" {

@@ -1,9 +1,6 @@
 // The things that a calf can achieve in its first hour. It has to do each one by itself.
-import ./body { ticks_a_second }
 import ./ground { Ground }
 import ./walk { Outcome }
-
-const run_ticks = 5 * ticks_a_second
 
 pub table Milestone | title: Str         | goal: Str {
   first_steps       | "First steps"      | "Cover 1 m"
@@ -24,7 +21,7 @@ pub fn Milestone.is_met(self, outcome: Outcome, ground: Ground) -> Bool {
     :bottle => has_arrived
     :stones => has_arrived and ground == :stones
     :mud => has_arrived and ground == :mud
-    :run => has_arrived and outcome.ticks <= run_ticks
+    :run => has_arrived and outcome.hundredths() <= 500
   }
 }
 
@@ -38,10 +35,10 @@ test "each milestone needs just what its goal says" {
   expect met_by(Outcome { ..fall, distance: 100 }, :mud) == [:first_steps]
   expect met_by(Outcome { ..fall, ending: :out_of_time }, :stones) == [:upright]
 
-  walk = Outcome { ending: :reached_bottle, distance: 1000, ticks: 601, sling_percent: 0 }
+  walk = Outcome { ending: :reached_bottle, distance: 1000, ticks: 602, sling_percent: 0 }
   expect met_by(walk, :grass) == [:first_steps, :upright, :bottle]
   expect met_by(walk, :mud) == [:first_steps, :upright, :bottle, :mud]
-  expect met_by(Outcome { ..walk, ticks: 600 }, :stones)
+  expect met_by(Outcome { ..walk, ticks: 601 }, :stones)
     == [:first_steps, :upright, :bottle, :stones, :run]
   expect met_by(Outcome { ..walk, ticks: 600, sling_percent: 1 }, :stones) == []
 }

@@ -1,7 +1,7 @@
 // A walk is one go at reaching the bottle. It has no randomness, so the same gait under the same
 // conditions always walks the same way.
 import json { Json }
-import ./body { Body, ticks_a_second }
+import ./body { Body, pause_seconds, ticks_a_second }
 import ./gait { Gait, Leg }
 import ./ground { Ground }
 import ./sling { Load, Support }
@@ -75,18 +75,25 @@ pub fn Walk.advance(edit self, support: Support) {
   claim @loads == old @loads + [sling.load(support, old @body.position.y, old @body.velocity.y)]
 
   load = sling.load(support, @body.position.y, @body.velocity.y)
-  were_down = Leg.all.map(leg => @body.hooves[Int(leg)].is_down())
-  @body.advance(@gait, :stepping(@seconds()), @ground, load)
+  before = @seconds()
+  @body.advance(@gait, :stepping(before), @ground, load)
   @loads.push(load)
-  @load_since_print = max(@load_since_print, load)
+  step_load = max(@load_since_print, load)
+  @load_since_print = step_load
 
   for leg in Leg.all {
     hoof = @body.hooves[Int(leg)]
-    if hoof.is_down() and not were_down[Int(leg)] {
-      @prints.push(Hoofprint { leg, x: hoof.reach.x, load: @load_since_print })
-      @load_since_print = load
+    if hoof.is_down() and is_planted_between(@gait, leg, before, @seconds()) {
+      @prints.push(Hoofprint { leg, x: hoof.reach.x, load: step_load })
+      @load_since_print = 0
     }
   }
+}
+
+// A hoof leaves one print in each stride, soon after it lands. Going by the gait's timing means
+// that a leg that's too weak to lift clear of the ground still leaves prints.
+fn is_planted_between(gait: Gait, leg: Leg, from: F64, to: F64) -> Bool {
+  from >= pause_seconds and gait.phase(leg, from) < 0.15 <= gait.phase(leg, to)
 }
 
 // How the walk has gone so far.

@@ -19,6 +19,13 @@ test "a firm trot reaches the bottle by itself, and leaves four prints to a stri
   expect F64(walk.prints.size).is_near((walk.seconds() - 0.5) * 12.0, 4.0)
 }
 
+test "a calf that drags its hooves leaves prints all the same" {
+  shuffle = Gait { ..floppy, tempo: 20, contact: 80 }
+  walk = finished(shuffle, on_grass(50))
+  expect walk.outcome().ending == :out_of_time
+  expect Leg.all.all(leg => 7 <= walk.prints.count(print => print.leg == leg) <= 8)
+}
+
 test "a floppy gait reaches the bottle in a high sling, and falls at the start without it" {
   carried = outcome_of(floppy, on_grass(90))
   expect carried.ending == :reached_bottle and carried.sling_percent > 70

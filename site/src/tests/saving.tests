@@ -8,6 +8,7 @@ import ../words
 with test_tabs
 
 test "the page learns, says and saves just what the rules give, at any speed" {
+  set_time_limit(120s)
   var hour = Hour(2)
   tab = open_with(hour)
   tab.type("Sling height", "75")

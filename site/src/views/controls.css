@@ -88,8 +88,3 @@ input[type="range"] {
   box-shadow: 0 0 0 1.5px var(--primary);
   font-weight: 700;
 }
-
-.ground-straw { --swatch: #ecc55f; }
-.ground-grass { --swatch: #9db85a; }
-.ground-mud { --swatch: #8b6847; }
-.ground-stones { --swatch: #b9ae9c; }

@@ -8,6 +8,10 @@ live doing = describe_scene()
 
 fn describe_scene() -> Text {
   (scene, name) = (session.scene, session.calf.name())
+  if scene.is_disturbed() and scene.act is :replay(_) {
+    return "The sling moved, so this is no longer how it went."
+  }
+
   if scene.is_disturbed() { return "The sling moved, so this walk won’t count." }
   if scene.rival is some(rival) {
     return "Trying {words.difference(rival.gait, scene.actor.gait)}."
@@ -15,6 +19,7 @@ fn describe_scene() -> Text {
 
   match scene.act {
     :alone => "No sling. {name} is on its own."
+    :replay(index) => "Replay. {session.hour.diary.get(index).map(words.story) else ""}"
     :nap => "{name} is napping, and will remember every step."
     else => if session.calf.is_worn_out() { "{name} is worn out." } else { "{name} is waiting." }
   }
