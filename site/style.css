@@ -27,6 +27,23 @@ main {
   gap: 0.9rem;
 }
 
+#advice {
+  display: flex;
+  align-items: center;
+  gap: 0.6rem;
+  max-width: none;
+  margin: 0;
+  padding: 0.5rem 1rem;
+  border-radius: 1rem;
+  background: light-dark(#dcecea, #1b3537);
+  color: light-dark(#14484c, #c4e6e4);
+  font-size: 0.95rem;
+}
+
+#advice svg {
+  flex: none;
+}
+
 .ground-straw { --swatch: #ecc55f; }
 .ground-grass { --swatch: #9db85a; }
 .ground-mud { --swatch: #8b6847; }

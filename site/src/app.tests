@@ -90,3 +90,14 @@ test "a worn-out calf does nothing until it has napped, and then goes back to pr
   wait(1.75s)
   expect doing(tab).starts_with("Trying ")
 }
+
+test "the advice follows the sling" {
+  tab = open_slowly()
+  expect text(tab, "#advice").starts_with("Press Practice.")
+  tab.type("Sling height", "0")
+  tab.click("Practice")
+  wait(1s)
+  expect text(tab, "#advice").contains("Raise the sling")
+  tab.type("Sling height", "100")
+  expect text(tab, "#advice").contains("Lower the sling")
+}

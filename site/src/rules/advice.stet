@@ -1,0 +1,42 @@
+// What an old hand would tell the keeper. It goes only by what the keeper could see: how the calf
+// walks under the conditions that it has now.
+import ./calf { drowsy_energy }
+import ./hour { Hour }
+import ./milestone { Milestone }
+import ./walk { Conditions, outcome_of }
+
+pub table Advice | text: Str {
+  begin          | "Press Practice. The calf will try small changes to its gait, and keep those that get it farther."
+  nap_now        | "It’s worn out, and won’t walk again until it has had a nap."
+  nap_soon       | "It’s getting drowsy, and its variations are growing timid. A nap would help."
+  raise          | "It goes down before it can learn anything. Raise the sling until it can take some steps."
+  leaning        | "The sling is doing the work, so loose legs win, and they won’t hold it up alone. Lower the sling."
+  keep_going     | "Its legs have real work to do here. Let it practice, and speed things up if you like."
+  firming        | "It gets there, but it’s still shaky. Hold the sling here until it’s quick, while its legs firm up."
+  lower          | "It has the knack of this. Lower the sling by five or so, and let it practice again."
+  take_off       | "The sling hardly touches it, but one touch is enough to count as help. Try it with the sling off."
+  own_legs       | "It’s on its own legs now. More practice will make it quicker, and grass is the place to run."
+  other_ground   | "It can run! Now see whether it can reach the bottle alone over stones, and through mud."
+  done           | "There’s nothing left for you to teach. It’s ready for the herd."
+}
+
+pub fn advise(hour: Hour, conditions: Conditions) -> Advice {
+  calf = hour.calf
+  if calf.is_worn_out() { return :nap_now }
+  if calf.energy < drowsy_energy { return :nap_soon }
+  if calf.tries == 0 { return :begin }
+  if Milestone.all.all(milestone => hour.has_met(milestone)) { return :done }
+
+  usual = outcome_of(calf.gait, conditions)
+  if usual.ending == :fell and usual.distance < 100 { return :raise }
+  if usual.sling_percent >= 65 { return :leaning }
+  if usual.ending != :reached_bottle { return :keep_going }
+  if usual.sling_percent > 5 {
+    // A calf that's hurried off the sling gets to the bottle, but seldom learns to run.
+    is_shaky = conditions.ground == :grass and usual.hundredths() > 520
+    return if usual.sling_percent < 40 and is_shaky { :firming } else { :lower }
+  }
+
+  if not usual.is_unaided() { return :take_off }
+  if hour.has_met(:run) { :other_ground } else { :own_legs }
+}
