@@ -27,6 +27,28 @@ main {
   gap: 0.9rem;
 }
 
+.panels {
+  display: grid;
+  grid-template-columns: repeat(auto-fit, minmax(min(24rem, 100%), 1fr));
+  gap: 0.9rem;
+}
+
+.panels section {
+  padding: 1rem;
+  border-radius: 1rem;
+  background: var(--card);
+  box-shadow: 0 0 0 1px var(--border);
+}
+
+.panels h2 {
+  margin: 0;
+}
+
+.panels h2 + p {
+  margin: 0 0 0.7rem;
+  color: var(--muted-foreground);
+}
+
 #advice {
   display: flex;
   align-items: center;
@@ -50,6 +72,7 @@ main {
 .ground-stones { --swatch: #b9ae9c; }
 
 h2 {
+  font-family: var(--font-heading);
   font-size: 1.25rem;
 }
 

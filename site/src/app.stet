@@ -1,10 +1,13 @@
 import icons { Icon }
 import widgets/dialog
+import widgets/toasts
 import widgets/tooltips
 import ./rules/advice { advise }
 import ./session
 import ./views/controls { Controls }
+import ./views/footfalls { Footfalls }
 import ./views/masthead { Masthead }
+import ./views/milestones { Milestones }
 import ./views/paddock { Paddock }
 import ./views/strip { Strip }
 
@@ -19,6 +22,19 @@ view Page() {
     </div>
     <p id="advice" role="status"><Icon name={icons.lightbulb}/><span>{@advice.text}</span></p>
     <Strip/>
+    <div class="panels">
+      <section aria-labelledby="milestones-title">
+        <h2 id="milestones-title">"All by itself"</h2>
+        <p>"A walk counts here only if the sling bore no weight on any step."</p>
+        <Milestones/>
+      </section>
+      <section aria-labelledby="gait-title">
+        <h2 id="gait-title">"The gait it has kept"</h2>
+        <p>"Loose legs swing farther, but only stiff ones can carry it."</p>
+        <Footfalls gait={session.calf.gait}/>
+      </section>
+    </div>
+    <toasts.ToastList/>
     <tooltips.Tooltips/>
     <dialog.ConfirmDialog/>
   </main>

@@ -1,9 +1,11 @@
 // The page's state, and everything that a person can do to it.
 import storage
+import widgets/toasts
 import ./rules/body { ticks_a_second }
 import ./rules/calf { Verdict }
 import ./rules/ground { Ground }
 import ./rules/hour { Hour }
+import ./rules/milestone { Milestone }
 import ./rules/sling { Support }
 import ./rules/walk { Conditions, Outcome }
 import ./stage/scene { Cue, Scene }
@@ -107,9 +109,19 @@ pub fn pass_time(seconds: F64) {
   while @spare_ticks >= 1.0 {
     @spare_ticks -= 1.0
     match @scene.advance() else continue {
-      :fair_walk_ended => count_walk()
+      :fair_walk_ended => finish_walk()
       :over => next_scene()
     }
+  }
+}
+
+fn finish_walk() {
+  still_to_do = Milestone.all.filter(milestone => not @hour.has_met(milestone))
+  count_walk()
+
+  // One walk may reach several milestones, and the last is the hardest.
+  if still_to_do.last_where(milestone => @hour.has_met(milestone)) is some(milestone) {
+    toasts.show("{milestone.title}! {@calf.name()} did it with no help at all.", kind: :success)
   }
 }
 

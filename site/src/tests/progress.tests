@@ -1,0 +1,38 @@
+import test_tabs { css, wait }
+import ../rules/hour { Hour, well_taught }
+import ../words
+import ./helpers { open_with, text }
+
+with test_tabs
+
+test "a walk alone earns its milestones once, and they outlast a nap and a reload" {
+  hour = well_taught()
+  tab = open_with(hour)
+  expect tab.texts(css(".when")) == List.filled(6, "Not yet")
+  tab.click("Let go")
+  wait(7s)
+  expect text(tab, ".toast").contains("The bottle") and tab.count(css(".toast")) == 1
+
+  wait(8s)
+  tab.click("Let go")
+  wait(7s)
+  expect tab.count(css(".toast")) == 0
+
+  tab.click("Nap")
+  tab.reload()
+  time = words.clock(hour.calf.seconds + 15)
+  expect text(tab, ".when") == "{time}|{time}|{time}|Not yet|Not yet|Not yet"
+}
+
+test "the chart shows the gait that's kept, and not the one that's being tried" {
+  hour = well_taught()
+  tab = open_with(hour)
+  tab.click("Practice")
+  gait = hour.calf.gait
+  (fore, hind) = (gait.fore_stiffness, gait.hind_stiffness)
+  expect fore != hind and text(tab, ".stiffness") == "{fore}%|{fore}%|{hind}%|{hind}%"
+  expect text(tab, "#tempo").contains("at {(0.5 + F64(gait.tempo) / 40.0).to_fixed(1)} strides")
+
+  (lane, bar) = (tab.bounding_boxes(css(".stride"))[0], tab.bounding_boxes(css(".stride div"))[0])
+  expect bar.x == lane.x and (bar.width / lane.width).is_near(gait.share_on_ground(), 0.005)
+}
