@@ -1,11 +1,13 @@
 import icons { Icon }
 import widgets/dialog
+import widgets/shortcuts
 import widgets/toasts
 import widgets/tooltips
 import ./rules/advice { advise }
 import ./session
 import ./views/controls { Controls }
 import ./views/footfalls { Footfalls }
+import ./views/help
 import ./views/masthead { Masthead }
 import ./views/milestones { Milestones }
 import ./views/paddock { Paddock }
@@ -14,7 +16,9 @@ import ./views/strip { Strip }
 live advice = advise(session.hour, session.conditions)
 
 view Page() {
-  <main>
+  var listener = shortcuts.Listener()
+
+  <main on.keydown={if @listener.press(event, help.commands) is some(order) { help.obey(order) }}>
     <Masthead/>
     <div class="play">
       <Paddock/>

@@ -9,7 +9,7 @@ import ./figure { draw_calf, ghostly, tawny }
 import ./pen { Pen }
 import ./pose { Pose }
 import ./prints { draw_print }
-import ./rig { draw_rig }
+import ./rig { draw_rig, hand_position }
 import ./savanna { draw_savanna }
 import ./signs { draw_course, draw_load, draw_snores, draw_tag }
 import ./track { draw_track }
@@ -35,6 +35,10 @@ pub fn draw(canvas: HTMLCanvasElement, scene: Scene, calf: Calf, is_kept: Bool?,
   draw_calf(pen, pose, tawny, () => draw_rig(pen, pose, scene.support, scene.actor.load))
 
   if scene.act == :nap { draw_snores(pen, scene) }
+  if scene.act == :waiting and calf.tries == 0 {
+    draw_tag(pen, "↕ drag me", hand_position(pose, scene.support) + at(0.4, 0.06), "#5b4030")
+  }
+
   draw_load(pen, scene)
   draw_course(pen, camera, scene)
   if is_kept is some(kept) {

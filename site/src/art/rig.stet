@@ -14,9 +14,17 @@ const skin = "#8a5636"
 
 const band = points([(-0.07, 0.15), (0.07, 0.15), (0.125, -0.115), (0.0, -0.132), (-0.115, -0.1)])
 
+pub fn hand_position(pose: Pose, support: Support) -> Vector {
+  if support == 0 {
+    at(pose.center.x - 0.8, 1.35)
+  } else {
+    at(pose.center.x - 0.02, 1.0 + hand_travel * F64(support))
+  }
+}
+
 pub fn draw_rig(pen: Pen, pose: Pose, support: Support, load: Load) {
-  if support == 0 { return draw_idle_rig(pen, pose.center.x - 0.8) }
-  hand = at(pose.center.x - 0.02, 1.0 + hand_travel * F64(support))
+  hand = hand_position(pose, support)
+  if support == 0 { return draw_idle_rig(pen, hand) }
   ring = pose.center + at(0.0, 0.25).turned(pose.pitch)
 
   // A rope that bears nothing hangs in a loop, so that you can see when the calf is on its own.
@@ -27,10 +35,9 @@ pub fn draw_rig(pen: Pen, pose: Pose, support: Support, load: Load) {
 }
 
 // The sling is off, and dangles behind the calf.
-fn draw_idle_rig(pen: Pen, x: F64) {
-  hand = at(x, 1.35)
-  pen.line(rope, 0.008, hand, at(x, 1.1))
-  pen.placed(at(x, 0.9), () => draw_band(pen), scale: 0.8)
+fn draw_idle_rig(pen: Pen, hand: Vector) {
+  pen.line(rope, 0.008, hand, hand - at(0.0, 0.25))
+  pen.placed(hand - at(0.0, 0.45), () => draw_band(pen), scale: 0.8)
   draw_hand(pen, hand)
 }
 

@@ -9,7 +9,7 @@ const ink = "#3a2418"
 const paper = "#fdf3e1"
 
 pub fn draw_tag(pen: Pen, text: Str, center: Vector, color: Str, size: F64 = 0.065) {
-  half = at(0.27 * size * F64(text.char_count()), 0.0)
+  half = at(0.3 * size * F64(text.char_count()), 0.0)
   pen.line(color, 1.8 * size, center - half, center + half)
   pen.label("#ffffff", text, center, size)
 }

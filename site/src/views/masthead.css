@@ -23,8 +23,17 @@ p {
   margin: 0;
 }
 
+.buttons {
+  display: flex;
+}
+
+.buttons button {
+  padding-inline: 0.6rem;
+}
+
 .clock {
-  flex: 1 1 13rem;
+  flex: 1 1 9rem;
+  min-width: min(13rem, 40vw);
 }
 
 .clock p {

@@ -3,6 +3,7 @@ import widgets/dialog
 import ../rules/calf { hour_seconds, nap_seconds }
 import ../session
 import ../words
+import ./help { Help }
 
 action ask_for_new_calf() {
   skip if running
@@ -24,6 +25,8 @@ fn percent_of_hour(seconds: Int) -> F64 {
 }
 
 pub view Masthead() {
+  var is_helping = false
+
   <header>
     <hgroup>
       <h1>"First Hour on Legs"</h1>
@@ -45,6 +48,18 @@ pub view Masthead() {
         }
       </div>
     </div>
-    <button class="ghost" on.click={ask_for_new_calf()}>"New calf"</button>
+    <div class="buttons">
+      <button
+        class="ghost"
+        on.click={
+          session.pause()
+          @is_helping = true
+        }
+      >
+        "How it works"
+      </button>
+      <button class="ghost" on.click={ask_for_new_calf()}>"New calf"</button>
+    </div>
   </header>
+  if @is_helping { <Help on.close={@is_helping = false}/> }
 }

@@ -3,6 +3,7 @@ import browser
 import ../art/picture
 import ../session
 import ../words
+import ./grip { Grip }
 
 live doing = describe_scene()
 
@@ -53,6 +54,7 @@ pub view Paddock() {
         aria-label="An antelope calf on the savanna, with a bottle 10 meters ahead"
         on.mount={await animate(element)}
       ></canvas>
+      <Grip/>
     </div>
     <figcaption>
       <p id="doing">{@doing}</p>

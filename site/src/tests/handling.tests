@@ -1,0 +1,79 @@
+import test_tabs { css, open_blank_tab, wait }
+import ./helpers { doing, news, open_slowly, text }
+
+with test_tabs
+
+const grip = "#grip"
+
+test "dragging raises and lowers the sling, until the pointer lets go" {
+  tab = open_slowly()
+
+  // The picture is 2.1 m high, and the hand rises 5.5 mm for each point.
+  point = tab.bounding_box(css(grip)).height / 2.1 * 0.0055
+  tab.point_at(css(grip), 100.0, 150.0)
+  tab.pointer_down()
+  tab.point_at(css(grip), 100.0, 150.0 - 20.0 * point)
+  expect tab.value("Sling height") == "80"
+  tab.point_at(css(grip), 100.0, 150.0 + 90.0 * point)
+  expect text(tab, "#sling-setting") == "Off"
+
+  tab.pointer_up()
+  tab.point_at(css(grip), 100.0, 50.0)
+  expect text(tab, "#sling-setting") == "Off"
+}
+
+test "a click on the calf doesn't spoil its try" {
+  tab = open_slowly()
+  tab.click("Practice")
+  tab.click(css(grip))
+  expect doing(tab).starts_with("Trying ")
+}
+
+test "a second finger can't take the sling, and a canceled touch lets go of it" {
+  tab = open_blank_tab()
+  tab.add_touch_screen()
+  tab.visit("/")
+  tab.finger_down(css(grip), 80.0, 150.0)
+  tab.finger_down(css(grip), 120.0, 150.0, finger: 2)
+  tab.finger_move(css(grip), 120.0, 20.0, finger: 2)
+  expect tab.value("Sling height") == "60"
+
+  tab.cancel_touch()
+  tab.finger_down(css(grip), 80.0, 150.0)
+  tab.finger_move(css(grip), 80.0, 20.0)
+  expect tab.value("Sling height") == "100"
+}
+
+test "the keys do what the help says, and obey the same limits as the buttons" {
+  tab = open_slowly()
+  tab.press("n")
+  expect text(tab, "#clock") == "0:00 of 60:00"
+  for key in ["w", "w", "s", "p"] { tab.press(key) }
+
+  expect tab.value("Sling height") == "65" and doing(tab).starts_with("Trying ")
+  tab.press("l")
+  wait(1s)
+  expect news(tab) == "On its own: fell at the start."
+  tab.press("n")
+  tab.press("l")
+  expect doing(tab).contains("is napping") and text(tab, "#clock") == "3:15 of 60:00"
+}
+
+test "the hour doesn't run on while the help is being read" {
+  tab = open_slowly()
+  tab.click("Practice")
+  tab.click("How it works")
+  expect tab.is_visible("Raise the sling")
+  tab.press("p")
+  wait(9s)
+  tab.click("Back to the calf")
+  expect text(tab, "#clock") == "0:00 of 60:00" and not tab.is_visible("Raise the sling")
+}
+
+test "the page fits a phone" {
+  tab = open_slowly()
+  tab.resize(320, 700)
+  tab.click("Let go")
+  wait(1s)
+  expect not tab.overflows_horizontally(css("html"))
+}

@@ -1,0 +1,46 @@
+// The keyboard's shortcuts, and the dialog that explains the page.
+import widgets/dialog
+import widgets/shortcuts { Command }
+import ../session
+
+pub type Order = practice | let_go | nap | raise | lower
+
+pub const commands: List<Command<Order>> = [
+  Command { id: :practice, label: "Practice or pause", keys: "p" },
+  Command { id: :raise, label: "Raise the sling", keys: "w" },
+  Command { id: :lower, label: "Lower the sling", keys: "s" },
+  Command { id: :let_go, label: "Let go", keys: "l" },
+  Command { id: :nap, label: "Nap", keys: "n" },
+]
+
+pub fn obey(order: Order) {
+  support = session.conditions.support
+  match order {
+    :practice => session.toggle_practice()
+    :let_go => session.let_go()
+    :nap => session.nap()
+    :raise => session.set_support(min(100, support + 5))
+    :lower => session.set_support(max(0, support - 5))
+  }
+}
+
+pub view Help(on.close) {
+  <dialog.Dialog aria-labelledby="help-title" on.close={on.close()}>
+    <h2 id="help-title">"How a calf learns"</h2>
+    <p>
+      "On each try, it changes its timing or stiffness a little. It keeps the change only if that "
+      "beats its old gait, with the same sling and on the same ground. Farther wins, and if both "
+      "reach the bottle, sooner wins."
+    </p>
+    <p>
+      "With no help, it falls before it can learn anything. With too much, it learns a fine gait "
+      "that depends on you. A low sling hangs slack, and only catches it when it stumbles."
+    </p>
+    <p>
+      "A walk takes 15 seconds of its hour. One that you interrupt, as by moving the sling, takes "
+      "nothing and teaches nothing."
+    </p>
+    <shortcuts.Sheet commands={commands}/>
+    <footer><button class="primary" on.click={on.close()}>"Back to the calf"</button></footer>
+  </dialog.Dialog>
+}
