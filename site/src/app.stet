@@ -11,6 +11,7 @@ import ./views/help
 import ./views/masthead { Masthead }
 import ./views/milestones { Milestones }
 import ./views/paddock { Paddock }
+import ./views/report { Report }
 import ./views/strip { Strip }
 
 live advice = advise(session.hour, session.conditions)
@@ -38,6 +39,7 @@ view Page() {
         <Footfalls gait={session.calf.gait}/>
       </section>
     </div>
+    if session.shows_report { <Report/> }
     <toasts.ToastList/>
     <tooltips.Tooltips/>
     <dialog.ConfirmDialog/>

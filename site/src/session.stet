@@ -2,7 +2,7 @@
 import storage
 import widgets/toasts
 import ./rules/body { ticks_a_second }
-import ./rules/calf { Verdict }
+import ./rules/calf { Verdict, hour_seconds }
 import ./rules/ground { Ground }
 import ./rules/hour { Hour }
 import ./rules/milestone { Milestone }
@@ -27,6 +27,9 @@ pub var speed = 1
 // This stays true through a nap, so that practice goes on afterward.
 var wants_practice = false
 
+// This is set as the hour ends. The report then waits for the scene to finish.
+var is_report_due = false
+
 // The part of a tick that the last frame had left over.
 var spare_ticks = 0.0
 
@@ -34,6 +37,7 @@ pub live hour = @saved.value
 pub live calf = @hour.calf
 pub live act = @scene.act
 pub live is_practicing = @wants_practice and not @calf.is_worn_out()
+pub live shows_report = @is_report_due and @act == :waiting
 pub live can_let_go = not @calf.is_worn_out() and @act != :alone and @act != :nap
 
 fn random_hour() -> Hour { Hour(u32(Random.below(1_000_000_000))) }
@@ -52,6 +56,7 @@ pub fn start_again() {
 fn take_up_hour() {
   @conditions = last_conditions(@hour)
   @news = none
+  @is_report_due = false
   pause()
 }
 
@@ -94,7 +99,9 @@ pub fn replay(index: Size) {
 
 pub fn nap() {
   if not @calf.can_nap() { return }
+  started = @calf.seconds
   @saved.change(it => it.nap())
+  watch_clock(started)
   @scene = Scene.nap(@calf.gait, @conditions.ground)
 }
 
@@ -117,7 +124,9 @@ pub fn pass_time(seconds: F64) {
 
 fn finish_walk() {
   still_to_do = Milestone.all.filter(milestone => not @hour.has_met(milestone))
+  started = @calf.seconds
   count_walk()
+  watch_clock(started)
 
   // One walk may reach several milestones, and the last is the hardest.
   if still_to_do.last_where(milestone => @hour.has_met(milestone)) is some(milestone) {
@@ -137,6 +146,15 @@ fn count_walk() {
     else => {}
   }
 }
+
+fn watch_clock(before: Int) {
+  if before < hour_seconds <= @calf.seconds {
+    @is_report_due = true
+    @wants_practice = false
+  }
+}
+
+pub fn close_report() { @is_report_due = false }
 
 // A walk that's cut short by this doesn't count, and takes none of the calf's time or energy.
 fn next_scene() {

@@ -1,4 +1,5 @@
 // Puts the calf's doings into words.
+import ./rules/calf { hour_seconds }
 import ./rules/gait { Gait, Leg }
 import ./rules/hour { Entry }
 import ./rules/walk { Outcome }
@@ -6,6 +7,14 @@ import ./rules/walk { Outcome }
 fn hundredths(count: Int) -> Text { "{count / 100}.{(count % 100).zero_pad(2)}" }
 
 pub fn clock(seconds: Int) -> Text { "{seconds / 60}:{(seconds % 60).zero_pad(2)}" }
+
+pub fn age(seconds: Int) -> Text {
+  if seconds <= hour_seconds {
+    "{clock(seconds)} of 60:00"
+  } else {
+    "{clock(seconds)}, past the hour"
+  }
+}
 
 pub fn how_far(outcome: Outcome) -> Text {
   match outcome.ending {

@@ -35,7 +35,7 @@ pub view Masthead() {
     <div class="clock">
       <p>
         <b id="name">{session.calf.name()}</b>
-        <span id="clock">"{words.clock(session.calf.seconds)} of 60:00"</span>
+        <span id="clock">{words.age(session.calf.seconds)}</span>
       </p>
       <div class="hour" aria-hidden="true">
         <div class="spent" style.width="{percent_of_hour(session.calf.seconds)}%"></div>

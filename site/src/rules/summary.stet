@@ -1,0 +1,35 @@
+// How the hour turned out.
+import ./hour { Hour }
+import ./walk { Conditions, outcome_of }
+
+// A title follows the calf's name.
+pub table Summary | title: Str                       | moral: Str {
+  runner          | "can run"                        | "You helped just enough, and then you got out of the way."
+  walker          | "can walk to its bottle"         | "A run isn’t far off. Calves that spend longer in a low sling grow firmer, quicker legs."
+  leaner          | "has learned to lean"            | "It looks sure of itself in the sling, but that gait can’t reach the bottle without you."
+  untested        | "has never shown what it can do" | "It has yet to reach the bottle with no help. Let go, and it may surprise you."
+  beginner        | "is still finding its legs"      | "It needs a sling that’s high enough to keep it up, and plenty of practice there."
+}
+
+pub fn summarize(hour: Hour) -> Summary {
+  if hour.has_met(:run) { return :runner }
+  if hour.has_met(:bottle) { return :walker }
+
+  learned = hour.diary.last_where(entry => entry.kind == :kept) else return :beginner
+  if learned.outcome.ending != :reached_bottle { return :beginner }
+  alone = outcome_of(hour.calf.gait, Conditions { ..learned.conditions, support: 0 })
+  if alone.ending == :reached_bottle { :untested } else { :leaner }
+}
+
+// The position in the diary of its best unaided walk, if any got it past the start.
+pub fn best_alone(hour: Hour) -> Size? {
+  var best: Size? = none, best_score = 0
+  for i, entry in hour.diary {
+    if entry.outcome.is_unaided() and entry.outcome.score() > best_score {
+      best = i
+      best_score = entry.outcome.score()
+    }
+  }
+
+  best
+}

@@ -1,0 +1,25 @@
+import ./advice { advised }
+import ./hour { train_hour, well_taught }
+
+test "the summary goes by what the calf has done alone" {
+  expect summarize(Hour(2)) == :beginner
+
+  var carried = Hour(2)
+  train_hour(edit carried, 95, 60)
+  _ = carried.walk_alone(:grass)
+  expect summarize(carried) == :leaner and best_alone(carried) is none
+
+  var taught = well_taught()
+  expect summarize(taught) == :untested and best_alone(taught) is none
+  _ = taught.walk_alone(:grass)
+  expect summarize(taught) == :walker
+
+  expect summarize(advised(0, 1800)) == :runner
+}
+
+test "the best walk alone is the quickest, and not the latest or one that had help" {
+  var hour = well_taught()
+  _ = hour.walk_alone(:grass)
+  _ = hour.walk_alone(:straw)
+  expect best_alone(hour) == hour.diary.size - 2
+}

@@ -1,0 +1,61 @@
+import test_tabs { css, wait }
+import ../rules/advice { advised }
+import ../rules/hour { Hour }
+import ../words
+import ./helpers { doing, open_with, saved, text }
+
+with test_tabs
+
+// A calf that has only fallen and napped, 17 times each and then `falls` more.
+fn idle_hour(falls: Int) -> Hour {
+  var hour = Hour(2)
+  for _ in 0..17 {
+    _ = hour.walk_alone(:straw)
+    hour.nap()
+  }
+
+  for _ in 0..falls { _ = hour.walk_alone(:straw) }
+
+  hour
+}
+
+test "practice stops for the report when the hour is up, and can go on afterward" {
+  tab = open_with(idle_hour(17))
+  expect text(tab, "#clock") == "59:30 of 60:00"
+  tab.type("Sling height", "0")
+  tab.click("10×")
+  tab.click("Practice")
+  wait(2s)
+  expect text(tab, "#report-title") == "Kito is still finding its legs"
+  expect text(tab, ".report dd") == "2|0|17|None" and not tab.is_visible("Watch its best walk")
+  expect text(tab, "#clock") == "60:00 of 60:00"
+
+  tab.click("Stay a little longer")
+  tab.click("Let go")
+  wait(4s)
+  expect text(tab, "#clock") == "60:15, past the hour" and tab.count(css(".report")) == 0
+}
+
+test "an hour that ends in a nap is reported when the calf wakes, with its best walk to watch" {
+  set_time_limit(120s)
+  var hour = advised(0, 3420)
+  while hour.calf.seconds < 3420 or not hour.calf.can_nap() { _ = hour.walk_alone(:straw) }
+
+  expect hour.calf.seconds < 3600
+  tab = open_with(hour)
+  tab.click("Nap")
+  expect tab.count(css(".report")) == 0
+  wait(5s)
+  expect text(tab, "#report-title") == "Pili can run"
+
+  unaided =
+    hour.diary.filter(entry => entry.outcome.sling_percent == 0 and entry.outcome.distance == 1000)
+  best = unaided.min_by(entry => entry.outcome.hundredths()) else panic("it never got there")
+  kept = hour.diary.count(entry => entry.kind == :kept)
+  expect text(tab, ".report dd")
+    == "{hour.calf.tries}|{kept}|{hour.naps.size + 1}|{words.briefly(best.outcome)}"
+
+  tab.click("Watch its best walk")
+  expect doing(tab) == "Replay. {words.story(best)}"
+  expect saved(tab)?.calf.gait == hour.calf.gait
+}

@@ -1,0 +1,54 @@
+// The dialog that sums up the hour when it ends.
+import widgets/dialog
+import ../rules/summary { best_alone, summarize }
+import ../session
+import ../words
+import ./milestones { Milestones }
+
+pub view Report() {
+  live summary = summarize(session.hour)
+  live best = best_alone(session.hour)
+
+  <dialog.AlertDialog
+    class="report"
+    aria-labelledby="report-title"
+    on.close={session.close_report()}
+  >
+    <hgroup>
+      <p>"One hour old"</p>
+      <h2 id="report-title">"{session.calf.name()} {@summary.title}"</h2>
+    </hgroup>
+    <p>{@summary.moral}</p>
+    <dl class="stats">
+      <div><dt>"Tries"</dt><dd>"{session.calf.tries}"</dd></div>
+      <div><dt>"Kept"</dt><dd>"{session.hour.diary.count(entry => entry.kind == :kept)}"</dd></div>
+      <div><dt>"Naps"</dt><dd>"{session.hour.naps.size}"</dd></div>
+      <div>
+        <dt>"Best alone"</dt>
+        <dd>
+          if @best is some(index) {
+            {words.briefly(session.hour.diary[index].outcome)}
+          } else {
+            "None"
+          }
+        </dd>
+      </div>
+    </dl>
+    <Milestones/>
+    <footer>
+      if @best is some(index) {
+        <button
+          on.click={
+            session.close_report()
+            session.replay(index)
+          }
+        >
+          "Watch its best walk"
+        </button>
+      }
+      <button class="primary" autofocus on.click={session.close_report()}>
+        "Stay a little longer"
+      </button>
+    </footer>
+  </dialog.AlertDialog>
+}
