@@ -27,7 +27,7 @@ pub var speed = 1
 // This stays true through a nap, so that practice goes on afterward.
 var wants_practice = false
 
-// This is set as the hour ends. The report then waits for the scene to finish.
+// This is set as the hour ends, or at the last milestone. The report waits for the scene to finish.
 var is_report_due = false
 
 // The part of a tick that the last frame had left over.
@@ -131,6 +131,7 @@ fn finish_walk() {
   // One walk may reach several milestones, and the last is the hardest.
   if still_to_do.last_where(milestone => @hour.has_met(milestone)) is some(milestone) {
     toasts.show("{milestone.title}! {@calf.name()} did it with no help at all.", kind: :success)
+    if @hour.has_met_all() { call_for_report() }
   }
 }
 
@@ -148,10 +149,12 @@ fn count_walk() {
 }
 
 fn watch_clock(before: Int) {
-  if before < hour_seconds <= @calf.seconds {
-    @is_report_due = true
-    @wants_practice = false
-  }
+  if before < hour_seconds <= @calf.seconds { call_for_report() }
+}
+
+fn call_for_report() {
+  @is_report_due = true
+  @wants_practice = false
 }
 
 pub fn close_report() { @is_report_due = false }

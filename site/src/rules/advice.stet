@@ -2,7 +2,6 @@
 // walks under the conditions that it has now.
 import ./calf { drowsy_energy }
 import ./hour { Hour }
-import ./milestone { Milestone }
 import ./walk { Conditions, outcome_of }
 
 pub table Advice | text: Str {
@@ -25,7 +24,7 @@ pub fn advise(hour: Hour, conditions: Conditions) -> Advice {
   if calf.is_worn_out() { return :nap_now }
   if calf.energy < drowsy_energy { return :nap_soon }
   if calf.tries == 0 { return :begin }
-  if Milestone.all.all(milestone => hour.has_met(milestone)) { return :done }
+  if hour.has_met_all() { return :done }
 
   usual = outcome_of(calf.gait, conditions)
   if usual.ending == :fell and usual.distance < 100 { return :raise }

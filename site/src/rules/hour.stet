@@ -51,6 +51,8 @@ pub fn Hour.first_to_meet(self, milestone: Milestone) -> Entry? {
 
 pub fn Hour.has_met(self, milestone: Milestone) -> Bool { @first_to_meet(milestone) is not none }
 
+pub fn Hour.has_met_all(self) -> Bool { Milestone.all.all(milestone => @has_met(milestone)) }
+
 // Whether the calf slept between an entry and the one before it.
 pub fn Hour.napped_before(self, index: Size) -> Bool {
   entry = @diary.get(index) else return false

@@ -1,6 +1,7 @@
 import test_tabs { css, wait }
 import ../rules/advice { advised }
 import ../rules/hour { Hour }
+import ../rules/milestone { Milestone }
 import ../words
 import ./helpers { doing, open_with, saved, text }
 
@@ -58,4 +59,16 @@ test "an hour that ends in a nap is reported when the calf wakes, with its best 
   tab.click("Watch its best walk")
   expect doing(tab) == "Replay. {words.story(best)}"
   expect saved(tab)?.calf.gait == hour.calf.gait
+}
+
+test "the last milestone brings the report early" {
+  set_time_limit(120s)
+  var hour = advised(0, 1770)
+  expect Milestone.all.filter(milestone => not hour.has_met(milestone)) == [:mud]
+
+  tab = open_with(hour)
+  tab.click("Mud")
+  tab.click("Let go")
+  wait(11s)
+  expect text(tab, ".report hgroup > *") == "29 minutes old|Pili can run"
 }

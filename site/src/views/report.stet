@@ -1,4 +1,4 @@
-// The dialog that sums up the hour when it ends.
+// The dialog that sums up the hour when it ends, or when there's nothing left to learn.
 import widgets/dialog
 import ../rules/summary { best_alone, summarize }
 import ../session
@@ -15,7 +15,7 @@ pub view Report() {
     on.close={session.close_report()}
   >
     <hgroup>
-      <p>"One hour old"</p>
+      <p>"{session.calf.seconds / 60} minutes old"</p>
       <h2 id="report-title">"{session.calf.name()} {@summary.title}"</h2>
     </hgroup>
     <p>{@summary.moral}</p>
