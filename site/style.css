@@ -29,7 +29,7 @@ main {
 
 .panels {
   display: grid;
-  grid-template-columns: repeat(auto-fit, minmax(min(24rem, 100%), 1fr));
+  grid-template-columns: repeat(auto-fit, minmax(min(36rem, 100%), 1fr));
   gap: 0.9rem;
 }
 

@@ -14,6 +14,9 @@ import ./views/paddock { Paddock }
 import ./views/report { Report }
 import ./views/strip { Strip }
 
+// A calf is never replaced without asking.
+claim before session.start_again() { dialog.confirm returned true }
+
 live advice = advise(session.hour, session.conditions)
 
 view Page() {

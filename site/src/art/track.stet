@@ -64,7 +64,7 @@ fn draw_litter(pen: Pen, ground: Ground, slot: Int) {
 fn draw_post(pen: Pen, meters: Int) {
   sign = at(F64(meters), -0.255)
   pen.line("#6b4a2e", 0.018, sign, sign - at(0.0, 0.12))
-  pen.line("#fdf3e1", 0.09, sign - at(0.05, 0.0), sign + at(0.05, 0.0))
+  pen.line("#fdf3e1", 0.09, sign - at(0.065, 0.0), sign + at(0.065, 0.0))
   pen.label("#3a2418", "{meters} m", sign, 0.06)
 }
 
@@ -73,7 +73,7 @@ fn draw_bottle(pen: Pen) {
   pen.line("#6b4a2e", 0.045, foot, at(foot.x, 1.1))
   pen.placed(teat, () => {
     pen.taper("#d9705a", at(0.0, 0.0), 0.012, at(0.06, 0.0), 0.022)
-    pen.line("#d5e6ea", 0.125, at(0.15, 0.0), at(0.37, 0.0))
+    pen.line("#7fa3ab", 0.125, at(0.15, 0.0), at(0.37, 0.0))
     pen.line("#ffffff", 0.1, at(0.15, 0.0), at(0.33, 0.0))
     pen.polygon("#1f7a80", points([(0.06, -0.045), (0.1, -0.045), (0.1, 0.045), (0.06, 0.045)]))
     for x in [0.17, 0.21, 0.25] { pen.line("#9db7bd", 0.005, at(x, 0.045), at(x, 0.015)) }

@@ -1,5 +1,6 @@
 import test_tabs { css, open_blank_tab, wait }
-import ./helpers { doing, news, open_slowly, text }
+import ../rules/hour { well_taught }
+import ./helpers { doing, news, open_slowly, open_with, text }
 
 with test_tabs
 
@@ -76,4 +77,11 @@ test "the page fits a phone" {
   tab.click("Let go")
   wait(1s)
   expect not tab.overflows_horizontally(css("html"))
+}
+
+test "no run of random clicks breaks the page" {
+  set_time_limit(120s)
+  tab = open_with(well_taught())
+  tab.run_random_steps(60)
+  expect tab.count(css("#paddock")) == 1
 }

@@ -65,3 +65,15 @@ test "a replay shows its own ground, changes nothing, and leaves the keeper's ch
   expect doing(tab).contains("is waiting") and saved(tab) == hour
   expect tab.attribute("Grass", "aria-pressed") == "true" and tab.value("Sling height") == "60"
 }
+
+test "choosing a trail on a phone brings the calf back into view" {
+  tab = open_slowly()
+  tab.resize(390, 600)
+  tab.click("Let go")
+  wait(1s)
+  tab.focus(css(".trail"))
+  expect tab.bounding_box(css("#paddock")).y < -100.0
+  tab.press("enter")
+  wait(1s)
+  expect tab.bounding_box(css("#paddock")).y > -1.0 and doing(tab).starts_with("Replay.")
+}

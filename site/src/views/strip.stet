@@ -44,6 +44,12 @@ pub view Strip() {
   </section>
 }
 
+// On a small screen, the calf may have been scrolled out of sight.
+fn watch(index: Size) {
+  session.replay(index)
+  document.element("canvas#paddock").scroll_into_view(block: :nearest)
+}
+
 view Trail(index: Size, entry: Entry) {
   <button
     class="plain trail"
@@ -51,7 +57,7 @@ view Trail(index: Size, entry: Entry) {
     aria-label={words.story(entry)}
     data-tip={words.story(entry)}
     aria-pressed={session.act == :replay(index)}
-    on.click={session.replay(index)}
+    on.click={watch(index)}
   >
     <span class="result">{words.briefly(entry.outcome)}</span>
     <canvas
