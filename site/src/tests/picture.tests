@@ -1,0 +1,50 @@
+import test_tabs { BrowserTab, css, wait }
+import ../rules/calf { on_grass }
+import ../rules/hour { Hour }
+import ../rules/walk { outcome_of }
+import ./helpers { open_with }
+
+with test_tabs
+
+const fur = (0xd9, 0x92, 0x4a)
+const sling = (0x1f, 0x7a, 0x80)
+const marker = (0xd9, 0x82, 0x2f)
+
+// The color at a point that's given in meters, ahead of the calf's middle and above the ground.
+fn color(tab: BrowserTab, ahead: F64, up: F64) -> (Int, Int, Int) {
+  box = tab.bounding_box(css("#paddock"))
+  meter = box.height / 2.1
+  pixel = tab.color_at(css("#paddock"), 0.42 * box.width + ahead * meter, (1.74 - up) * meter)
+  (pixel.r, pixel.g, pixel.b)
+}
+
+test "a newborn stands in its sling, and sinks to the ground when that's taken off" {
+  tab = open_with(Hour(2))
+  tab.type("Sling height", "80")
+  wait(2s)
+  expect color(tab, -0.26, 0.59) == fur and color(tab, 0.04, 0.59) == sling
+
+  tab.type("Sling height", "0")
+  wait(2s)
+  expect color(tab, -0.26, 0.59) != fur and color(tab, 0.04, 0.59) != sling
+  expect color(tab, -0.26, 0.15) == fur and color(tab, 0.04, 0.15) != sling
+}
+
+test "the map shows how far the calf got, and the tag shows the verdict" {
+  set_time_limit(120s)
+  var hour = Hour(2)
+  for _ in 0..each(0, 1, 2) { _ = hour.practice(on_grass(60)) }
+
+  tried = outcome_of(hour.calf.next_gait(), on_grass(60))
+  is_better = tried.score() > outcome_of(hour.calf.gait, on_grass(60)).score()
+  tab = open_with(hour)
+  tab.click("Practice")
+  wait(9s)
+
+  // The map is three tenths of the picture's width, and ends 0.2 m from its edge.
+  box = tab.bounding_box(css("#paddock"))
+  width = 2.1 * box.width / box.height
+  still_to_go = 1.0 - F64(tried.distance) / 1000.0
+  expect color(tab, 0.58 * width - 0.2 - 0.3 * width * still_to_go, 1.59) == marker
+  expect color(tab, 0.7, 1.43) == (if is_better { (0x3f, 0x7d, 0x2c) } else { (0x7a, 0x6a, 0x5c) })
+}
