@@ -14,16 +14,10 @@ pub fn draw_tag(pen: Pen, text: Str, center: Vector, color: Str, size: F64 = 0.0
   pen.label("#ffffff", text, center, size)
 }
 
-// The share of the calf that's on the sling. During a walk, it's the average so far.
 pub fn draw_load(pen: Pen, scene: Scene) {
   actor = scene.actor
   if scene.support == 0 { return }
-  percent = if actor.walk is some(walk) {
-    walk.outcome().sling_percent
-  } else {
-    actor.load.ceil_div(10)
-  }
-
+  percent = actor.sling_percent()
   place = at(actor.body.position.x - 0.48, 0.98)
   if percent == 0 {
     draw_tag(pen, "sling slack", place, ink)

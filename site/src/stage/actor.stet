@@ -35,6 +35,11 @@ pub fn Actor.ending(self) -> Ending? {
 
 pub fn Actor.still_seconds(self) -> F64 { F64(@still_ticks) / F64(ticks_a_second) }
 
+// The share of the calf that's on the sling. For a walk, it's the average so far.
+pub fn Actor.sling_percent(self) -> Int {
+  if @walk is some(walk) { walk.outcome().sling_percent } else { @load.ceil_div(10) }
+}
+
 pub fn Actor.advance(edit self, support: Support) {
   if edit @walk is some(walk) and walk.ending() is none {
     walk.advance(support)

@@ -21,3 +21,13 @@ test "raising the sling picks up a waiting calf that has sunk to the ground" {
   expect sunk.body.has_fallen()
   expect not after_ten_seconds(sunk, 70).body.has_fallen()
 }
+
+test "the sling bears whatever a waiting calf's legs can't" {
+  // Each of these legs gives way at 1.4, and the calf weighs 9.81, which leaves 43%.
+  expect after_ten_seconds(Actor.waiting(floppy, :grass), 60).sling_percent() == 43
+  expect after_ten_seconds(Actor.waiting(trot, :grass), 20).sling_percent() == 0
+
+  walked = after_ten_seconds(Actor.walking(trot, :grass), 60)
+  expect walked.sling_percent()
+    == finished(trot, Conditions { support: 60, ground: :grass }).outcome().sling_percent
+}

@@ -1,8 +1,9 @@
 import test_tabs { BrowserTab, css, wait }
 import ../rules/calf { on_grass }
-import ../rules/hour { Hour }
+import ../rules/hour { Hour, well_taught }
 import ../rules/walk { outcome_of }
-import ./helpers { open_with }
+import ../words
+import ./helpers { doing, open_with }
 
 with test_tabs
 
@@ -16,6 +17,14 @@ fn color(tab: BrowserTab, ahead: F64, up: F64) -> (Int, Int, Int) {
   meter = box.height / 2.1
   pixel = tab.color_at(css("#paddock"), 0.42 * box.width + ahead * meter, (1.74 - up) * meter)
   (pixel.r, pixel.g, pixel.b)
+}
+
+// The map is three tenths of the picture's width, and ends 0.2 m from its edge.
+fn is_marked_at(tab: BrowserTab, centimeters: Int) -> Bool {
+  box = tab.bounding_box(css("#paddock"))
+  width = 2.1 * box.width / box.height
+  still_to_go = 1.0 - F64(centimeters) / 1000.0
+  color(tab, 0.58 * width - 0.2 - 0.3 * width * still_to_go, 1.59) == marker
 }
 
 test "a newborn stands in its sling, and sinks to the ground when that's taken off" {
@@ -39,12 +48,16 @@ test "the map shows how far the calf got, and the tag shows the verdict" {
   is_better = tried.score() > outcome_of(hour.calf.gait, on_grass(60)).score()
   tab = open_with(hour)
   tab.click("Practice")
+  expect doing(tab) == "Trying {words.difference(hour.calf.gait, hour.calf.next_gait())}."
   wait(9s)
-
-  // The map is three tenths of the picture's width, and ends 0.2 m from its edge.
-  box = tab.bounding_box(css("#paddock"))
-  width = 2.1 * box.width / box.height
-  still_to_go = 1.0 - F64(tried.distance) / 1000.0
-  expect color(tab, 0.58 * width - 0.2 - 0.3 * width * still_to_go, 1.59) == marker
+  expect is_marked_at(tab, tried.distance)
   expect color(tab, 0.7, 1.43) == (if is_better { (0x3f, 0x7d, 0x2c) } else { (0x7a, 0x6a, 0x5c) })
+}
+
+test "a replay walks the gait that the calf had then" {
+  hour = well_taught()
+  tab = open_with(hour)
+  tab.click(words.story(hour.diary[0]))
+  wait(9s)
+  expect is_marked_at(tab, hour.diary[0].outcome.distance) and not is_marked_at(tab, 1000)
 }

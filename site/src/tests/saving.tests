@@ -35,6 +35,9 @@ test "a nap moves the clock on by three minutes, and the calf walks as well as b
   tab = open_with(hour)
   tab.double_click("Nap")
   expect text(tab, "#clock") == "4:00 of 60:00" and tab.count(css(".nap")) == 1
+  (bar, nap) = (tab.bounding_box(css(".hour")), tab.bounding_box(css(".nap")))
+  expect (nap.x - bar.x).is_near(bar.width / 60.0, 0.1) and nap.width.is_near(bar.width / 20.0, 0.1)
+  expect tab.bounding_box(css(".spent")).width.is_near(bar.width / 15.0, 0.1)
   expect saved(tab)?.calf.gait == hour.calf.gait and hour.calf.gait != Hour(2).calf.gait
 }
 
