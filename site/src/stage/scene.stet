@@ -59,6 +59,7 @@ pub fn Scene.seconds(self) -> F64 { F64(@ticks) / F64(ticks_a_second) }
 // The calf feels the change at once, but a walk that's under way no longer counts.
 pub fn Scene.move_sling(edit self, support: Support) {
   claim if old @is_disturbed() { @is_disturbed() }
+  claim @conditions == old @conditions
 
   if support == @support or @act == :nap { return }
   if @actor.is_walking() or @is_disturbed() { @disturbed_at = @ticks }
@@ -71,7 +72,7 @@ pub fn Scene.move_bed(edit self, ground: Ground) {
 }
 
 pub fn Scene.advance(edit self) -> Cue? {
-  claim @is_disturbed() == old @is_disturbed()
+  claim @is_disturbed() == old @is_disturbed() and @conditions == old @conditions
   claim if result == Cue.fair_walk_ended { not @is_disturbed() and @support == @conditions.support }
 
   was_walking = @actor.is_walking()

@@ -72,3 +72,15 @@ test "the last milestone brings the report early" {
   wait(11s)
   expect text(tab, ".report hgroup > *") == "29 minutes old|Pili can run"
 }
+
+test "a drag that the report interrupts doesn't stay stuck to the pointer" {
+  tab = open_with(idle_hour(17))
+  tab.point_at(css("#grip"), 100.0, 150.0)
+  tab.pointer_down()
+  tab.press("n")
+  wait(5s)
+  tab.pointer_up()
+  tab.click("Stay a little longer")
+  tab.point_at(css("#grip"), 100.0, 50.0)
+  expect tab.value("Sling height") == "60"
+}
