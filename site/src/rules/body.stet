@@ -64,6 +64,8 @@ pub fn Body.has_fallen(self) -> Bool {
 
 // Moves the body on by one tick. `load` is the only way in which the sling can act on it.
 pub fn Body.advance(edit self, gait: Gait, effort: Effort, ground: Ground, load: Load) {
+  claim before Body.hang(_, borne, _) { borne == load }
+
   var push = Push { force: at(-ground.drag * @velocity.x, -gravity) }
   for leg in Leg.all { @place_leg(leg, gait, effort, ground, edit push) }
   @hang(load, edit push)
@@ -145,6 +147,10 @@ fn half_stride(gait: Gait, leg: Leg) -> F64 {
 
 // The sling steadies the trunk as well as lifting it, and both in proportion to its load.
 fn Body.hang(self, load: Load, edit push: Push) {
+  // A sling that bears nothing doesn't even steady the calf.
+  claim if load == 0 { identical(push, old push) }
+
+  if load == 0 { return }
   lift = gravity * F64(load) / 1000.0
   push.force.y += lift
   push.pitch -= lift * (0.25 * @pitch + 0.04 * @pitch_rate)

@@ -39,6 +39,13 @@ test "the sling holds up a calf whose legs can't" {
   expect not after_three_seconds(with_stiffness(50), :limp, 100).has_fallen()
 }
 
+test "in midair, the sling bears just the share of the calf's weight that its load says" {
+  (load, acceleration) = each((0, -9.81), (1, -9.80019), (500, -4.905), (1000, 0.0), (2000, 9.81))
+  var body = Body { ..Body(), position: at(0.0, 2.0) }
+  body.advance(with_stiffness(50), :standing, :grass, load)
+  expect (body.velocity.y * 120.0).is_near(acceleration, 1e-9) and body.velocity.x == 0.0
+}
+
 test "no gait sends the body flying or through the ground" (
   gait: Gait,
   ground: Ground,

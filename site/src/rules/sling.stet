@@ -16,7 +16,8 @@ pub fn taut_height(support: Support) -> F64 { 0.42 + 0.0044 * F64(support) }
 
 // `height` and `rise` are the body's, in meters and meters a second.
 pub fn load(support: Support, height: F64, rise: F64) -> Load {
-  claim if support == 0 { result == 0 }
+  // A sling that's off or slack bears nothing.
+  claim if support == 0 or height >= taut_height(support) { result == 0 }
 
   stretch = taut_height(support) - height
   if support == 0 or stretch <= 0.0 { return 0 }

@@ -39,6 +39,17 @@ pub fn Outcome.score(self) -> Int {
   @distance + (if @ending == :reached_bottle { 100 * longest_seconds - @hundredths() } else { 0 })
 }
 
+// The body of a calf that has walked a tick for each of these loads, and had no other help.
+pub spec fn body_under(gait: Gait, ground: Ground, loads: [Load]) -> Body {
+  require loads.size <= Int.max_value()
+
+  load = loads.last() else return Body()
+  earlier = loads[..loads.size - 1]
+  var body = body_under(gait, ground, earlier)
+  body.advance(gait, :stepping(F64(earlier.size) / F64(ticks_a_second)), ground, load)
+  body
+}
+
 pub type Walk {
   pub readonly gait: Gait,
   pub readonly ground: Ground,
@@ -48,6 +59,8 @@ pub type Walk {
   pub readonly prints: List<Hoofprint> = [],
   load_since_print: Load = 0,
 }
+  // No help is off the record: the loads that are written here account for all that the body did.
+  claim identical(@body, body_under(@gait, @ground, @loads))
   // No hoofprint shows help from the sling unless the walk has that on record.
   claim if @loads.sum() == 0 {
     @load_since_print == 0 and @prints.all(print => print.load == 0)
@@ -73,6 +86,7 @@ pub fn Walk.ending(self) -> Ending? {
 pub fn Walk.advance(edit self, support: Support) {
   // Whatever the sling bears is put on record, and nothing is ever taken off.
   claim @loads == old @loads + [sling.load(support, old @body.position.y, old @body.velocity.y)]
+  claim @gait == old @gait and @ground == old @ground
 
   load = sling.load(support, @body.position.y, @body.velocity.y)
   before = @seconds()

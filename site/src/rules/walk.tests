@@ -38,6 +38,19 @@ test "a sling that stays slack is no help" {
   expect outcome_of(trot, on_grass(10)) == outcome_of(trot, on_grass(0))
 }
 
+test "at every height of the sling, a walk is unaided just when it's the same as with no sling" {
+  ground = Ground.all[each(0..Ground.all.size)]
+  alone = finished(trot, Conditions { support: 0, ground })
+  var highest_unaided = 0
+  for support in 1..=100 {
+    walk = finished(trot, Conditions { support, ground })
+    expect walk.outcome().is_unaided() == (walk.body == alone.body)
+    if walk.outcome().is_unaided() { highest_unaided = support }
+  }
+
+  expect 15 <= highest_unaided < 40
+}
+
 test "one touch of the sling spoils an unaided walk, even before the first print or after the last" {
   touch_at = each(0, 200, finished(trot, on_grass(0)).loads.size - 1)
   var walk = Walk(trot, :grass)
