@@ -6,6 +6,8 @@ import ./gait { Gait, Leg }
 import ./ground { Ground }
 import ./sling { Load, Support }
 
+part proofs/walk
+
 pub const bottle_centimeters = 1000
 pub const longest_seconds = 8
 const longest_ticks = longest_seconds * ticks_a_second
@@ -50,6 +52,28 @@ pub spec fn body_under(gait: Gait, ground: Ground, loads: [Load]) -> Body {
   body
 }
 
+spec fn has_arrived(body: Body) -> Bool { centimeters_covered(body) == bottle_centimeters }
+
+spec fn is_over(body: Body, ticks: Int) -> Bool {
+  body.has_fallen() or has_arrived(body) or ticks >= longest_ticks
+}
+
+// Whether these are the loads of a sling that's held still, on a walk that hasn't run past its end.
+pub spec fn is_steady(gait: Gait, conditions: Conditions, loads: [Load]) -> Bool {
+  require loads.size <= Int.max_value()
+
+  load = loads.last() else return true
+  earlier = loads[..loads.size - 1]
+  body = body_under(gait, conditions.ground, earlier)
+  is_steady(gait, conditions, earlier)
+    and not is_over(body, earlier.size)
+    and load == sling.load(conditions.support, body.position.y, body.velocity.y)
+}
+
+fn centimeters_covered(body: Body) -> Centimeters {
+  (body.position.x * 100.0).floor().to_int_clamped(0, bottle_centimeters)
+}
+
 pub type Walk {
   pub readonly gait: Gait,
   pub readonly ground: Ground,
@@ -70,12 +94,19 @@ pub fn Walk.new(gait: Gait, ground: Ground) -> Walk { Walk { gait, ground, body:
 
 pub fn Walk.seconds(self) -> F64 { F64(@loads.size) / F64(ticks_a_second) }
 
-pub fn Walk.distance(self) -> Centimeters {
-  (@body.position.x * 100.0).floor().to_int_clamped(0, bottle_centimeters)
+pub fn Walk.distance(self) -> Centimeters { centimeters_covered(@body) }
+
+// Whether it's a walk of that gait on that ground, with that support at every tick so far.
+pub spec fn Walk.follows(self, gait: Gait, conditions: Conditions) -> Bool {
+  @gait == gait and @ground == conditions.ground and is_steady(gait, conditions, @loads)
 }
 
 // This is none while the walk is still going.
 pub fn Walk.ending(self) -> Ending? {
+  claim (result == Ending.fell) == @body.has_fallen()
+  claim (result == Ending.reached_bottle) == (has_arrived(@body) and not @body.has_fallen())
+  claim (result is none) == not is_over(@body, @loads.size)
+
   if @body.has_fallen() { return :fell }
   if @distance() == bottle_centimeters { return :reached_bottle }
   if @loads.size >= longest_ticks { return :out_of_time }
@@ -87,6 +118,8 @@ pub fn Walk.advance(edit self, support: Support) {
   // Whatever the sling bears is put on record, and nothing is ever taken off.
   claim @loads == old @loads + [sling.load(support, old @body.position.y, old @body.velocity.y)]
   claim @gait == old @gait and @ground == old @ground
+  spec held = Conditions { support, ground: old @ground }
+  claim if old @follows(@gait, held) and old @ending() is none { @follows(@gait, held) }
 
   load = sling.load(support, @body.position.y, @body.velocity.y)
   before = @seconds()
@@ -118,6 +151,11 @@ pub fn Walk.outcome(self) -> Outcome {
     every print in @prints { print.load == 0 }
   }
 
+  // It tells how the walk ended, how far it got and how long it took.
+  claim if @ending() is some(ending) { result.ending == ending }
+  claim result.distance == @distance()
+  claim if @loads.size <= longest_ticks { result.ticks == @loads.size }
+
   Outcome {
     ending: @ending() else :out_of_time,
     distance: @distance(),
@@ -128,12 +166,51 @@ pub fn Walk.outcome(self) -> Outcome {
 
 // A whole walk, with the sling held still.
 pub fn finished(gait: Gait, conditions: Conditions) -> Walk {
+  claim result.follows(gait, conditions) and result.ending() is not none
+  claim terminates
+
   var walk = Walk(gait, conditions.ground)
-  while walk.ending() is none { walk.advance(conditions.support) }
+  while walk.ending() is none {
+    invariant walk.follows(gait, conditions)
+
+    walk.advance(conditions.support)
+  }
 
   walk
 }
 
 pub fn outcome_of(gait: Gait, conditions: Conditions) -> Outcome {
-  finished(gait, conditions).outcome()
+  // It's the outcome of any walk of that gait, to the end, with that support and on that ground.
+  claim every walk: Walk {
+    if walk.follows(gait, conditions) and walk.ending() is not none { result == walk.outcome() }
+  }
+
+  whole = finished(gait, conditions)
+  prove every walk: Walk {
+    if walk.follows(gait, conditions) and walk.ending() is not none { walk.loads == whole.loads }
+  } by {
+    if walk.follows(gait, conditions) and walk.ending() is not none {
+      if walk.loads.size <= whole.loads.size {
+        steady_walks_agree(gait, conditions, walk.loads, whole.loads)
+      } else {
+        steady_walks_agree(gait, conditions, whole.loads, walk.loads)
+      }
+    }
+  }
+
+  whole.outcome()
+}
+
+// Nobody is told that the calf did something by itself unless it would do just the same with no
+// sling at all. And a walk with no sling is always its own.
+pub proof fn unaided_needs_no_sling(gait: Gait, conditions: Conditions) {
+  spec no_sling = Conditions { support: 0, ground: conditions.ground }
+  claim if outcome_of(gait, conditions).is_unaided() {
+    outcome_of(gait, conditions) == outcome_of(gait, no_sling)
+  }
+
+  claim outcome_of(gait, no_sling).is_unaided()
+
+  sling_can_come_off(gait, conditions, finished(gait, conditions).loads)
+  sling_can_come_off(gait, no_sling, finished(gait, no_sling).loads)
 }

@@ -71,6 +71,39 @@ test "only the step that the sling touched is marked as helped" {
   expect walk.prints.count(print => print.load > 0) == 1
 }
 
+// A whole walk, worked out from the body and the sling alone.
+fn plain_outcome(gait: Gait, conditions: Conditions) -> Outcome {
+  var body = Body(), ticks = 0, borne = 0
+  while not body.has_fallen() and body.position.x < 10.0 and ticks < 960 {
+    load = sling.load(conditions.support, body.position.y, body.velocity.y)
+    body.advance(gait, :stepping(F64(ticks) / 120.0), conditions.ground, load)
+    ticks += 1
+    borne += load
+  }
+
+  var distance = 0
+  while distance < 1000 and F64(distance + 1) <= body.position.x * 100.0 { distance += 1 }
+
+  ending: Ending = if body.has_fallen() {
+    :fell
+  } else if distance == 1000 {
+    :reached_bottle
+  } else {
+    :out_of_time
+  }
+
+  Outcome { ending, distance, ticks, sling_percent: borne.ceil_div(10 * ticks) }
+}
+
+test "an outcome is that of the body, on the ground and in the sling that were asked for" (
+  gait: Gait,
+  conditions: Conditions,
+) {
+  for walker in [gait, trot, floppy] {
+    expect outcome_of(walker, conditions) == plain_outcome(walker, conditions)
+  }
+}
+
 test "straw and mud are slower than grass" {
   on = outcome_of(trot, Conditions { support: 0, ground: each(Ground.straw, Ground.mud) })
   expect on.score() < outcome_of(trot, on_grass(0)).score()
