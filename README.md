@@ -26,7 +26,7 @@ The goal is a run of its own: 10 m to the bottle, unaided, in 5 seconds. "How it
 
 These are proved, for every gait, support and ground.
 
-- **A new gait is kept just when it scores better than the old one, under the same support and ground.** Both are walked afresh for each try, and a tie keeps the old one. So a try never leaves the calf stopping farther from the bottle under those conditions. That the sooner of two arrivals scores better is only tested.
+- **A new gait is kept just when it scores better than the old one, under the same support and ground.** Both are walked afresh for each try, and a tie keeps the old one. So a try never leaves the calf stopping farther from the bottle under those conditions.
 - **A nap never erases learning.** It changes the calf's energy and its clock, and nothing else about it. The diary of hoofprints and milestones stays as it was.
 - **A walk is unaided just when the sling bore no weight at any tick,** and only an unaided walk can earn a milestone. Each tick's load is put on record, and a sling that's off bears nothing. Working out the load, and what it does to the body, are only tested.
 - Applying a variation changes each trait by no more than 10 points in 100.
@@ -43,7 +43,8 @@ These are only tested.
 
 ## What the brief left open
 
-- A walk lasts up to 8 seconds. Its score is the distance in centimeters, even if it ends in a fall. Of two walks that reach the bottle, the sooner wins.
+- A walk lasts up to 8 seconds. Its score is the distance in centimeters, even if it ends in a fall. Of two walks that reach the bottle, the one with the shorter time wins.
+- Times are judged as the page shows them, in whole hundredths of a second, rounded down. A tick is 1/120 s, so arrivals after 600 and 601 ticks both take 5.00 s. They tie, and both earn "5 s or less".
 - A walk doesn't count if you interrupt it, as by moving the sling, changing the ground or pausing. It costs no time or energy.
 - A walk in a slack sling is unaided, but one touch of the sling spoils it.
 - A walk takes 15 seconds of the hour, and a nap 3 minutes. The clock stands still otherwise. A report comes at 60 minutes, and at the last milestone, and you can go on after it.

@@ -1,5 +1,6 @@
 import ./rules/gait { Variation }
-import ./rules/walk { trot }
+import ./rules/milestone { Milestone }
+import ./rules/walk { Ticks, trot }
 
 expect clock(0) == "0:00" and clock(615) == "10:15"
 
@@ -10,6 +11,23 @@ test "an outcome says how far the calf got, and with how much help" {
   expect how_far(Outcome { ..fall, ending: :out_of_time, distance: 340 }) == "walked 3.40 m"
   expect how_far(Outcome { ..fall, ending: :reached_bottle }) == "reached the bottle in 5.05 s"
   expect how_helped(Outcome { ..fall, sling_percent: 1 }) == "with 1% on the sling"
+}
+
+fn arrival(ticks: Ticks) -> Outcome {
+  Outcome { ending: :reached_bottle, distance: 1000, ticks, sling_percent: 0 }
+}
+
+test "every arrival is judged by the time that it's shown with" {
+  expect how_far(arrival(601)) == "reached the bottle in 5.00 s"
+  expect how_far(arrival(602)) == "reached the bottle in 5.01 s"
+  for ticks in 1..=960 {
+    (sooner, later) = (arrival(ticks - 1), arrival(ticks))
+    expect (sooner.score() > later.score()) == (how_far(sooner) != how_far(later))
+
+    is_run = Milestone.run.is_met(later, :grass)
+    expect is_run == (how_far(later) <= "reached the bottle in 5.00 s")
+    expect is_run == (briefly(later) <= "5.0 s")
+  }
 }
 
 test "a difference names only what really changed" {

@@ -74,8 +74,13 @@ pub fn Calf.practice(edit self, conditions: Conditions) -> Verdict? {
       and @gait == (if is_better { old @next_gait() } else { old @gait })
   }
 
-  // Practice never leaves it stopping farther from the bottle than it did.
+  // Practice never leaves it stopping farther from the bottle than it did. If it got there, it
+  // still does, and not a tick later.
   claim outcome_of(@gait, conditions).distance >= usual.distance
+  claim if usual.ending == :reached_bottle {
+    now = outcome_of(@gait, conditions)
+    now.ending == :reached_bottle and now.ticks <= usual.ticks
+  }
 
   if @is_worn_out() { return none }
   variation = @next_variation()

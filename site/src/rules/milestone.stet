@@ -14,6 +14,11 @@ pub table Milestone | title: Str         | goal: Str {
 pub fn Milestone.is_met(self, outcome: Outcome, ground: Ground) -> Bool {
   claim if result { outcome.is_unaided() }
 
+  // 601 ticks are 5.008 s, which shows as 5.00 s and counts as that. 602 show as 5.01 s.
+  claim if self == :run and outcome.is_unaided() {
+    result == (outcome.ending == :reached_bottle and outcome.ticks <= 601)
+  }
+
   has_arrived = outcome.ending == :reached_bottle
   outcome.is_unaided() and match self {
     :first_steps => outcome.distance >= 100

@@ -33,12 +33,30 @@ pub data Outcome is Json {
 
 pub fn Outcome.is_unaided(self) -> Bool { @sling_percent == 0 }
 
-// How long it took, in hundredths of a second.
-pub fn Outcome.hundredths(self) -> Int { @ticks * 100 / ticks_a_second }
+// How long it took, in whole hundredths of a second. Times are judged as they're shown, in these.
+pub fn Outcome.hundredths(self) -> Int {
+  claim result * ticks_a_second <= @ticks * 100 < (result + 1) * ticks_a_second
 
-// Farther is better. Of two walks that reach the bottle, the sooner is better.
+  @ticks * 100 / ticks_a_second
+}
+
+// Farther is better. Of two walks that reach the bottle, the one with fewer hundredths is better.
 pub fn Outcome.score(self) -> Int {
   @distance + (if @ending == :reached_bottle { 100 * longest_seconds - @hundredths() } else { 0 })
+}
+
+pub proof fn scores_rank_walks(a: Outcome, b: Outcome) {
+  require if a.ending == :reached_bottle { a.distance == bottle_centimeters } else { true }
+  require if b.ending == :reached_bottle { b.distance == bottle_centimeters } else { true }
+
+  spec a_wins = a.score() > b.score()
+  claim if a.distance != b.distance { a_wins == (a.distance > b.distance) }
+  claim if a.ending == :reached_bottle and b.ending == :reached_bottle {
+    a_wins == (a.hundredths() < b.hundredths())
+  }
+
+  // Short of the bottle, neither the time nor a fall breaks a tie.
+  claim if a.distance == b.distance and a.ending != :reached_bottle { not a_wins }
 }
 
 // The body of a calf that has walked a tick for each of these loads, and had no other help.
@@ -154,6 +172,7 @@ pub fn Walk.outcome(self) -> Outcome {
   // It tells how the walk ended, how far it got and how long it took.
   claim if @ending() is some(ending) { result.ending == ending }
   claim result.distance == @distance()
+  claim if result.ending == :reached_bottle { result.distance == bottle_centimeters }
   claim if @loads.size <= longest_ticks { result.ticks == @loads.size }
 
   Outcome {

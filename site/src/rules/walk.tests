@@ -116,3 +116,9 @@ test "farther scores better, and then sooner" {
   soon = Outcome { ..late, ticks: 959 }
   expect [fall, plod, late, soon].map(outcome => outcome.score()) == [400, 999, 1000, 1001]
 }
+
+test "two arrivals in the same hundredth of a second are a tie" {
+  arrival = Outcome { ending: :reached_bottle, distance: 1000, ticks: 0, sling_percent: 0 }
+  ticks: List<Ticks> = [599, 600, 601, 602]
+  expect ticks.map(count => Outcome { ..arrival, ticks: count }.score()) == [1301, 1300, 1300, 1299]
+}
