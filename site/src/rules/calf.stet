@@ -57,7 +57,11 @@ pub fn Calf.next_variation(self) -> Variation {
   Variation.random(edit rng, @boldness())
 }
 
-pub fn Calf.next_gait(self) -> Gait { @gait.varied(@next_variation()) }
+pub fn Calf.next_gait(self) -> Gait {
+  claim result.is_close_to(@gait)
+
+  @gait.varied(@next_variation())
+}
 
 // Tries the next variation. The old gait is scored afresh each time, since a score that it earned
 // with another support or on other ground says nothing about these.
@@ -109,10 +113,14 @@ pub fn Calf.walk_alone(edit self, ground: Ground) -> Outcome? {
   outcome
 }
 
+// A nap gives back energy and takes time, and changes nothing else.
+pub spec fn is_after_nap(before: Calf, after: Calf) -> Bool {
+  identical(after, Calf { ..before, energy: 100, seconds: after.seconds })
+    and after.seconds == before.seconds + (if before.can_nap() { nap_seconds } else { 0 })
+}
+
 pub fn Calf.nap(edit self) {
-  // A nap gives back energy and takes time, and changes nothing that it has learned.
-  claim identical(self, Calf { ..old self, energy: 100, seconds: @seconds })
-  claim @seconds == old @seconds + (if old @can_nap() { nap_seconds } else { 0 })
+  claim is_after_nap(old self, self)
 
   if not @can_nap() { return }
   @energy = 100

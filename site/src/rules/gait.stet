@@ -64,14 +64,20 @@ pub fn Gait.phase(self, leg: Leg, seconds: F64) -> F64 {
 
 spec fn is_near(a: Int, b: Int) -> Bool { a - b <= 10 and b - a <= 10 }
 
+// Beats go round, so 99 is next to 0.
+pub spec fn Gait.is_close_to(self, other: Gait) -> Bool {
+  is_near(@tempo, other.tempo)
+    and is_near(@contact, other.contact)
+    and is_near(@fore_stiffness, other.fore_stiffness)
+    and is_near(@hind_stiffness, other.hind_stiffness)
+    and every leg in 0..4 {
+      any lap in -1..=1 { is_near(@beats[leg] + 100 * lap, other.beats[leg]) }
+    }
+}
+
 pub fn Gait.varied(self, by: Variation) -> Gait {
-  // Every variation is small. Beats go round, so 99 is next to 0.
-  claim is_near(result.tempo, @tempo) and is_near(result.contact, @contact)
-  claim is_near(result.fore_stiffness, @fore_stiffness)
-  claim is_near(result.hind_stiffness, @hind_stiffness)
-  claim every leg in 0..4 {
-    any lap in -1..=1 { is_near(result.beats[leg] + 100 * lap, @beats[leg]) }
-  }
+  // Every variation is small.
+  claim result.is_close_to(self)
 
   Gait {
     tempo: nudged(@tempo, by.tempo),

@@ -1,6 +1,6 @@
 // The hour is a calf, and a diary of the walks that mattered. It's all that the page saves.
 import json { Json }
-import ./calf { Calf, Verdict }
+import ./calf { Calf, Verdict, is_after_nap }
 import ./gait { Gait }
 import ./ground { Ground }
 import ./milestone { Milestone }
@@ -30,12 +30,29 @@ spec fn only_adds_true_entries(before: [Entry], after: [Entry]) -> Bool {
   after.starts_with(before) and every i in before.size..after.size { is_true(after[i]) }
 }
 
+// Whether nothing was lost between two moments. It's the same calf, and its diary has only grown.
+// If its gait is new, the diary ends with the walk in which that beat the old one.
+pub spec fn keeps_learning(before: Hour, after: Hour) -> Bool {
+  after.calf.seed == before.calf.seed
+    and only_adds_true_entries(before.diary, after.diary)
+    and (after.calf.gait == before.calf.gait or ends_with_win(before, after))
+}
+
+spec fn ends_with_win(before: Hour, after: Hour) -> Bool {
+  win = after.diary.last() else return false
+  after.diary.size > before.diary.size
+    and win.kind == :kept
+    and win.gait == after.calf.gait
+    and win.outcome.score() > outcome_of(before.calf.gait, win.conditions).score()
+}
+
 pub type Hour {
   pub readonly calf: Calf,
   pub readonly diary: List<Entry> = [],
   // The time at which each nap began.
   pub readonly naps: List<Size> = [],
 }
+  claim every method { keeps_learning(old self, self) }
 
 pub Hour is Json
 
@@ -61,9 +78,34 @@ pub fn Hour.napped_before(self, index: Size) -> Bool {
 }
 
 pub fn Hour.practice(edit self, conditions: Conditions) -> Verdict? {
-  claim only_adds_true_entries(old @diary, @diary)
-  claim @calf.gait == old @calf.gait
-    or outcome_of(@calf.gait, conditions).score() > outcome_of(old @calf.gait, conditions).score()
+  spec new_gait = old @calf.next_gait()
+  spec tried = outcome_of(new_gait, conditions)
+  spec usual = outcome_of(old @calf.gait, conditions)
+  spec is_better = tried.score() > usual.score()
+
+  // It keeps the new gait if that scores better under the same support and ground, and only then.
+  claim if old @calf.is_worn_out() {
+    result is none and identical(self, old self)
+  } else {
+    result == Verdict { tried, usual, is_kept: is_better }
+      and @calf.gait == (if is_better { new_gait } else { old @calf.gait })
+      and @calf.tries == old @calf.tries + 1
+  }
+
+  // A gait that's kept always leaves a trail, and one that's dropped does if it did something new.
+  claim if result is not none {
+    kind: Kind = if is_better { :kept } else { :dropped }
+    trail = Entry { seconds: @calf.seconds, kind, gait: new_gait, conditions, outcome: tried }
+    is_first = any goal: Milestone { trail.meets(goal) and not (old self).has_met(goal) }
+    if is_better or is_first { @diary == old @diary + [trail] } else { @diary == old @diary }
+  }
+
+  // No milestone is overlooked, made up or lost.
+  claim if result is not none {
+    every goal: Milestone {
+      @has_met(goal) == ((old self).has_met(goal) or goal.is_met(tried, conditions.ground))
+    }
+  }
 
   gait = @calf.next_gait()
   verdict = try @calf.practice(conditions)
@@ -77,8 +119,24 @@ pub fn Hour.practice(edit self, conditions: Conditions) -> Verdict? {
 }
 
 pub fn Hour.walk_alone(edit self, ground: Ground) -> Outcome? {
-  claim only_adds_true_entries(old @diary, @diary)
+  spec no_sling = Conditions { support: 0, ground }
+  spec walked = outcome_of(old @calf.gait, no_sling)
   claim @calf.gait == old @calf.gait
+
+  // It always leaves a trail, which is of the gait that it has, with no sling and on that ground.
+  claim if old @calf.is_worn_out() {
+    result is none and identical(self, old self)
+  } else {
+    trail = Entry {
+      seconds: @calf.seconds,
+      kind: :alone,
+      gait: @calf.gait,
+      conditions: no_sling,
+      outcome: walked,
+    }
+
+    result == walked and @diary == old @diary + [trail]
+  }
 
   outcome = try @calf.walk_alone(ground)
   conditions = Conditions { support: 0, ground }
@@ -88,7 +146,7 @@ pub fn Hour.walk_alone(edit self, ground: Ground) -> Outcome? {
 
 pub fn Hour.nap(edit self) {
   // Neither the gait nor any milestone is lost.
-  claim @calf.gait == old @calf.gait and identical(@diary, old @diary)
+  claim is_after_nap(old @calf, @calf) and identical(@diary, old @diary)
 
   if not @calf.can_nap() { return }
   @naps.push(@calf.seconds)

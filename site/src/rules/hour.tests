@@ -54,6 +54,33 @@ test "a milestone counts even if the variation that reached it is dropped" {
   expect hour.first_to_meet(:first_steps)?.kind == Kind.dropped
 }
 
+type Turn = practice(Conditions) | let_go(Ground) | nap | reload
+type Turns = List<Turn> where it.size <= 12
+
+test "in any order of turns, the diary has each gait that the calf took up, and no other" (
+  seed: u32,
+  turns: Turns,
+) {
+  var hour = Hour(seed), learned = List<Gait>()
+  for turn in turns {
+    before = hour.calf.gait
+    match turn {
+      :practice(conditions) => _ = hour.practice(conditions)
+      :let_go(ground) => _ = hour.walk_alone(ground)
+      :nap => hour.nap()
+      :reload => hour = json.try_decode<Hour>(json.encode(hour)) else panic("it can't be read")
+    }
+
+    if hour.calf.gait != before {
+      expect turn is :practice(conditions)
+        and outcome_of(hour.calf.gait, conditions).score() > outcome_of(before, conditions).score()
+      learned.push(hour.calf.gait)
+    }
+
+    expect hour.diary.filter(entry => entry.kind == :kept).map(entry => entry.gait) == learned
+  }
+}
+
 test "a rested calf won't nap" {
   var hour = Hour(2)
   hour.nap()
