@@ -4,6 +4,7 @@ import widgets/shortcuts
 import widgets/toasts
 import widgets/tooltips
 import ./rules/advice { advise }
+import ./rules/hour { Hour }
 import ./session
 import ./views/controls { Controls }
 import ./views/footfalls { Footfalls }
@@ -16,6 +17,22 @@ import ./views/strip { Strip }
 
 // A calf is never replaced without asking.
 claim before session.start_again() { dialog.confirm returned true }
+
+// Nothing else writes to the browser's storage but a try, a walk alone or a nap.
+claim never uses Storage.set except [
+  session.start_again,
+  session.save_practice,
+  session.save_walk_alone,
+  session.save_nap,
+]
+
+// A slot writes by this call, and never does so in place of the deed that was asked for.
+claim before Storage.set_if_unchanged(_, _, _, _) {
+  dialog.confirm returned true
+    or Hour.practice returned _
+    or Hour.walk_alone returned _
+    or Hour.nap returned _
+}
 
 live advice = advise(session.hour, session.conditions)
 

@@ -47,6 +47,14 @@ fn last_conditions(from: Hour) -> Conditions {
   practiced?.conditions else Conditions { support: 60, ground: :grass }
 }
 
+// Apart from `start_again`, only these three may write the saved hour, as app.stet claims. Each
+// only calls one of the hour's methods, which can't lose what was learned. Add nothing else here.
+fn save_practice(held: Conditions) -> Verdict? { @saved.change(it => it.practice(held)) }
+
+fn save_walk_alone(ground: Ground) -> Outcome? { @saved.change(it => it.walk_alone(ground)) }
+
+fn save_nap() { @saved.change(it => it.nap()) }
+
 pub fn start_again() {
   @saved.set(random_hour())
   take_up_hour()
@@ -100,7 +108,7 @@ pub fn replay(index: Size) {
 pub fn nap() {
   if not @calf.can_nap() { return }
   started = @calf.seconds
-  @saved.change(it => it.nap())
+  save_nap()
   watch_clock(started)
   @scene = Scene.nap(@calf.gait, @conditions.ground)
 }
@@ -138,12 +146,8 @@ fn finish_walk() {
 fn count_walk() {
   shown = @scene.conditions
   match @act {
-    :practice => if @saved.change(it => it.practice(shown)) is some(verdict) {
-      @news = :tried(@calf.tries, verdict)
-    }
-    :alone => if @saved.change(it => it.walk_alone(shown.ground)) is some(outcome) {
-      @news = :alone(outcome)
-    }
+    :practice => if save_practice(shown) is some(verdict) { @news = :tried(@calf.tries, verdict) }
+    :alone => if save_walk_alone(shown.ground) is some(outcome) { @news = :alone(outcome) }
     else => {}
   }
 }

@@ -41,6 +41,76 @@ test "a nap moves the clock on by three minutes, and the calf walks as well as b
   expect saved(tab)?.calf.gait == hour.calf.gait and hour.calf.gait != Hour(2).calf.gait
 }
 
+// Passes the time in walks alone and naps, and ends with a calf that could do with another nap.
+fn aged(take hour: Hour, seconds: Int) -> Hour {
+  while hour.calf.seconds < seconds {
+    hour.nap()
+    _ = hour.walk_alone(:grass)
+  }
+
+  hour
+}
+
+test "at any age, a nap, a try and a walk alone each save just what the rules give" {
+  set_time_limit(120s)
+  var hour = aged(well_taught(), each(0, 3700, 11000))
+  tab = open_with(hour)
+  tab.click("Nap")
+  hour.nap()
+  expect saved(tab) == hour
+
+  tab.click("10×")
+  tab.click("Practice")
+  while not news(tab).starts_with("Try ") { wait(250ms) }
+
+  _ = hour.practice(on_grass(36))
+  expect saved(tab) == hour
+
+  tab.click("Stones")
+  tab.click("Let go")
+  while not news(tab).starts_with("On its own") { wait(250ms) }
+
+  _ = hour.walk_alone(:stones)
+  tab.reload()
+  expect saved(tab) == hour and text(tab, "#clock") == words.age(hour.calf.seconds)
+}
+
+test "a nap keeps what was learned while nothing could be saved, and saves it once that's possible" {
+  set_time_limit(120s)
+  var hour = Hour(2)
+  tab = open_with(hour)
+  tab.set_storage_full(true)
+  tab.click("10×")
+  tab.click("Practice")
+  while not news(tab).starts_with("Try 4 ") { wait(250ms) }
+
+  tab.click("Pause")
+  for _ in 0..4 { _ = hour.practice(on_grass(60)) }
+
+  expect saved(tab) == Hour(2) and hour.calf.gait != Hour(2).calf.gait
+  tab.set_storage_full(false)
+  tab.click("Nap")
+  hour.nap()
+  expect saved(tab) == hour
+}
+
+test "a nap in one tab keeps what the calf learned in another" {
+  set_time_limit(120s)
+  var hour = Hour(2)
+  (first, second) = (open_with(hour), open_slowly())
+  first.click("10×")
+  first.click("Practice")
+  while not news(first).starts_with("Try 4 ") { wait(250ms) }
+
+  second.click("Nap")
+  wait(2s)
+  for _ in 0..4 { _ = hour.practice(on_grass(60)) }
+
+  hour.nap()
+  expect saved(first) == hour and hour.calf.gait != Hour(2).calf.gait
+  expect text(first, "#clock") == "4:00 of 60:00" and text(second, "#clock") == "4:00 of 60:00"
+}
+
 test "catching the calf with the sling spoils its walk alone" {
   hour = well_taught()
   tab = open_with(hour)
