@@ -6,6 +6,7 @@ import widgets/tooltips
 import ./rules/advice { advise }
 import ./rules/hour { Hour }
 import ./session
+import ./stage/scene { Scene }
 import ./views/controls { Controls }
 import ./views/footfalls { Footfalls }
 import ./views/help
@@ -32,6 +33,19 @@ claim before Storage.set_if_unchanged(_, _, _, _) {
     or Hour.practice returned _
     or Hour.walk_alone returned _
     or Hour.nap returned _
+}
+
+// A walk counts only once it has been played out fairly, and under the conditions that it had.
+claim before Hour.practice(_, held) {
+  any Scene.advance(scene) returned some(:fair_walk_ended) {
+    scene.act == :practice and scene.conditions == held
+  }
+}
+
+claim before Hour.walk_alone(_, ground) {
+  any Scene.advance(scene) returned some(:fair_walk_ended) {
+    scene.act == :alone and scene.conditions.support == 0 and scene.conditions.ground == ground
+  }
 }
 
 live advice = advise(session.hour, session.conditions)

@@ -3,7 +3,7 @@ import ../rules/body { Body, Effort, ticks_a_second }
 import ../rules/gait { Gait }
 import ../rules/ground { Ground }
 import ../rules/sling { Load, Support }
-import ../rules/walk { Ending, Walk }
+import ../rules/walk { Conditions, Ending, Walk }
 
 pub type Actor {
   pub readonly gait: Gait,
@@ -16,6 +16,8 @@ pub type Actor {
   // How long it has been waiting, or how long ago its walk ended.
   pub readonly still_ticks: Int = 0,
 }
+  // For as long as it's walking, the body that's drawn is that of its walk.
+  claim if @walk is some(walk) and walk.ending() is none { identical(@body, walk.body) }
 
 pub fn Actor.waiting(gait: Gait, ground: Ground) -> Actor { Actor { gait, ground, body: Body() } }
 
@@ -29,6 +31,11 @@ pub fn Actor.asleep(gait: Gait, ground: Ground) -> Actor {
 
 pub fn Actor.is_walking(self) -> Bool { @walk is some(walk) and walk.ending() is none }
 
+// Whether it has a walk of its own gait, which has had these conditions all along.
+pub spec fn Actor.follows(self, conditions: Conditions) -> Bool {
+  @ground == conditions.ground and @walk is some(walk) and walk.follows(@gait, conditions)
+}
+
 pub fn Actor.ending(self) -> Ending? {
   if @walk is some(walk) { walk.ending() } else { none }
 }
@@ -41,6 +48,11 @@ pub fn Actor.sling_percent(self) -> Int {
 }
 
 pub fn Actor.advance(edit self, support: Support) {
+  claim @gait == old @gait and @ground == old @ground
+  claim if not old @is_walking() { identical(@walk, old @walk) }
+  spec held = Conditions { support, ground: old @ground }
+  claim if old @follows(held) { @follows(held) }
+
   if edit @walk is some(walk) and walk.ending() is none {
     walk.advance(support)
     @body = walk.body
@@ -53,6 +65,8 @@ pub fn Actor.advance(edit self, support: Support) {
 
 // This is only for show, so it can cheat a little to bring the calf to a neat stop.
 fn Actor.settle(edit self, effort: Effort, support: Support) {
+  proved require not @is_walking()
+
   @load = sling.load(support, @body.position.y, @body.velocity.y)
   @body.advance(@gait, effort, @ground, @load)
   if effort == :standing {

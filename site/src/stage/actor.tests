@@ -1,4 +1,4 @@
-import ../rules/walk { Conditions, finished, floppy, trot }
+import ../rules/walk { finished, floppy, trot }
 
 fn after_ten_seconds(take actor: Actor, support: Support) -> Actor {
   for _ in 0..10 * ticks_a_second { actor.advance(support) }

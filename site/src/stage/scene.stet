@@ -5,7 +5,7 @@ import ../rules/calf { Calf }
 import ../rules/gait { Gait }
 import ../rules/ground { Ground }
 import ../rules/sling { Support }
-import ../rules/walk { Conditions }
+import ../rules/walk { Conditions, outcome_of }
 import ./actor { Actor }
 
 // How long a scene lingers after its walk has ended, or after the sling last moved.
@@ -31,6 +31,9 @@ pub type Scene {
   disturbed_at: Int? = none,
 }
   claim if @actor.is_walking() and @disturbed_at is none { @support == @conditions.support }
+  claim if @actor.walk is not none and @disturbed_at is none { @actor.follows(@conditions) }
+  claim if @act == :alone { @conditions.support == 0 }
+  claim if @act == :nap { @actor.walk is none }
 
 pub fn Scene.waiting(gait: Gait, conditions: Conditions) -> Scene {
   actor = Actor.waiting(gait, conditions.ground)
@@ -38,11 +41,18 @@ pub fn Scene.waiting(gait: Gait, conditions: Conditions) -> Scene {
 }
 
 pub fn Scene.walking(act: Act, gait: Gait, conditions: Conditions) -> Scene {
+  proved require act != :nap and (act != :alone or conditions.support == 0)
+
   actor = Actor.walking(gait, conditions.ground)
   Scene { act, conditions, support: conditions.support, actor }
 }
 
 pub fn Scene.practice(calf: Calf, conditions: Conditions) -> Scene {
+  // It starts the two walks that the calf will compare, under the same conditions.
+  claim result.act == :practice and result.conditions == conditions
+  claim result.actor.gait == calf.next_gait() and result.actor.follows(conditions)
+  claim result.rival is some(usual) and usual.gait == calf.gait and usual.follows(conditions)
+
   rival = Actor.walking(calf.gait, conditions.ground)
   Scene { ..Scene.walking(:practice, calf.next_gait(), conditions), rival }
 }
@@ -74,6 +84,14 @@ pub fn Scene.move_bed(edit self, ground: Ground) {
 pub fn Scene.advance(edit self) -> Cue? {
   claim @is_disturbed() == old @is_disturbed() and @conditions == old @conditions
   claim if result == Cue.fair_walk_ended { not @is_disturbed() and @support == @conditions.support }
+  claim @act == old @act and @actor.gait == old @actor.gait
+
+  // A walk is reported just as it ends, unless the sling moved. It's the very one that's scored.
+  claim (result == Cue.fair_walk_ended)
+    == (old @actor.is_walking() and not @actor.is_walking() and not @is_disturbed())
+  claim if result == Cue.fair_walk_ended {
+    @actor.walk is some(walk) and walk.outcome() == outcome_of(@actor.gait, @conditions)
+  }
 
   was_walking = @actor.is_walking()
   @ticks += 1

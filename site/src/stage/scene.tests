@@ -1,5 +1,5 @@
 import ../rules/calf { on_grass }
-import ../rules/walk { outcome_of, trot }
+import ../rules/walk { trot }
 
 // The cues that a scene gives, up to its end or for 20 seconds.
 fn play(edit scene: Scene) -> List<Cue> {
