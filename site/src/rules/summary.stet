@@ -12,6 +12,12 @@ pub table Summary | title: Str                       | moral: Str {
 }
 
 pub fn summarize(hour: Hour) -> Summary {
+  // It says that the calf can run, or walk to its bottle, just when the diary shows that unaided.
+  claim (result == :runner) == (any entry in hour.diary { entry.meets(:run) })
+  claim (result is :runner | :walker) == any entry in hour.diary {
+    entry.outcome.is_unaided() and entry.outcome.ending == :reached_bottle
+  }
+
   if hour.has_met(:run) { return :runner }
   if hour.has_met(:bottle) { return :walker }
 
@@ -23,8 +29,28 @@ pub fn summarize(hour: Hour) -> Summary {
 
 // The position in the diary of its best unaided walk, if any got it past the start.
 pub fn best_alone(hour: Hour) -> Size? {
+  claim if result is some(i) {
+    i < hour.diary.size and hour.diary[i].outcome.is_unaided() and hour.diary[i].outcome.score() > 0
+  }
+
+  claim every entry in hour.diary {
+    if entry.outcome.is_unaided() and entry.outcome.score() > 0 {
+      result is some(i) and hour.diary[i].outcome.score() >= entry.outcome.score()
+    }
+  }
+
   var best: Size? = none, best_score = 0
   for i, entry in hour.diary {
+    invariant if best is some(at) {
+      at < i and hour.diary[at].outcome.score() == best_score
+    } else {
+      best_score == 0
+    }
+
+    invariant every seen in hour.diary[..i] {
+      if seen.outcome.is_unaided() { seen.outcome.score() <= best_score }
+    }
+
     if entry.outcome.is_unaided() and entry.outcome.score() > best_score {
       best = i
       best_score = entry.outcome.score()
