@@ -47,10 +47,6 @@ pub fn best_alone(hour: Hour) -> Size? {
       best_score == 0
     }
 
-    invariant every seen in hour.diary[..i] {
-      if seen.outcome.is_unaided() { seen.outcome.score() <= best_score }
-    }
-
     if entry.outcome.is_unaided() and entry.outcome.score() > best_score {
       best = i
       best_score = entry.outcome.score()

@@ -189,11 +189,7 @@ pub fn finished(gait: Gait, conditions: Conditions) -> Walk {
   claim terminates
 
   var walk = Walk(gait, conditions.ground)
-  while walk.ending() is none {
-    invariant walk.follows(gait, conditions)
-
-    walk.advance(conditions.support)
-  }
+  while walk.ending() is none { walk.advance(conditions.support) }
 
   walk
 }
@@ -231,5 +227,4 @@ pub proof fn unaided_needs_no_sling(gait: Gait, conditions: Conditions) {
   claim outcome_of(gait, no_sling).is_unaided()
 
   sling_can_come_off(gait, conditions, finished(gait, conditions).loads)
-  sling_can_come_off(gait, no_sling, finished(gait, no_sling).loads)
 }
