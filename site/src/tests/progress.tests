@@ -1,7 +1,10 @@
 import test_tabs { css, wait }
+import ../rules/calf { on_grass }
 import ../rules/hour { Hour, well_taught }
+import ../rules/sling { Support }
+import ../rules/walk { outcome_of }
 import ../words
-import ./helpers { open_with, text }
+import ./helpers { news, open_with, text }
 
 with test_tabs
 
@@ -22,6 +25,25 @@ test "a walk alone earns its milestones once, and they outlast a nap and a reloa
   tab.reload()
   time = words.clock(hour.calf.seconds + 15)
   expect text(tab, ".when") == "{time}|{time}|{time}|Not yet|Not yet|Not yet"
+}
+
+test "a try in a slack sling earns milestones, but a point higher, where it touches, earns none" {
+  set_time_limit(120s)
+  hour = well_taught()
+  var slack: Support = 0
+  while outcome_of(hour.calf.next_gait(), on_grass(slack + 1)).is_unaided() { slack += 1 }
+
+  expect slack > 0
+  (support, help, earned) = each((slack, "unaided", 3), (slack + 1, "with 1% on the sling", 0))
+  tab = open_with(hour)
+  tab.type("Sling height", "{support}")
+  tab.click("10×")
+  tab.click("Practice")
+  while not news(tab).starts_with("Try ") { wait(250ms) }
+
+  expect news(tab).contains(" s, {help}. The old gait ")
+  expect tab.count(css(".milestones .met")) == earned
+  expect tab.count(css(".toast")) == min(earned, 1)
 }
 
 test "the chart shows the gait that's kept, and not the one that's being tried" {

@@ -1,6 +1,7 @@
 import test_tabs { css, wait }
 import ./helpers { doing, news, open_slowly, open_with, saved, text }
 import ../rules/calf { on_grass }
+import ../rules/ground { Ground }
 import ../rules/hour { Hour, well_taught }
 import ../rules/walk { Conditions }
 import ../words
@@ -26,6 +27,22 @@ test "the page learns, says and saves just what the rules give, at any speed" {
 
   expect saved(tab) == hour and text(tab, "#clock") == "1:15 of 60:00"
   expect 0 < hour.diary.size < 5
+}
+
+test "a try is judged on the ground and in the sling that were chosen" {
+  set_time_limit(120s)
+  (ground, support) = each((Ground.stones, 100), (Ground.straw, 47))
+  var hour = Hour(2)
+  tab = open_with(hour)
+  tab.click(ground.label)
+  tab.type("Sling height", "{support}")
+  tab.click("10×")
+  tab.click("Practice")
+  while not news(tab).starts_with("Try ") { wait(250ms) }
+
+  verdict = hour.practice(Conditions { support, ground }) else panic("it's worn out")
+  expect news(tab).contains("{words.how_far(verdict.tried)}, {words.how_helped(verdict.tried)}.")
+  expect saved(tab) == hour
 }
 
 test "a nap moves the clock on by three minutes, and the calf walks as well as before" {

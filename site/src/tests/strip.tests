@@ -1,6 +1,6 @@
 import test_tabs { BrowserTab, css, wait }
 import ../rules/calf { on_grass }
-import ../rules/hour { Hour, well_taught }
+import ../rules/hour { Hour, train_hour, well_taught }
 import ../words
 import ./helpers { doing, open_slowly, open_with, saved, text }
 
@@ -49,6 +49,21 @@ test "a trail is as long as its walk, and has the sling's color only if the slin
   expect tab.count(css(".trail")) == hour.diary.size and tab.count(css(".unaided")) == 1
 }
 
+test "a trail isn't marked as unaided if the sling so much as touched the calf" {
+  set_time_limit(120s)
+  var hour = well_taught()
+  while hour.calf.tries < 150 and hour.diary.last()?.outcome.sling_percent != 1 {
+    train_hour(edit hour, 22, 1)
+  }
+
+  touched = hour.diary.last() else panic("it has no trails")
+  expect touched.outcome.sling_percent == 1
+  tab = open_with(hour)
+  expect tab.count(css("li:last-child > .trail")) == 1
+  expect tab.count(css("li:last-child > .unaided")) == 0
+  expect words.story(touched).ends_with("with 1% on the sling.")
+}
+
 test "a replay shows its own ground, changes nothing, and leaves the keeper's choices alone" {
   var hour = Hour(2)
   _ = hour.walk_alone(:mud)
@@ -64,6 +79,17 @@ test "a replay shows its own ground, changes nothing, and leaves the keeper's ch
   wait(4s)
   expect doing(tab).contains("is waiting") and saved(tab) == hour
   expect tab.attribute("Grass", "aria-pressed") == "true" and tab.value("Sling height") == "60"
+}
+
+test "a replay owns up if the sling is moved, and still changes nothing" {
+  var hour = Hour(2)
+  _ = hour.walk_alone(:mud)
+  tab = open_with(hour)
+  tab.click(css(".trail"))
+  tab.type("Sling height", "90")
+  expect doing(tab) == "The sling moved, so this is no longer how it went."
+  wait(3s)
+  expect doing(tab).contains("is waiting") and saved(tab) == hour
 }
 
 test "choosing a trail on a phone brings the calf back into view" {
