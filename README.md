@@ -24,22 +24,50 @@ The goal is a run of its own: 10 m to the bottle, unaided, in 5 seconds. "How it
 
 ## The rules, and how they're checked
 
-These are proved, for every gait, support and ground.
+The proofs cover every gait, support and ground. Those about the whole page rest on Stet's experimental model of a page.
 
-- **A new gait is kept just when it scores better than the old one, under the same support and ground.** Both are walked afresh for each try, and a tie keeps the old one. So a try never leaves the calf stopping farther from the bottle under those conditions.
-- **A nap never erases learning.** It changes the calf's energy and its clock, and nothing else about it. The diary of hoofprints and milestones stays as it was.
-- **A walk is unaided just when the sling bore no weight at any tick,** and only an unaided walk can earn a milestone. Each tick's load is put on record, and a sling that's off bears nothing. Working out the load, and what it does to the body, are only tested.
-- Applying a variation changes each trait by no more than 10 points in 100.
-- A walk that's added to the diary has the outcome that its gait really gets under its conditions.
-- A scene reports a walk as fair only if the sling stayed where it began.
-- "New calf" replaces the calf only after you've said yes. That proof rests on Stet's experimental model of a page.
+### A new gait is kept just when it scores better, under the same support and ground
 
-These are only tested.
+Proved, of `Hour.practice`, which is what the page calls:
 
-- The physics, and the lesson that comes out of it. Ten calves that practice in a high sling all fall without it, and ten that get no help learn nothing. Of twenty whose keeper follows the page's advice, at least 14 run within the hour, so a run isn't certain.
-- That the walk on the screen is the one that's scored, and that the page counts only fair walks.
-- What each milestone needs besides being unaided, and the advice, the energy and the report.
-- The controls, the saving, and the figures and trails that the page shows. Tests read back a few pixels of the drawing, and the rest of it has only been looked at.
+- Unless the calf is worn out, a try walks both gaits afresh, and keeps the new one if it scores better. A tie keeps the old one. Nothing else that an hour does changes the gait.
+- Each of those walks is on the ground that was asked for, with the sling at the height that was asked for at every tick, and stops at its first ending.
+- Farther scores better. Of two arrivals, the one that took fewer whole hundredths of a second scores better.
+- So under those conditions, a try never leaves the calf stopping farther from the bottle. If it got there before, it still does, and no later.
+- The new gait differs from the old by no more than 10 points in 100 in each trait.
+- A gait that's kept always leaves a trail in the diary, and one that's dropped does just when it reached a new milestone. Each walk that's added has the outcome that its gait really gets.
+- The page counts a try or a walk alone only after a scene of that kind has been played to its end with the sling held still, and counts it under that scene's conditions. The scene's walk has the outcome that the rules give for its gait.
+
+Only tested: that the page starts a scene with the current calf and the sling and ground that you chose, that it counts each fair walk just once, and that the pale calf walks as the old gait was scored.
+
+### A nap never erases learning
+
+Proved:
+
+- A nap changes the calf's energy and its clock, and nothing else about it. The diary, and so the milestones, stay as they were.
+- No method of an hour swaps the calf, takes anything out of the diary, or changes the gait without adding the walk in which the new one won.
+- Only four functions can write to the browser's storage, which the compiler checks. One is "New calf", which runs only after you've said yes. The others write only after the hour has been given a try, a walk alone or a nap.
+
+Only tested: that those three, which are a line each, save the hour just as the rules left it. That's tried before and long after 60:00, and a nap also after storage was full and from a second tab. Two tabs that save within a few milliseconds of each other can lose one of the changes, since a browser has no lock on its storage.
+
+### A walk is unaided just when the sling bore no weight
+
+Proved:
+
+- A walk is unaided just when its record shows no load at any tick.
+- No help is off the record. The body is just what those loads make of it, and a load of 0 neither lifts nor steadies it. A sling that's off or slack bears nothing.
+- So an unaided walk has the very outcome that it would have with no sling, and a walk with no sling is always unaided.
+- Only an unaided walk can earn a milestone, or be the report's best walk alone. The report says that the calf can run, or can walk to its bottle, just when the diary has an unaided walk that shows it.
+- An unaided arrival is a run just when it took 601 ticks or fewer, which is 5.00 s as the page shows it.
+
+Only tested: how much a taut sling bears, what that does to the body, and the words and marks by which the page shows that a walk was unaided.
+
+### The rest is only tested
+
+- The physics, including when the calf has fallen and how far it has gone, which the proofs take as given.
+- The lesson that comes out of it. Ten calves that practice in a high sling all fall without it, and ten that get no help learn nothing. Of twenty whose keeper follows the page's advice, at least 14 run within the hour, so a run isn't certain.
+- What the other milestones need besides being unaided, and the advice, the energy and the rest of the report.
+- The controls, reading a save back, and the figures and trails that the page shows. Tests read back a few pixels of the drawing, and the rest of it has only been looked at.
 
 ## What the brief left open
 
@@ -48,7 +76,7 @@ These are only tested.
 - A walk doesn't count if you interrupt it, as by moving the sling, changing the ground or pausing. It costs no time or energy.
 - A walk in a slack sling is unaided, but one touch of the sling spoils it.
 - A walk takes 15 seconds of the hour, and a nap 3 minutes. The clock stands still otherwise. A report comes at 60 minutes, and at the last milestone, and you can go on after it.
-- The hour is saved in the browser, and its tabs share one calf. After a reload, the sling and the ground are those of the last try that left a trail. A save that's edited by hand is checked for its ranges, but not for its truth.
+- The hour is saved in the browser, and its tabs share one calf. After a reload, the sling and the ground are those of the last try that left a trail. A save that's edited by hand is checked for the ranges of its gaits, supports, distances, ticks and energy, but not for its truth.
 
 ## The code
 
@@ -58,7 +86,7 @@ These are only tested.
 | stage/ | Scenes, which play a walk out a tick at a time |
 | art/ | The drawing on the canvas |
 | session.stet | The page's state, and all that a person can do to it |
-| views/, app.stet, words.stet | The markup and the wording |
+| views/, app.stet, words.stet | The markup and the wording. app.stet also has the claims about the whole page |
 | tests/, app.tests | Tests that use the page in a browser |
 
 A replay walks its gait again, so a change to the physics would make saved diaries disagree with their replays.
