@@ -15,6 +15,15 @@ pub fn advised(seed: u32, seconds: Int) -> Hour {
   hour
 }
 
+// A calf that reached every milestone, and then practiced in a high sling until `seconds`.
+pub fn spoiled(seconds: Int) -> Hour {
+  var hour = advised(0, 1770)
+  _ = hour.walk_alone(:mud)
+  while hour.calf.seconds < seconds { train_hour(edit hour, 95, 1) }
+
+  hour
+}
+
 fn follow(advice: Advice, hour: Hour, edit conditions: Conditions) {
   match advice {
     :raise => conditions.support = min(100, conditions.support + 10)
@@ -66,4 +75,11 @@ test "the advice puts a nap before anything else" {
   for _ in 0..6 { _ = hour.walk_alone(:grass) }
 
   expect advise(hour, on_grass(60)) == :nap_now
+}
+
+test "a calf that has learned to lean isn't ready for the herd, whatever it did before" {
+  var hour = spoiled(3600)
+  hour.nap()
+  expect hour.has_met_all() and outcome_of(hour.calf.gait, on_grass(0)).ending == :fell
+  expect advise(hour, on_grass(95)) == :leaning
 }

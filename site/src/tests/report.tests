@@ -1,9 +1,9 @@
 import test_tabs { css, wait }
-import ../rules/advice { advised }
+import ../rules/advice { advised, spoiled }
 import ../rules/hour { Hour }
 import ../rules/milestone { Milestone }
 import ../words
-import ./helpers { doing, open_with, saved, text }
+import ./helpers { doing, news, open_with, saved, text }
 
 with test_tabs
 
@@ -71,6 +71,18 @@ test "the last milestone brings the report early" {
   tab.click("Let go")
   wait(11s)
   expect text(tab, ".report hgroup > *") == "29 minutes old|Pili can run"
+}
+
+test "a calf that ran, and then learned to lean, isn't said to run" {
+  set_time_limit(120s)
+  var hour = spoiled(3400)
+  while hour.calf.seconds < 3585 { _ = hour.walk_alone(:straw) }
+
+  tab = open_with(hour)
+  tab.click("Let go")
+  wait(9s)
+  expect news(tab).starts_with("On its own: fell") and tab.count(css(".report .met")) == 6
+  expect text(tab, "#report-title") == "Pili has lost the knack"
 }
 
 test "a drag that the report interrupts doesn't stay stuck to the pointer" {
