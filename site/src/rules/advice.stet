@@ -2,7 +2,7 @@
 // walks under the conditions that it has now.
 import ./calf { drowsy_energy }
 import ./hour { Hour }
-import ./walk { Conditions, outcome_of }
+import ./walk { Conditions, arrives_alone, outcome_of, unaided_needs_no_sling }
 
 pub table Advice | text: Str {
   begin          | "Press Practice. The calf will try small changes to its gait, and keep those that get it farther."
@@ -20,6 +20,9 @@ pub table Advice | text: Str {
 }
 
 pub fn advise(hour: Hour, conditions: Conditions) -> Advice {
+  // It never treats a calf as weaned if it can't get to the bottle without the sling.
+  claim if result is :own_legs | :other_ground | :done { arrives_alone(hour.calf.gait) }
+
   calf = hour.calf
   if calf.is_worn_out() { return :nap_now }
   if calf.energy < drowsy_energy { return :nap_soon }
@@ -37,5 +40,6 @@ pub fn advise(hour: Hour, conditions: Conditions) -> Advice {
   }
 
   if not usual.is_unaided() { return :take_off }
+  proof unaided_needs_no_sling(calf.gait, conditions)
   if hour.has_met(:run) { :other_ground } else { :own_legs }
 }

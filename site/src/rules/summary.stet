@@ -1,6 +1,6 @@
 // How the hour turned out.
 import ./hour { Hour }
-import ./walk { Conditions, outcome_of }
+import ./walk { Conditions, arrives_alone, arrives_alone_within, outcome_of }
 
 // A title follows the calf's name.
 pub table Summary | title: Str                       | moral: Str {
@@ -17,6 +17,10 @@ pub fn summarize(hour: Hour) -> Summary {
   claim (result is :runner | :walker) == any entry in hour.diary {
     entry.outcome.is_unaided() and entry.outcome.ending == :reached_bottle
   }
+
+  // What it says that the calf can do, the calf can do now, with no sling.
+  claim if result == :runner { arrives_alone_within(hour.calf.gait, 601) }
+  claim if result == :walker { arrives_alone(hour.calf.gait) }
 
   if hour.has_met(:run) { return :runner }
   if hour.has_met(:bottle) { return :walker }

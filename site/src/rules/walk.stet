@@ -216,6 +216,16 @@ pub fn outcome_of(gait: Gait, conditions: Conditions) -> Outcome {
   whole.outcome()
 }
 
+// Whether a gait gets to the bottle with no sling, on some ground.
+pub spec fn arrives_alone(gait: Gait) -> Bool { arrives_alone_within(gait, longest_ticks) }
+
+pub spec fn arrives_alone_within(gait: Gait, ticks: Int) -> Bool {
+  any ground: Ground {
+    outcome = outcome_of(gait, Conditions { support: 0, ground })
+    outcome.ending == :reached_bottle and outcome.ticks <= ticks
+  }
+}
+
 // Nobody is told that the calf did something by itself unless it would do just the same with no
 // sling at all. And a walk with no sling is always its own.
 pub proof fn unaided_needs_no_sling(gait: Gait, conditions: Conditions) {
