@@ -57,7 +57,8 @@ Proved:
 - A walk is unaided just when its record shows no load at any tick.
 - No help is off the record. The body is just what those loads make of it, and a load of 0 neither lifts nor steadies it. A sling that's off or slack bears nothing.
 - So an unaided walk has the very outcome that it would have with no sling, and a walk with no sling is always unaided.
-- Only an unaided walk can earn a milestone, or be the report's best walk alone. The report says that the calf can run, or can walk to its bottle, just when the diary has an unaided walk that shows it.
+- Only an unaided walk can earn a milestone, or be the report's best walk alone. The report credits the calf with a run, or a walk to its bottle, just when the diary has an unaided walk that shows it.
+- The report says that the calf can run, or can get to its bottle, only if the gait that it has now does so with no sling, on some ground. The advice calls it ready for the herd only if that gait gets to the bottle.
 - An unaided arrival is a run just when it took 601 ticks or fewer, which is 5.00 s as the page shows it.
 
 Only tested: how much a taut sling bears, what that does to the body, and the words and marks by which the page shows that a walk was unaided.
@@ -75,6 +76,7 @@ Only tested: how much a taut sling bears, what that does to the body, and the wo
 - Times are judged as the page shows them, in whole hundredths of a second, rounded down. A tick is 1/120 s, so arrivals after 600 and 601 ticks both take 5.00 s. They tie, and both earn "5 s or less".
 - A walk doesn't count if you interrupt it, as by moving the sling, changing the ground or pausing. It costs no time or energy.
 - A walk in a slack sling is unaided, but one touch of the sling spoils it.
+- A milestone stays earned, though later practice can cost the calf the skill. The report then says that it has slowed, or has lost the knack.
 - A walk takes 15 seconds of the hour, and a nap 3 minutes. The clock stands still otherwise. A report comes at 60 minutes, and at the last milestone, and you can go on after it.
 - The hour is saved in the browser, and its tabs share one calf. After a reload, the sling and the ground are those of the last try that left a trail. A save that's edited by hand is checked for the ranges of its gaits, supports, distances, ticks and energy, but not for its truth.
 

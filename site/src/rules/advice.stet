@@ -1,5 +1,5 @@
-// What an old hand would tell the keeper. It goes only by what the keeper could see: how the calf
-// walks under the conditions that it has now.
+// What an old hand would tell the keeper. It goes by what the keeper could see, which is mostly how
+// the calf walks under the conditions that it has now.
 import ./calf { drowsy_energy }
 import ./hour { Hour }
 import ./walk { Conditions, arrives_alone, outcome_of, unaided_needs_no_sling }
@@ -15,7 +15,7 @@ pub table Advice | text: Str {
   lower          | "It has the knack of this. Lower the sling by five or so, and let it practice again."
   take_off       | "The sling hardly touches it, but one touch is enough to count as help. Try it with the sling off."
   own_legs       | "It’s on its own legs now. More practice will make it quicker, and grass is the place to run."
-  other_ground   | "It can run! Now see whether it can reach the bottle alone over stones, and through mud."
+  other_ground   | "It has run! Now see whether it can reach the bottle alone over stones, and through mud."
   done           | "There’s nothing left for you to teach. It’s ready for the herd."
 }
 
@@ -27,7 +27,7 @@ pub fn advise(hour: Hour, conditions: Conditions) -> Advice {
   if calf.is_worn_out() { return :nap_now }
   if calf.energy < drowsy_energy { return :nap_soon }
   if calf.tries == 0 { return :begin }
-  if hour.has_met_all() { return :done }
+  if hour.has_met_all() and hour.could_meet(:bottle) { return :done }
 
   usual = outcome_of(calf.gait, conditions)
   if usual.ending == :fell and usual.distance < 100 { return :raise }

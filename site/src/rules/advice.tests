@@ -78,7 +78,10 @@ test "the advice puts a nap before anything else" {
 }
 
 test "a calf that has learned to lean isn't ready for the herd, whatever it did before" {
-  var hour = spoiled(3600)
+  var unspoiled = spoiled(0), hour = spoiled(3600)
+  unspoiled.nap()
+  expect advise(unspoiled, on_grass(95)) == :done
+
   hour.nap()
   expect hour.has_met_all() and outcome_of(hour.calf.gait, on_grass(0)).ending == :fell
   expect advise(hour, on_grass(95)) == :leaning

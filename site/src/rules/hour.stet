@@ -4,7 +4,9 @@ import ./calf { Calf, Verdict, is_after_nap }
 import ./gait { Gait }
 import ./ground { Ground }
 import ./milestone { Milestone }
-import ./walk { Conditions, Outcome, outcome_of }
+import ./walk {
+  Conditions, Outcome, arrives_alone, arrives_alone_within, outcome_of, unaided_needs_no_sling,
+}
 
 // A dropped variation gets into the diary only if it reached a new milestone.
 pub type Kind = kept | dropped | alone
@@ -69,6 +71,23 @@ pub fn Hour.first_to_meet(self, milestone: Milestone) -> Entry? {
 pub fn Hour.has_met(self, milestone: Milestone) -> Bool { @first_to_meet(milestone) is not none }
 
 pub fn Hour.has_met_all(self) -> Bool { Milestone.all.all(milestone => @has_met(milestone)) }
+
+// A milestone stays met, but the skill can go, as in a high sling. This is whether the gait that it
+// has now would meet it with no sling, on some ground.
+pub fn Hour.could_meet(self, milestone: Milestone) -> Bool {
+  claim if milestone == :bottle { result == arrives_alone(@calf.gait) }
+  claim if milestone == :run { result == arrives_alone_within(@calf.gait, 601) }
+
+  prove every ground: Ground {
+    outcome_of(@calf.gait, Conditions { support: 0, ground }).is_unaided()
+  } by {
+    unaided_needs_no_sling(@calf.gait, Conditions { support: 0, ground })
+  }
+
+  Ground.all.any(ground => {
+    milestone.is_met(outcome_of(@calf.gait, Conditions { support: 0, ground }), ground)
+  })
+}
 
 // Whether the calf slept between an entry and the one before it.
 pub fn Hour.napped_before(self, index: Size) -> Bool {

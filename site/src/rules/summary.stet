@@ -5,25 +5,37 @@ import ./walk { Conditions, arrives_alone, arrives_alone_within, outcome_of }
 // A title follows the calf's name.
 pub table Summary | title: Str                       | moral: Str {
   runner          | "can run"                        | "You helped just enough, and then you got out of the way."
+  slowed          | "has had a run of its own"       | "It still gets to the bottle without you, though the gait that it has now is too slow for a run."
   walker          | "can walk to its bottle"         | "A run isn’t far off. Calves that spend longer in a low sling grow firmer, quicker legs."
+  lapsed          | "has lost the knack"             | "It once got to the bottle by itself, but the gait that it has now can’t get there without you."
   leaner          | "has learned to lean"            | "It looks sure of itself in the sling, but that gait can’t reach the bottle without you."
   untested        | "has never shown what it can do" | "It has yet to reach the bottle with no help. Let go, and it may surprise you."
   beginner        | "is still finding its legs"      | "It needs a sling that’s high enough to keep it up, and plenty of practice there."
 }
 
 pub fn summarize(hour: Hour) -> Summary {
-  // It says that the calf can run, or walk to its bottle, just when the diary shows that unaided.
-  claim (result == :runner) == (any entry in hour.diary { entry.meets(:run) })
-  claim (result is :runner | :walker) == any entry in hour.diary {
+  // It credits a run, or a walk to the bottle, just when the diary shows that unaided.
+  spec has_run = any entry in hour.diary { entry.meets(:run) }
+  spec has_arrived = any entry in hour.diary {
     entry.outcome.is_unaided() and entry.outcome.ending == :reached_bottle
   }
 
+  claim (result is :runner | :slowed | :walker | :lapsed) == has_arrived
+  claim (result is :runner | :slowed) == (has_run and arrives_alone(hour.calf.gait))
+
   // What it says that the calf can do, the calf can do now, with no sling.
   claim if result == :runner { arrives_alone_within(hour.calf.gait, 601) }
-  claim if result == :walker { arrives_alone(hour.calf.gait) }
+  claim if result is :slowed | :walker { arrives_alone(hour.calf.gait) }
 
-  if hour.has_met(:run) { return :runner }
-  if hour.has_met(:bottle) { return :walker }
+  // Nor does it say that a skill has gone while the calf still has it.
+  claim if result == :slowed { not arrives_alone_within(hour.calf.gait, 601) }
+  claim if result == :lapsed { not arrives_alone(hour.calf.gait) }
+
+  if hour.has_met(:bottle) {
+    if not hour.could_meet(:bottle) { return :lapsed }
+    if not hour.has_met(:run) { return :walker }
+    return if hour.could_meet(:run) { :runner } else { :slowed }
+  }
 
   learned = hour.diary.last_where(entry => entry.kind == :kept) else return :beginner
   if learned.outcome.ending != :reached_bottle { return :beginner }

@@ -1,4 +1,4 @@
-import ./advice { advised }
+import ./advice { advised, spoiled }
 import ./hour { train_hour, well_taught }
 
 test "the summary goes by what the calf has done alone" {
@@ -22,4 +22,10 @@ test "the best walk alone is the quickest, and not the latest or one that had he
   _ = hour.walk_alone(:grass)
   _ = hour.walk_alone(:straw)
   expect best_alone(hour) == hour.diary.size - 2
+}
+
+test "a runner that slows down in mud, or comes to lean, is told so" {
+  muddy = advised(30, 3600)
+  expect muddy.has_met(:run) and summarize(muddy) == :slowed
+  expect summarize(spoiled(0)) == :runner and summarize(spoiled(3600)) == :lapsed
 }
