@@ -126,6 +126,13 @@ pub fn Hour.practice(edit self, conditions: Conditions) -> Verdict? {
     }
   }
 
+  // Nor is its best walk alone. The diary has one that's as good as any unaided try that got going.
+  claim if result is not none and tried.is_unaided() and tried.score() > 0 {
+    any entry in @diary {
+      entry.outcome.is_unaided() and entry.outcome.score() >= tried.score()
+    }
+  }
+
   gait = @calf.next_gait()
   verdict = try @calf.practice(conditions)
   kind: Kind = if verdict.is_kept { :kept } else { :dropped }
