@@ -18,7 +18,7 @@ It's a web page written in Stet, whose pages are experimental. It has been tried
 - **Let go** shows what it can do with no sling.
 - **Choose the ground,** which is straw, grass, mud or stones.
 - **Nap** when it's drowsy, since a tired calf's variations are timid.
-- **The strip of hoofprints** has a trail for each gait that it kept, each time you let go, and any other try that reached a milestone. Choose a trail to watch it again.
+- **The strip of hoofprints** has a trail for each gait that it kept, each time you let go, and any other try that reached a milestone or was its best yet unaided. Choose a trail to watch it again.
 
 The goal is a run of its own: 10 m to the bottle, unaided, in 5 seconds. "How it works" lists the keys.
 
@@ -35,7 +35,7 @@ Proved, of `Hour.practice`, which is what the page calls:
 - Farther scores better. Of two arrivals, the one that took fewer whole hundredths of a second scores better.
 - So under those conditions, a try never leaves the calf stopping farther from the bottle. If it got there before, it still does, and no later.
 - The new gait differs from the old by no more than 10 points in 100 in each trait.
-- A gait that's kept always leaves a trail in the diary, and one that's dropped does just when it reached a new milestone. Each walk that's added has the outcome that its gait really gets.
+- A gait that's kept always leaves a trail in the diary, and one that's dropped does just when it reached a new milestone, or was unaided, got past the start and beat every unaided walk in the diary. So no unaided try scores better than the report's best walk alone. Each walk that's added has the outcome that its gait really gets.
 - The page counts a try or a walk alone only after a scene of that kind has been played to its end with the sling held still, and counts it under that scene's conditions. The scene's walk has the outcome that the rules give for its gait.
 
 Only tested: that the page starts a scene with the current calf and the sling and ground that you chose, that it counts each fair walk just once, and that the pale calf walks as the old gait was scored.

@@ -8,7 +8,7 @@ import ./walk {
   Conditions, Outcome, arrives_alone, arrives_alone_within, outcome_of, unaided_needs_no_sling,
 }
 
-// A dropped variation gets into the diary only if it reached a new milestone.
+// A dropped variation gets into the diary only for a new milestone, or a new best walk alone.
 pub type Kind = kept | dropped | alone
 pub Kind is Json
 
@@ -89,6 +89,13 @@ pub fn Hour.could_meet(self, milestone: Milestone) -> Bool {
   })
 }
 
+// Whether a walk was unaided, got past the start, and beat every unaided one in the diary.
+fn Hour.is_new_best_alone(self, outcome: Outcome) -> Bool {
+  outcome.is_unaided()
+    and outcome.score() > 0
+    and @diary.all(past => not past.outcome.is_unaided() or past.outcome.score() < outcome.score())
+}
+
 // Whether the calf slept between an entry and the one before it.
 pub fn Hour.napped_before(self, index: Size) -> Bool {
   entry = @diary.get(index) else return false
@@ -116,7 +123,11 @@ pub fn Hour.practice(edit self, conditions: Conditions) -> Verdict? {
     kind: Kind = if is_better { :kept } else { :dropped }
     trail = Entry { seconds: @calf.seconds, kind, gait: new_gait, conditions, outcome: tried }
     is_first = any goal: Milestone { trail.meets(goal) and not (old self).has_met(goal) }
-    if is_better or is_first { @diary == old @diary + [trail] } else { @diary == old @diary }
+    is_record = tried.is_unaided() and tried.score() > 0 and every earlier in old @diary {
+      if earlier.outcome.is_unaided() { earlier.outcome.score() < tried.score() }
+    }
+
+    @diary == (if is_better or is_first or is_record { old @diary + [trail] } else { old @diary })
   }
 
   // No milestone is overlooked, made up or lost.
@@ -137,9 +148,8 @@ pub fn Hour.practice(edit self, conditions: Conditions) -> Verdict? {
   verdict = try @calf.practice(conditions)
   kind: Kind = if verdict.is_kept { :kept } else { :dropped }
   entry = Entry { seconds: @calf.seconds, kind, gait, conditions, outcome: verdict.tried }
-  if verdict.is_kept or Milestone.all.any(goal => entry.meets(goal) and not @has_met(goal)) {
-    @diary.push(entry)
-  }
+  is_new_milestone = Milestone.all.any(goal => entry.meets(goal) and not @has_met(goal))
+  if verdict.is_kept or is_new_milestone or @is_new_best_alone(verdict.tried) { @diary.push(entry) }
 
   verdict
 }

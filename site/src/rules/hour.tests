@@ -98,3 +98,16 @@ test "an hour reads back from JSON as it was" {
   hour = well_taught()
   expect json.try_decode<Hour>(json.encode(hour)) == hour
 }
+
+test "a dropped try leaves no trail if it falls at the start, or has done as well before" {
+  var newborn = Hour(2)
+  train_hour(edit newborn, 0, 5)
+  expect newborn.diary == []
+
+  var hour = well_taught()
+  _ = hour.walk_alone(:grass)
+  size = hour.diary.size
+  while hour.practice(on_grass(0))?.is_kept == true {}
+
+  expect hour.diary[size..].all(entry => entry.kind == :kept)
+}
