@@ -164,6 +164,20 @@ test "a new calf comes only once that's confirmed" {
   expect saved(tab)?.diary == [] and doing(tab).contains("is waiting")
 }
 
+test "saying goodbye to one calf doesn't erase the one that another tab has brought since" {
+  (first, second) = (open_with(Hour(2)), open_slowly())
+  first.click("New calf")
+  second.click("New calf")
+  second.click("Start again")
+  second.click("Let go")
+  wait(1s)
+  newcomer = saved(second) else panic("nothing is saved")
+  expect newcomer.diary.size == 1 and first.is_visible("Stay with Kito")
+
+  first.click("Start again")
+  expect saved(first) == newcomer
+}
+
 test "two tabs share one calf, and the one that hears of a try stops its own" {
   (first, second) = (open_with(Hour(2)), open_slowly())
   first.click("Practice")
