@@ -1,3 +1,4 @@
+import json
 import test_tabs { css, wait }
 import ./helpers { doing, news, open_slowly, open_with, saved, text }
 import ../rules/calf { on_grass }
@@ -176,6 +177,27 @@ test "saying goodbye to one calf doesn't erase the one that another tab has brou
 
   first.click("Start again")
   expect saved(first) == newcomer
+}
+
+test "whatever is saved while the question is open, a yes replaces just the calf that it named" {
+  set_time_limit(120s)
+
+  // The calves of seeds 2 and 13 are both called Kito.
+  var meanwhile = Hour(each(u32(2), u32(13), u32(0)))
+  _ = meanwhile.walk_alone(:grass)
+  tab = open_with(Hour(2))
+  tab.click("New calf")
+  tab.store(:local, "hour", json.encode(meanwhile), is_heard: each(true, false))
+  tab.click("Start again")
+
+  now = saved(tab) else panic("nothing is saved")
+  if meanwhile.calf.seed == 2 {
+    expect now.calf.seed != 2 and now == Hour(now.calf.seed) and tab.count(css(".toast")) == 0
+  } else {
+    expect now == meanwhile and text(tab, ".toast").contains("has already gone")
+  }
+
+  expect text(tab, "#name") == now.calf.name() and tab.count(css(".trail")) == now.diary.size
 }
 
 test "two tabs share one calf, and the one that hears of a try stops its own" {
