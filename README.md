@@ -48,7 +48,7 @@ Proved:
 - No method of an hour swaps the calf, takes anything out of the diary, or changes the gait without adding the walk in which the new one won.
 - Only four functions can write to the browser's storage, which the compiler checks. One is "New calf", which runs only after you've said yes. The others write only after the hour has been given a try, a walk alone or a nap.
 
-Only tested: that those three, which are a line each, save the hour just as the rules left it. That's tried before and long after 60:00, and a nap also after storage was full and from a second tab. Two tabs that save within a few milliseconds of each other can lose one of the changes, since a browser has no lock on its storage.
+Only tested: that those three, which are a line each, save the hour just as the rules left it. That's tried before and long after 60:00, and a nap also after storage was full and from a second tab. It's also only tested that "New calf" replaces just the calf that it asked about, and not one that another tab has brought since. Two tabs that save within a few milliseconds of each other can lose one of the changes, since a browser has no lock on its storage.
 
 ### A walk is unaided just when the sling bore no weight
 

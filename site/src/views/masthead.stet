@@ -9,7 +9,7 @@ action ask_for_new_calf() {
   skip if running
 
   session.pause()
-  name = session.calf.name()
+  (seed, name) = (session.calf.seed, session.calf.name())
   is_sure = await dialog.confirm(
     "Start again with a new calf?",
     detail: "{name} will join the herd, and its hoofprints will be gone from this page.",
@@ -17,7 +17,7 @@ action ask_for_new_calf() {
     decline: "Stay with {name}",
     is_destructive: true,
   )
-  if is_sure { session.start_again() }
+  if is_sure { session.start_again(seed) }
 }
 
 fn percent_of_hour(seconds: Int) -> F64 {
