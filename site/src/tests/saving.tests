@@ -210,6 +210,18 @@ test "two tabs share one calf, and the one that hears of a try stops its own" {
   expect first.is_visible("Pause") and second.is_visible("Practice")
 }
 
+test "a walk isn't counted for a calf that another tab has changed, even if this tab missed that" {
+  set_time_limit(120s)
+  taught = well_taught()
+  tab = open_with(Hour(2))
+  tab.click("10×")
+  tab.click(each("Let go", "Practice"))
+  tab.store(:local, "hour", json.encode(taught), is_heard: false)
+  wait(2s)
+  expect saved(tab) == taught and tab.count(css(".toast")) == 0
+  expect doing(tab).contains("is waiting") and text(tab, "#clock") == words.age(taught.calf.seconds)
+}
+
 test "a save that can't be read gives a newborn" {
   tab = open_slowly()
   tab.store(:local, "hour", `{"calf":{"seed":1,"gait":{"tempo":900}}}`)
