@@ -35,16 +35,22 @@ claim before Storage.set_if_unchanged(_, _, _, _) {
     or Hour.nap returned _
 }
 
-// A walk counts only once it has been played out fairly, and under the conditions that it had.
-claim before Hour.practice(_, held) {
+// A walk counts only once it has been played out fairly, and only for the gait and the conditions
+// that it had.
+claim before Hour.practice(hour, held) {
   any Scene.advance(scene) returned some(:fair_walk_ended) {
-    scene.act == :practice and scene.conditions == held
+    scene.act == :practice
+      and scene.conditions == held
+      and scene.actor.gait == hour.calf.next_gait()
   }
 }
 
-claim before Hour.walk_alone(_, ground) {
+claim before Hour.walk_alone(hour, ground) {
   any Scene.advance(scene) returned some(:fair_walk_ended) {
-    scene.act == :alone and scene.conditions.support == 0 and scene.conditions.ground == ground
+    scene.act == :alone
+      and scene.conditions.support == 0
+      and scene.conditions.ground == ground
+      and scene.actor.gait == hour.calf.gait
   }
 }
 

@@ -55,8 +55,8 @@ fn save_walk_alone(ground: Ground) -> Outcome? { @saved.change(it => it.walk_alo
 
 fn save_nap() { @saved.change(it => it.nap()) }
 
-// `leaving` is the seed of the calf that the keeper was asked about. Another tab may have replaced it
-// while the question was open, and nobody has agreed to part with the newcomer.
+// `leaving` is the seed of the calf that the keeper was asked about. Another tab may have replaced
+// it while the question was open, and nobody has agreed to part with the newcomer.
 pub fn start_again(leaving: u32) {
   @saved.read_again()
   if @calf.seed != leaving {
