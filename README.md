@@ -36,9 +36,9 @@ Proved, of `Hour.practice`, which is what the page calls:
 - So under those conditions, a try never leaves the calf stopping farther from the bottle. If it got there before, it still does, and no later.
 - The new gait differs from the old by no more than 10 points in 100 in each trait.
 - A gait that's kept always leaves a trail in the diary, and one that's dropped does just when it reached a new milestone, or was unaided, got past the start and beat every unaided walk in the diary. So no unaided try scores better than the report's best walk alone. Each walk that's added has the outcome that its gait really gets.
-- The page counts a try or a walk alone only after a scene of that kind has been played to its end with the sling held still, and counts it under that scene's conditions. The scene's walk has the outcome that the rules give for its gait.
+- The page counts a try or a walk alone only after a scene of that kind has been played to its end with the sling held still, and counts it under that scene's conditions, and only for the gait that the scene showed, whatever another tab has saved. The scene's walk has the outcome that the rules give for its gait.
 
-Only tested: that the page starts a scene with the current calf and the sling and ground that you chose, that it counts each fair walk just once, and that the pale calf walks as the old gait was scored.
+Only tested: that the page starts a scene with the sling and ground that you chose, that it counts each fair walk just once, and that the pale calf walks as the old gait was scored.
 
 ### A nap never erases learning
 
@@ -48,7 +48,7 @@ Proved:
 - No method of an hour swaps the calf, takes anything out of the diary, or changes the gait without adding the walk in which the new one won.
 - Only four functions can write to the browser's storage, which the compiler checks. One is "New calf", which runs only after you've said yes. The others write only after the hour has been given a try, a walk alone or a nap.
 
-Only tested: that those three, which are a line each, save the hour just as the rules left it. That's tried before and long after 60:00, and a nap also after storage was full and from a second tab. It's also only tested that "New calf" replaces just the calf that it asked about, and not one that another tab has brought since. Two tabs that save within a few milliseconds of each other can lose one of the changes, since a browser has no lock on its storage.
+Only tested: that those three, which are a few lines each, save the hour just as the rules left it. That's tried before and long after 60:00, and a nap also after storage was full and from a second tab. It's also only tested that "New calf" replaces just the calf that it asked about, and not one that another tab has brought since. Two tabs that save within a few milliseconds of each other can lose one of the changes, since a browser has no lock on its storage.
 
 ### A walk is unaided just when the sling bore no weight
 

@@ -3,6 +3,7 @@ import storage
 import widgets/toasts
 import ./rules/body { ticks_a_second }
 import ./rules/calf { Verdict, hour_seconds }
+import ./rules/gait { Gait }
 import ./rules/ground { Ground }
 import ./rules/hour { Hour }
 import ./rules/milestone { Milestone }
@@ -14,6 +15,9 @@ pub const speeds = [1, 3, 10]
 
 // The result of the latest walk that counted.
 pub type News = tried(number: Int, verdict: Verdict) | alone(Outcome)
+
+// Another tab has changed the calf, so the walk that was shown is no longer one that it would take.
+type OtherGait {}
 
 // This is the calf that a first visit gets.
 var newborn = random_hour()
@@ -48,10 +52,20 @@ fn last_conditions(from: Hour) -> Conditions {
 }
 
 // Apart from `start_again`, only these three may write the saved hour, as app.stet claims. Each
-// only calls one of the hour's methods, which can't lose what was learned. Add nothing else here.
-fn save_practice(held: Conditions) -> Verdict? { @saved.change(it => it.practice(held)) }
+// changes it only by one of the hour's methods, which can't lose what was learned. Keep it so.
+fn save_practice(shown: Gait, held: Conditions) -> Verdict? {
+  @saved.change(it => {
+    if it.calf.next_gait() != shown { fail OtherGait {} }
+    it.practice(held)
+  })
+}
 
-fn save_walk_alone(ground: Ground) -> Outcome? { @saved.change(it => it.walk_alone(ground)) }
+fn save_walk_alone(shown: Gait, ground: Ground) -> Outcome? {
+  @saved.change(it => {
+    if it.calf.gait != shown { fail OtherGait {} }
+    it.walk_alone(ground)
+  })
+}
 
 fn save_nap() { @saved.change(it => it.nap()) }
 
@@ -141,7 +155,11 @@ pub fn pass_time(seconds: F64) {
 fn finish_walk() {
   still_to_do = Milestone.all.filter(milestone => not @hour.has_met(milestone))
   started = @calf.seconds
-  count_walk()
+  count_walk() catch OtherGait(_) {
+    @saved.read_again()
+    return take_up_hour()
+  }
+
   watch_clock(started)
 
   // One walk may reach several milestones, and the last is the hardest.
@@ -152,10 +170,12 @@ fn finish_walk() {
 }
 
 fn count_walk() {
-  shown = @scene.conditions
+  (gait, held) = (@scene.actor.gait, @scene.conditions)
   match @act {
-    :practice => if save_practice(shown) is some(verdict) { @news = :tried(@calf.tries, verdict) }
-    :alone => if save_walk_alone(shown.ground) is some(outcome) { @news = :alone(outcome) }
+    :practice => if save_practice(gait, held) is some(verdict) {
+      @news = :tried(@calf.tries, verdict)
+    }
+    :alone => if save_walk_alone(gait, held.ground) is some(outcome) { @news = :alone(outcome) }
     else => {}
   }
 }
