@@ -61,6 +61,15 @@ test "an hour that ends in a nap is reported when the calf wakes, with its best 
   expect saved(tab)?.calf.gait == hour.calf.gait
 }
 
+test "pressing Practice during the nap that ends the hour doesn't put off the report" {
+  tab = open_with(idle_hour(17))
+  tab.click("10×")
+  tab.click("Nap")
+  tab.click("Practice")
+  wait(3s)
+  expect text(tab, "#clock") == "62:30, past the hour" and tab.count(css(".report")) == 1
+}
+
 test "the last milestone brings the report early" {
   set_time_limit(120s)
   var hour = advised(0, 1770)
