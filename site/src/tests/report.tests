@@ -70,6 +70,19 @@ test "pressing Practice during the nap that ends the hour doesn't put off the re
   expect text(tab, "#clock") == "62:30, past the hour" and tab.count(css(".report")) == 1
 }
 
+test "whatever is pressed once the hour has ended, the report comes before another try" {
+  set_time_limit(120s)
+  tab = open_with(idle_hour(18))
+  tab.click("10×")
+  tab.click(each("Nap", "Let go"))
+  wait(1s)
+  expect (saved(tab)?.calf.seconds else 0) >= 3600 and tab.count(css(".report")) == 0
+
+  tab.click(each("Practice", "Mud", css("li:last-child > .trail"), "1×"))
+  wait(5s)
+  expect tab.count(css(".report")) == 1 and saved(tab)?.calf.tries == 0
+}
+
 test "the last milestone brings the report early" {
   set_time_limit(120s)
   var hour = advised(0, 1770)
