@@ -110,7 +110,9 @@ pub fn set_speed(times: Int) { @speed = times }
 
 pub fn toggle_practice() {
   if @calf.is_worn_out() { return }
-  @wants_practice = not @wants_practice
+
+  // Practice has no end of its own, so a report that's due has to come first.
+  @wants_practice = not @wants_practice and not @is_report_due
   if @act != :nap { next_scene() }
 }
 
