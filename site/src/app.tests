@@ -67,6 +67,16 @@ test "a newborn that's let go falls, and then waits in its sling again" {
   expect doing(tab).contains("is waiting") and tab.value("Sling height") == "60"
 }
 
+test "a calf that's picked up after a walk alone isn't said to have no sling" {
+  tab = open_slowly()
+  tab.click("Let go")
+  wait(1s)
+  expect doing(tab).starts_with("No sling.")
+  tab.type("Sling height", "90")
+  expect doing(tab).ends_with("is back in the sling.")
+  expect news(tab) == "On its own: fell at the start."
+}
+
 test "a worn-out calf does nothing until it has napped, and then goes back to practice" {
   tab = open_slowly()
   expect tab.is_disabled("Nap")

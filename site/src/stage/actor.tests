@@ -31,3 +31,11 @@ test "the sling bears whatever a waiting calf's legs can't" {
   expect walked.sling_percent()
     == finished(trot, Conditions { support: 60, ground: :grass }).outcome().sling_percent
 }
+
+test "a calf that fell alone, and has been picked up in the sling, is shown to be on the sling" {
+  fallen = after_ten_seconds(Actor.walking(floppy, :grass), 0)
+  expect fallen.sling_percent() == 0
+
+  // Its legs are limp after the fall, so the sling has all of it.
+  expect 100 <= after_ten_seconds(fallen, 90).sling_percent() <= 101
+}
