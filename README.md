@@ -57,6 +57,7 @@ Proved:
 - A walk is unaided just when its record shows no load at any tick.
 - No help is off the record. The body is just what those loads make of it, and a load of 0 neither lifts nor steadies it. A sling that's off or slack bears nothing.
 - So an unaided walk has the very outcome that it would have with no sling, and a walk with no sling is always unaided.
+- The figure on the sling's tag is 0, which shows as "sling slack", just when the sling bears nothing and has borne nothing in that walk.
 - Only an unaided walk can earn a milestone, or be the report's best walk alone. The report credits the calf with a run, or a walk to its bottle, just when the diary has an unaided walk that shows it.
 - The report says that the calf can run, or can get to its bottle, only if the gait that it has now does so with no sling, on some ground. The advice calls it ready for the herd only if that gait gets to the bottle.
 - An unaided arrival is a run just when it took 601 ticks or fewer, which is 5.00 s as the page shows it.

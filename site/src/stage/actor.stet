@@ -42,14 +42,15 @@ pub fn Actor.ending(self) -> Ending? {
 
 pub fn Actor.still_seconds(self) -> F64 { F64(@still_ticks) / F64(ticks_a_second) }
 
-// The share of the calf that's on the sling. For a walk, it's the average so far.
+// The share of the calf that's on the sling. For a walk that had help, it's the average so far.
 pub fn Actor.sling_percent(self) -> Int {
   // The picture calls the sling slack at 0. That's just when it's bearing nothing now, and has
   // borne nothing in this walk.
   spec has_helped = @walk is some(walk) and any load in walk.loads { load > 0 }
   claim (result == 0) == (@load == 0 and not has_helped)
 
-  if @walk is some(walk) { walk.outcome().sling_percent } else { @load.ceil_div(10) }
+  average = if @walk is some(walk) { walk.outcome().sling_percent } else { 0 }
+  if average == 0 { @load.ceil_div(10) } else { average }
 }
 
 pub fn Actor.advance(edit self, support: Support) {

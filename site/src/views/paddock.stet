@@ -19,6 +19,7 @@ fn describe_scene() -> Text {
   }
 
   match scene.act {
+    :alone if scene.support > 0 => "{name} is back in the sling."
     :alone => "No sling. {name} is on its own."
     :replay(index) => "Replay. {session.hour.diary.get(index).map(words.story) else ""}"
     :nap => "{name} is napping, and will remember every step."
