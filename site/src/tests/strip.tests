@@ -103,3 +103,13 @@ test "choosing a trail on a phone brings the calf back into view" {
   wait(1s)
   expect tab.bounding_box(css("#paddock")).y > -1.0 and doing(tab).starts_with("Replay.")
 }
+
+test "whatever a tooltip says can be found without a mouse" {
+  tab = open_with(well_taught())
+  legend = tab.texts(css(".legend li"))
+
+  // The keyboard brings up the tooltip of a button, but can't reach any other.
+  unreachable = tab.count(css("[data-tip]:not(button)"))
+  explained = legend.sum(label => tab.count(css("[data-tip='{label}']:not(button)")))
+  expect unreachable > 0 and explained == unreachable
+}
