@@ -29,7 +29,7 @@ li {
   margin: 0;
 }
 
-.legend li::before {
+.legend li:not(.rest)::before {
   content: "";
   display: inline-block;
   width: 0.7rem;
@@ -42,6 +42,11 @@ li {
 .helped::before { background: #18808a; }
 .own::before { background: #4a2511; }
 .whole::before { background: #f5b93c; }
+
+.rest span {
+  margin-right: 0.3rem;
+  color: light-dark(#6f6fb0, #8f8fc4);
+}
 
 /* The sand stays light in dark mode, so that the prints can be seen. */
 .sand {

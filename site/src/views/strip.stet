@@ -16,6 +16,7 @@ pub view Strip() {
         <li class="helped">"Helped by the sling"</li>
         <li class="own">"Its own step"</li>
         <li class="whole">"An unaided walk"</li>
+        <li class="rest"><span><Icon name={icons.moon}/></span>"A nap"</li>
       </ul>
     </header>
     <div class="sand">
