@@ -29,7 +29,8 @@ pub fn how_helped(outcome: Outcome) -> Text {
   if outcome.is_unaided() { "unaided" } else { "with {outcome.sling_percent}% on the sling" }
 }
 
-// The time if it reached the bottle, and otherwise the distance. Neither is rounded in its favor.
+// The time if it reached the bottle, and otherwise the distance. Neither is rounded in its favor,
+// from the hundredths that it was judged in.
 pub fn briefly(outcome: Outcome) -> Text {
   (count, unit) = if outcome.ending == :reached_bottle {
     (outcome.hundredths() + 9, "s")

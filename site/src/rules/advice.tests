@@ -15,10 +15,16 @@ pub fn advised(seed: u32, seconds: Int) -> Hour {
   hour
 }
 
-// A calf that reached every milestone, and then practiced in a high sling until `seconds`.
-pub fn spoiled(seconds: Int) -> Hour {
+// A calf that has just reached its last milestone.
+pub fn accomplished() -> Hour {
   var hour = advised(0, 1770)
   _ = hour.walk_alone(:mud)
+  hour
+}
+
+// That calf, once it has practiced in a high sling until `seconds`.
+pub fn spoiled(seconds: Int) -> Hour {
+  var hour = accomplished()
   while hour.calf.seconds < seconds { train_hour(edit hour, 95, 1) }
 
   hour
@@ -78,10 +84,11 @@ test "the advice puts a nap before anything else" {
 }
 
 test "a calf that has learned to lean isn't ready for the herd, whatever it did before" {
-  var unspoiled = spoiled(0), hour = spoiled(3600)
-  unspoiled.nap()
-  expect advise(unspoiled, on_grass(95)) == :done
+  var hour = accomplished()
+  hour.nap()
+  expect advise(hour, on_grass(95)) == :done
 
+  hour = spoiled(3600)
   hour.nap()
   expect hour.has_met_all() and outcome_of(hour.calf.gait, on_grass(0)).ending == :fell
   expect advise(hour, on_grass(95)) == :leaning

@@ -50,7 +50,7 @@ fn Calf.boldness(self) -> Boldness {
   2 + (largest_nudge - 2) * min(@energy, drowsy_energy) / drowsy_energy
 }
 
-// What it will try next. This stays the same until a try is finished or it naps.
+// What it will try next. This stays the same until it finishes a walk or naps.
 pub fn Calf.next_variation(self) -> Variation {
   var rng = random.stream(@seed, @tries + 1)
   if @hunch is some(hunch) and @energy >= drowsy_energy and rng.chance(0.6) { return hunch }

@@ -1,5 +1,5 @@
-import ./advice { advised, spoiled }
-import ./calf { on_grass }
+import ./advice { accomplished, advised, spoiled }
+import ./calf { drowsy_energy, on_grass }
 import ./hour { train_hour, well_taught }
 
 test "the summary goes by what the calf has done alone" {
@@ -28,7 +28,7 @@ test "the best walk alone is the quickest, and not the latest or one that had he
 test "a runner that slows down in mud, or comes to lean, is told so" {
   muddy = advised(30, 3600)
   expect muddy.has_met(:run) and summarize(muddy) == :slowed
-  expect summarize(spoiled(0)) == :runner and summarize(spoiled(3600)) == :lapsed
+  expect summarize(accomplished()) == :runner and summarize(spoiled(3600)) == :lapsed
 }
 
 test "the best walk alone may be a try that was dropped" {
@@ -36,7 +36,7 @@ test "the best walk alone may be a try that was dropped" {
   var hour = Hour(1), quickest = 800
   for support in [55, 48, 42, 36, 30, 25, 20] {
     for _ in 0..25 {
-      if hour.calf.energy < 40 { hour.nap() }
+      if hour.calf.energy < drowsy_energy { hour.nap() }
       tried = hour.practice(on_grass(support))?.tried else panic("it's worn out")
       if tried.is_unaided() and tried.ending == :reached_bottle {
         quickest = min(quickest, tried.hundredths())
