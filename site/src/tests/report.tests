@@ -118,3 +118,19 @@ test "a drag that the report interrupts doesn't stay stuck to the pointer" {
   tab.point_at(css("#grip"), 100.0, 50.0)
   expect tab.value("Sling height") == "60"
 }
+
+test "a report that a reload cut off can be opened, as often as it's asked for" {
+  tab = open_with(idle_hour(17))
+  expect text(tab, "#clock") == "59:30 of 60:00" and not tab.is_visible("Report")
+  tab.click("Nap")
+  wait(1s)
+  tab.reload()
+  expect text(tab, "#clock") == "62:30, past the hour" and tab.is_visible("Report")
+
+  for _ in 0..3 {
+    expect tab.count(css(".report")) == 0
+    tab.click("Report")
+    expect text(tab, ".report hgroup > *") == "62 minutes old|Kito is still finding its legs"
+    tab.click("Stay a little longer")
+  }
+}
