@@ -1,5 +1,6 @@
+import json
 import test_tabs { css, wait }
-import ../rules/advice { advised, spoiled }
+import ../rules/advice { accomplished, advised, spoiled }
 import ../rules/hour { Hour }
 import ../rules/milestone { Milestone }
 import ../words
@@ -132,5 +133,24 @@ test "a report that a reload cut off can be opened, as often as it's asked for" 
     tab.click("Report")
     expect text(tab, ".report hgroup > *") == "62 minutes old|Kito is still finding its legs"
     tab.click("Stay a little longer")
+  }
+}
+
+test "however an hour comes to the page, it has a Report button just if it's over or all done" {
+  set_time_limit(120s)
+  tab = open_with(Hour(2))
+  for (hour, clock, milestones, has_button) in [
+    (idle_hour(18), "59:45", 0, false),
+    (idle_hour(19), "60:00", 0, true),
+    (advised(0, 1770), "29:30", 5, false),
+    (accomplished(), "29:45", 6, true),
+    (Hour(0), "0:00", 0, false),
+    (spoiled(1800), "30:00", 6, true),
+  ] {
+    tab.store(:local, "hour", json.encode(hour))
+    expect words.clock(hour.calf.seconds) == clock and tab.count(css(".met")) == milestones
+    expect tab.is_visible("Report") == has_button
+    tab.reload()
+    expect tab.is_visible("Report") == has_button and tab.count(css(".report")) == 0
   }
 }
