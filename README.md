@@ -32,6 +32,7 @@ The brief doesn't settle these, so each is as it was built.
 - **Choose the ground,** which is straw, grass, mud or stones.
 - **Nap** when it's drowsy, since a tired calf's variations are timid.
 - **The strip of hoofprints** has a trail for each gait that it kept, each time you let go, and any other try that reached a milestone or was its best yet unaided. Choose a trail to watch it again.
+- **Report** sums up the hour as it stands. It's there from 60:00 on, or once all six milestones are met. It stops whatever is playing, and changes nothing that's saved.
 
 The goal is a run of its own: 10 m to the bottle, unaided, in 5 seconds. "How it works" lists the keys.
 

@@ -31,7 +31,8 @@ pub var speed = 1
 // This stays true through a nap, so that practice goes on afterward.
 var wants_practice = false
 
-// This is set as the hour ends, or at the last milestone. The report waits for the scene to finish.
+// This is set as the hour ends, at the last milestone, or when the keeper asks. The report waits
+// for the scene to finish.
 var is_report_due = false
 
 // The part of a tick that the last frame had left over.
@@ -189,6 +190,14 @@ fn watch_clock(before: Int) {
 fn call_for_report() {
   @is_report_due = true
   @wants_practice = false
+}
+
+pub fn open_report() {
+  // Opening the report changes nothing that's saved.
+  claim never uses Storage.set
+
+  pause()
+  call_for_report()
 }
 
 pub fn close_report() { @is_report_due = false }

@@ -1,4 +1,5 @@
 // How the hour turned out.
+import ./calf { hour_seconds }
 import ./hour { Hour }
 import ./walk { Conditions, arrives_alone, arrives_alone_within, outcome_of }
 
@@ -12,6 +13,8 @@ pub table Summary | title: Str                       | moral: Str {
   untested        | "has never shown what it can do" | "It has yet to reach the bottle with no help. Let go, and it may surprise you."
   beginner        | "is still finding its legs"      | "It needs a sling that’s high enough to keep it up, and plenty of practice there."
 }
+
+pub fn has_report(hour: Hour) -> Bool { hour.calf.seconds >= hour_seconds or hour.has_met_all() }
 
 pub fn summarize(hour: Hour) -> Summary {
   // It credits a run, or a walk to the bottle, just when the diary shows that unaided.

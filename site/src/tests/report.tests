@@ -154,3 +154,57 @@ test "however an hour comes to the page, it has a Report button just if it's ove
     expect tab.is_visible("Report") == has_button and tab.count(css(".report")) == 0
   }
 }
+
+test "Report stops whatever is playing, and changes nothing that's saved" {
+  set_time_limit(120s)
+  tab = open_with(idle_hour(19))
+  for control in [
+    css("button", text: "Nap"),
+    css("button", text: "Practice"),
+    css("li:last-child > .trail"),
+  ] {
+    tab.click(control)
+    wait(1s)
+    before = tab.stored(:local, "hour")
+    expect doing(tab) != "Kito is waiting."
+    tab.click("Report")
+    expect tab.count(css(".report")) == 1 and doing(tab) == "Kito is waiting."
+
+    for key in ["p", "l"] { tab.press(key) }
+
+    wait(9s)
+    tab.click("Stay a little longer")
+    expect tab.stored(:local, "hour") == before and text(tab, "#clock") == "63:00, past the hour"
+    expect doing(tab) == "Kito is waiting."
+  }
+}
+
+test "a walk alone that Report cuts short doesn't count" {
+  set_time_limit(120s)
+  hour = accomplished()
+  tab = open_with(hour)
+  tab.click("Let go")
+  wait(2s)
+  tab.click("Report")
+  wait(7s)
+  expect text(tab, ".report hgroup > *") == "29 minutes old|Pili can run" and saved(tab) == hour
+}
+
+test "a report that's asked for while it's due comes at once, and not again" {
+  tab = open_with(idle_hour(17))
+  tab.click("Nap")
+  tab.click("Report")
+  tab.click("Stay a little longer")
+  wait(5s)
+  expect tab.count(css(".report")) == 0
+}
+
+test "the Report button fits a phone" {
+  tab = open_with(idle_hour(20))
+  for width in [320, 360, 390, 430] {
+    tab.resize(width, 700)
+    button = tab.bounding_box("Report")
+    expect 0.0 <= button.x and button.x + button.width <= F64(width)
+    expect not tab.overflows_horizontally(css("html"))
+  }
+}

@@ -1,6 +1,7 @@
 // The title, the calf's clock, and the way to start again.
 import widgets/dialog
 import ../rules/calf { hour_seconds, nap_seconds }
+import ../rules/summary { has_report }
 import ../session
 import ../words
 import ./help { Help }
@@ -49,6 +50,9 @@ pub view Masthead() {
       </div>
     </div>
     <div class="buttons">
+      if has_report(session.hour) {
+        <button class="ghost" on.click={session.open_report()}>"Report"</button>
+      }
       <button
         class="ghost"
         on.click={
