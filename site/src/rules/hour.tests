@@ -1,5 +1,5 @@
 import json
-import ./calf { drowsy_energy, on_grass }
+import ./calf { drowsy_energy, hour_seconds, on_grass }
 import ./sling { Support }
 
 pub fn train_hour(edit hour: Hour, support: Support, tries: Int) {
@@ -13,6 +13,20 @@ pub fn train_hour(edit hour: Hour, support: Support, tries: Int) {
 pub fn well_taught() -> Hour {
   var hour = Hour(2)
   for support in [55, 48, 42, 36] { train_hour(edit hour, support, 20) }
+
+  hour
+}
+
+// A newborn that spends its whole hour in one sling on one ground, and naps when it's drowsy.
+pub fn held(seed: u32, support: Support, ground: Ground) -> Hour {
+  var hour = Hour(seed)
+  while hour.calf.seconds < hour_seconds {
+    if hour.calf.energy < drowsy_energy {
+      hour.nap()
+    } else {
+      _ = hour.practice(Conditions { support, ground })
+    }
+  }
 
   hour
 }
