@@ -30,9 +30,20 @@ pub fn summarize(hour: Hour) -> Summary {
   claim if result == :runner { arrives_alone_within(hour.calf.gait, 601) }
   claim if result is :slowed | :walker { arrives_alone(hour.calf.gait) }
 
-  // Nor does it say that a skill has gone while the calf still has it.
+  // Nor does it deny a skill that the calf has, or overlook one that it has yet to show.
   claim if result == :slowed { not arrives_alone_within(hour.calf.gait, 601) }
-  claim if result == :lapsed { not arrives_alone(hour.calf.gait) }
+  claim if result is :lapsed | :leaner { not arrives_alone(hour.calf.gait) }
+  claim (result == :untested) == (arrives_alone(hour.calf.gait) and not has_arrived)
+
+  // A calf that hasn't got there alone, and couldn't, is judged by the last walk that it kept. A
+  // higher sling is asked for only if it isn't leaning, and hasn't learned to stay up.
+  spec needs_help = not has_arrived and not arrives_alone(hour.calf.gait)
+  spec last_kept = hour.diary.last_where(entry => entry.kind == :kept)
+  spec leans = last_kept is some(kept)
+    and (kept.outcome.ending == :reached_bottle or kept.outcome.sling_percent >= 65)
+  spec stays_up = last_kept is some(kept) and kept.outcome.ending != :fell
+  claim (result == :leaner) == (needs_help and leans)
+  claim (result == :beginner) == (needs_help and not leans and not stays_up)
 
   if hour.has_met(:bottle) {
     if not hour.could_meet(:bottle) { return :lapsed }
