@@ -78,6 +78,19 @@ Proved:
 
 Only tested: how much a taut sling bears, what that does to the body, and the words and marks by which the page shows that a walk was unaided.
 
+### The report's lesson fits the calf
+
+For a calf whose diary has no unaided arrival, the report ends with the first of these that fits:
+
+1. It "has never shown what it can do" if its present gait reaches the bottle with no sling on some ground. You're told to let go on the first that works of grass, straw, mud and stones.
+2. It "has learned to lean" if its last kept walk reached the bottle, or had 65% or more on the sling.
+3. It "is still finding its legs", and needs more practice, if that walk didn't end in a fall.
+4. Otherwise it "is still finding its legs", and needs a sling that's high enough.
+
+Proved: the ending and the ground are chosen just so. No ending says that the calf can't reach the bottle without you when its present gait can, and it does get there on the ground that's named.
+
+Only tested: the words of these four endings, and when the "Report" button is there. The compiler checks that opening the report can't write to storage, and it's tested that a walk that it cuts short doesn't count.
+
 ### The rest is only tested
 
 - The physics, including when the calf has fallen and how far it has gone, which the proofs take as given.

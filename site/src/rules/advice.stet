@@ -31,7 +31,7 @@ pub fn advise(hour: Hour, conditions: Conditions) -> Advice {
 
   usual = outcome_of(calf.gait, conditions)
   if usual.ending == :fell and usual.distance < 100 { return :raise }
-  if usual.sling_percent >= 65 { return :leaning }
+  if usual.is_carried() { return :leaning }
   if usual.ending != :reached_bottle { return :keep_going }
   if usual.sling_percent > 5 {
     // A calf that's hurried off the sling gets to the bottle, but seldom learns to run.

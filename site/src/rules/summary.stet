@@ -1,20 +1,50 @@
 // How the hour turned out.
 import ./calf { hour_seconds }
+import ./ground { Ground }
 import ./hour { Hour }
 import ./walk { Conditions, arrives_alone, arrives_alone_within, outcome_of }
 
+// An untested calf comes with the ground to let it go on.
+pub type Summary =
+  | runner
+  | slowed
+  | walker
+  | lapsed
+  | untested(Ground)
+  | leaner
+  | plodder
+  | beginner
+
 // A title follows the calf's name.
-pub table Summary | title: Str                       | moral: Str {
-  runner          | "can run"                        | "You helped just enough, and then you got out of the way."
-  slowed          | "has had a run of its own"       | "It still gets to the bottle without you, though the gait that it has now is too slow for a run."
-  walker          | "can walk to its bottle"         | "A run isn’t far off. Calves that spend longer in a low sling grow firmer, quicker legs."
-  lapsed          | "has lost the knack"             | "It once got to the bottle by itself, but the gait that it has now can’t get there without you."
-  leaner          | "has learned to lean"            | "It looks sure of itself in the sling, but that gait can’t reach the bottle without you."
-  untested        | "has never shown what it can do" | "It has yet to reach the bottle with no help. Let go, and it may surprise you."
-  beginner        | "is still finding its legs"      | "It needs a sling that’s high enough to keep it up, and plenty of practice there."
+pub table Summary.title(self) -> Str {
+  :runner               => "can run"
+  :slowed               => "has had a run of its own"
+  :walker               => "can walk to its bottle"
+  :lapsed               => "has lost the knack"
+  :untested(_)          => "has never shown what it can do"
+  :leaner               => "has learned to lean"
+  :plodder or :beginner => "is still finding its legs"
 }
 
+pub table Summary.moral(self) -> Text {
+  :runner           => "You helped just enough, and then you got out of the way."
+  :slowed           => "It still gets to the bottle without you, though the gait that it has now is too slow for a run."
+  :walker           => "A run isn’t far off. Calves that spend longer in a low sling grow firmer, quicker legs."
+  :lapsed           => "It once got to the bottle by itself, but the gait that it has now can’t get there without you."
+  :untested(ground) => "It has yet to reach the bottle with no help. Let go on {ground.name}, and it may surprise you."
+  :leaner           => "It looks sure of itself in the sling, but that gait can’t reach the bottle without you."
+  :plodder          => "It stays up now, and needs more practice to get as far as the bottle."
+  :beginner         => "It needs a sling that’s high enough to keep it up, and plenty of practice there."
+}
+
+// The report suggests the first of these on which the calf would get to the bottle.
+const grounds_to_suggest: List<Ground> = [:grass, :straw, :mud, :stones]
+
 pub fn has_report(hour: Hour) -> Bool { hour.calf.seconds >= hour_seconds or hour.has_met_all() }
+
+spec fn would_arrive(hour: Hour, ground: Ground) -> Bool {
+  outcome_of(hour.calf.gait, Conditions { support: 0, ground }).ending == :reached_bottle
+}
 
 pub fn summarize(hour: Hour) -> Summary {
   // It credits a run, or a walk to the bottle, just when the diary shows that unaided.
@@ -33,7 +63,15 @@ pub fn summarize(hour: Hour) -> Summary {
   // Nor does it deny a skill that the calf has, or overlook one that it has yet to show.
   claim if result == :slowed { not arrives_alone_within(hour.calf.gait, 601) }
   claim if result is :lapsed | :leaner { not arrives_alone(hour.calf.gait) }
-  claim (result == :untested) == (arrives_alone(hour.calf.gait) and not has_arrived)
+  claim (result is :untested(_)) == (arrives_alone(hour.calf.gait) and not has_arrived)
+
+  // If it says to let go on a ground, the calf gets to the bottle there.
+  claim if result is :untested(ground) { would_arrive(hour, ground) }
+
+  // That's the first that works of grass, straw, mud and stones.
+  claim if result is :untested(:straw | :mud | :stones) { not would_arrive(hour, :grass) }
+  claim if result is :untested(:mud | :stones) { not would_arrive(hour, :straw) }
+  claim if result is :untested(:stones) { not would_arrive(hour, :mud) }
 
   // A calf that hasn't got there alone, and couldn't, is judged by the last walk that it kept. A
   // higher sling is asked for only if it isn't leaning, and hasn't learned to stay up.
@@ -51,10 +89,14 @@ pub fn summarize(hour: Hour) -> Summary {
     return if hour.could_meet(:run) { :runner } else { :slowed }
   }
 
+  for ground in grounds_to_suggest {
+    alone = outcome_of(hour.calf.gait, Conditions { support: 0, ground })
+    if alone.ending == :reached_bottle { return :untested(ground) }
+  }
+
   learned = hour.diary.last_where(entry => entry.kind == :kept) else return :beginner
-  if learned.outcome.ending != :reached_bottle { return :beginner }
-  alone = outcome_of(hour.calf.gait, Conditions { ..learned.conditions, support: 0 })
-  if alone.ending == :reached_bottle { :untested } else { :leaner }
+  if learned.outcome.ending == :reached_bottle or learned.outcome.is_carried() { return :leaner }
+  if learned.outcome.ending == :fell { :beginner } else { :plodder }
 }
 
 // The position in the diary of its best unaided walk, if any got it past the start.

@@ -1,6 +1,6 @@
 import ./advice { accomplished, advised, spoiled }
 import ./calf { drowsy_energy, on_grass }
-import ./hour { train_hour, well_taught }
+import ./hour { held, train_hour, well_taught }
 
 test "the summary goes by what the calf has done alone" {
   expect summarize(Hour(2)) == :beginner
@@ -11,7 +11,7 @@ test "the summary goes by what the calf has done alone" {
   expect summarize(carried) == :leaner and best_alone(carried) is none
 
   var taught = well_taught()
-  expect summarize(taught) == :untested and best_alone(taught) is none
+  expect summarize(taught) == :untested(:grass) and best_alone(taught) is none
   _ = taught.walk_alone(:grass)
   expect summarize(taught) == :walker
 
@@ -46,4 +46,35 @@ test "the best walk alone may be a try that was dropped" {
 
   best = hour.diary[best_alone(hour) else panic("it never walked alone")]
   expect best.outcome.hundredths() == quickest and best.kind == :dropped
+}
+
+fn grounds_reached(hour: Hour) -> List<Ground> {
+  Ground.all.filter(ground => {
+    outcome_of(hour.calf.gait, Conditions { support: 0, ground }).ending == :reached_bottle
+  })
+}
+
+test "a calf that can't get there alone is judged by the last walk that it kept" {
+  (hour, distance, percent, summary) = each(
+    (held(100, 85, :mud), 893, 67, Summary.leaner),
+    (held(100, 100, :straw), 934, 82, Summary.leaner),
+    (held(107, 75, :stones), 1000, 61, Summary.leaner),
+    (held(105, 20, :mud), 890, 1, Summary.plodder),
+  )
+  kept = hour.diary.last_where(entry => entry.kind == :kept) else panic("it kept nothing")
+  expect kept.outcome.distance == distance and kept.outcome.sling_percent == percent
+  expect grounds_reached(hour) == [] and summarize(hour) == summary
+}
+
+test "the ground to let go on is the first that works of grass, straw, mud and stones" {
+  waded = held(100, 45, :mud)
+  expect grounds_reached(waded) == [:straw, :grass, :stones]
+  expect summarize(waded) == :untested(:grass)
+
+  bedded = held(107, 25, :straw)
+  expect grounds_reached(bedded) == [:straw, :mud, :stones]
+  expect summarize(bedded) == :untested(:straw)
+
+  grazed = held(105, 45, :grass)
+  expect grounds_reached(grazed) == [:stones] and summarize(grazed) == :untested(:stones)
 }

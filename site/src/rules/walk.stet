@@ -33,6 +33,9 @@ pub data Outcome is Json {
 
 pub fn Outcome.is_unaided(self) -> Bool { @sling_percent == 0 }
 
+// The advice and the report both call this leaning.
+pub fn Outcome.is_carried(self) -> Bool { @sling_percent >= 65 }
+
 // How long it took, in whole hundredths of a second. Times are judged as they're shown, in these.
 pub fn Outcome.hundredths(self) -> Int {
   claim result * ticks_a_second <= @ticks * 100 < (result + 1) * ticks_a_second

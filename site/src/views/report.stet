@@ -16,9 +16,9 @@ pub view Report() {
   >
     <hgroup>
       <p>"{session.calf.seconds / 60} minutes old"</p>
-      <h2 id="report-title">"{session.calf.name()} {@summary.title}"</h2>
+      <h2 id="report-title">"{session.calf.name()} {@summary.title()}"</h2>
     </hgroup>
-    <p>{@summary.moral}</p>
+    <p>{@summary.moral()}</p>
     <dl class="stats">
       <div><dt>"Tries"</dt><dd>"{session.calf.tries}"</dd></div>
       <div><dt>"Kept"</dt><dd>"{session.hour.diary.count(entry => entry.kind == :kept)}"</dd></div>
