@@ -1,6 +1,6 @@
 import test_tabs { css, wait }
 import ../rules/calf { on_grass }
-import ../rules/hour { Hour, well_taught }
+import ../rules/hour { Hour, held, well_taught }
 import ../rules/sling { Support }
 import ../rules/walk { outcome_of }
 import ../words
@@ -57,4 +57,14 @@ test "the chart shows the gait that's kept, and not the one that's being tried" 
 
   (lane, bar) = (tab.bounding_boxes(css(".stride"))[0], tab.bounding_boxes(css(".stride div"))[0])
   expect bar.x == lane.x and (bar.width / lane.width).is_near(gait.share_on_ground(), 0.005)
+}
+
+test "a walk to the bottle on straw earns neither milestone for hard ground" {
+  set_time_limit(120s)
+  tab = open_with(held(104, 85, :mud))
+  tab.click("Straw")
+  tab.click("Let go")
+  wait(8s)
+  expect news(tab) == "On its own: reached the bottle in 6.75 s."
+  expect text(tab, ".met b") == "First steps|On its feet|The bottle"
 }
