@@ -74,6 +74,7 @@ Proved:
 - The figure on the sling's tag is 0, which shows as "sling slack", just when the sling bears nothing and has borne nothing in that walk.
 - Only an unaided walk can earn a milestone, or be the report's best walk alone. The report credits the calf with a run, or a walk to its bottle, just when the diary has an unaided walk that shows it.
 - The report says that the calf can run, or can get to its bottle, only if the gait that it has now does so with no sling, on some ground. The advice calls it ready for the herd only if that gait gets to the bottle.
+- An unaided arrival earns "Mudlark" just on mud, and "Sure-footed" just on stones, and no other walk earns either. The other four milestones ask the same on every ground.
 - An unaided arrival is a run just when it took 601 ticks or fewer, which is 5.00 s as the page shows it.
 
 Only tested: how much a taut sling bears, what that does to the body, and the words and marks by which the page shows that a walk was unaided.
@@ -95,7 +96,7 @@ Only tested: the words of these four endings, and when the "Report" button is th
 
 - The physics, including when the calf has fallen and how far it has gone, which the proofs take as given.
 - The lesson that comes out of it. Ten calves that practice in a high sling all fall without it, and ten that get no help learn nothing. Of twenty whose keeper follows the page's advice, at least 14 run within the hour, so a run isn't certain.
-- What the other milestones need besides being unaided, the rest of the advice, the energy and the rest of the report.
+- What "First steps" and "On its feet" need besides being unaided, the rest of the advice, the energy and the rest of the report.
 - The controls, reading a save back, and the figures and trails that the page shows. Tests read back a few pixels of the drawing, and the rest of it has only been looked at.
 
 ## What the brief left open

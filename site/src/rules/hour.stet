@@ -65,6 +65,10 @@ pub fn Hour.first_to_meet(self, milestone: Milestone) -> Entry? {
   claim (result is none) == (every entry in @diary { not entry.meets(milestone) })
   claim if result is some(entry) { @diary.has(entry) and entry.outcome.is_unaided() }
 
+  // A walk is credited only for the ground that it was on.
+  claim if result is some(entry) and milestone == :mud { entry.conditions.ground == :mud }
+  claim if result is some(entry) and milestone == :stones { entry.conditions.ground == :stones }
+
   @diary.first_where(entry => entry.meets(milestone))
 }
 

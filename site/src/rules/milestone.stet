@@ -30,6 +30,17 @@ pub fn Milestone.is_met(self, outcome: Outcome, ground: Ground) -> Bool {
   }
 }
 
+// Two milestones are for reaching the bottle on one ground each. Any ground will do for the rest.
+pub proof fn milestones_need_their_ground(outcome: Outcome, ground: Ground, other: Ground) {
+  spec did_it_alone = outcome.is_unaided() and outcome.ending == :reached_bottle
+  claim Milestone.mud.is_met(outcome, ground) == (did_it_alone and ground == :mud)
+  claim Milestone.stones.is_met(outcome, ground) == (did_it_alone and ground == :stones)
+  claim every milestone: Milestone {
+    milestone is :mud | :stones
+      or milestone.is_met(outcome, ground) == milestone.is_met(outcome, other)
+  }
+}
+
 fn met_by(outcome: Outcome, ground: Ground) -> List<Milestone> {
   Milestone.all.filter(milestone => milestone.is_met(outcome, ground))
 }
