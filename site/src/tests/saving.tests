@@ -3,7 +3,7 @@ import test_tabs { css, wait }
 import ./helpers { doing, news, open_slowly, open_with, saved, text }
 import ../rules/calf { on_grass }
 import ../rules/ground { Ground }
-import ../rules/hour { Hour, well_taught }
+import ../rules/hour { Hour, train_hour, well_taught }
 import ../rules/walk { Conditions }
 import ../words
 
@@ -198,6 +198,32 @@ test "whatever is saved while the question is open, a yes replaces just the calf
   }
 
   expect text(tab, "#name") == now.calf.name() and tab.count(css(".trail")) == now.diary.size
+}
+
+test "parting with a calf that couldn't be saved brings up the one that another tab saved" {
+  set_time_limit(120s)
+  tab = open_with(Hour(2))
+  tab.set_storage_full(true)
+  tab.click("Let go")
+  wait(1s)
+  tab.set_storage_full(false)
+
+  var pili = Hour(0)
+  train_hour(edit pili, 70, 4)
+  tab.store(:local, "hour", json.encode(pili))
+  tab.click("New calf")
+  expect tab.is_visible("Stay with Kito")
+  tab.set_storage_full(each(false, true))
+  tab.click("Start again")
+  expect tab.stored(:local, "hour") == json.encode(pili)
+  expect text(tab, "#name") == "Pili" and tab.value("Sling height") == "70"
+  expect text(tab, ".toast").contains("another tab brought")
+
+  tab.set_storage_full(false)
+  tab.click("Let go")
+  wait(2s)
+  _ = pili.walk_alone(:grass)
+  expect saved(tab) == pili
 }
 
 test "two tabs share one calf, and the one that hears of a try stops its own" {
