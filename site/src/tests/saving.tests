@@ -1,5 +1,5 @@
 import json
-import test_tabs { css, wait }
+import test_tabs { BrowserTab, css, wait }
 import ./helpers { doing, news, open_slowly, open_with, saved, text }
 import ../rules/calf { on_grass }
 import ../rules/ground { Ground }
@@ -224,6 +224,58 @@ test "parting with a calf that couldn't be saved brings up the one that another 
   wait(2s)
   _ = pili.walk_alone(:grass)
   expect saved(tab) == pili
+}
+
+// The ways for a tab to be asking about Kito, of seed 2, though something else has been saved.
+table Mixup         | has_failed: Bool | is_while_asking: Bool | is_heard: Bool {
+  missed            | false            | false                 | false
+  overtaken         | false            | true                  | true
+  failed            | true             | false                 | true
+  failed_and_missed | true             | true                  | false
+}
+
+fn part_with_kito(mixup: Mixup, stored: Str?) -> BrowserTab {
+  tab = open_with(Hour(2))
+  if mixup.has_failed {
+    tab.set_storage_full(true)
+    tab.click("Let go")
+    wait(1s)
+    tab.set_storage_full(false)
+  }
+
+  if mixup.is_while_asking { tab.click("New calf") }
+  tab.store(:local, "hour", stored, is_heard: mixup.is_heard)
+  if not mixup.is_while_asking { tab.click("New calf") }
+  expect tab.is_visible("Stay with Kito")
+  tab.click("Start again")
+  tab
+}
+
+test "in any mixup, a yes leaves a calf that it didn't name saved to the letter, and shows it" {
+  set_time_limit(120s)
+  var other = Hour(each(u32(13), u32(0)))
+  _ = other.walk_alone(:mud)
+
+  // The page would write this without the space.
+  stored = " {json.encode(other)}"
+  tab = part_with_kito(each(Mixup.all), stored)
+  expect tab.stored(:local, "hour") == stored
+  expect text(tab, "#name") == other.calf.name()
+  expect text(tab, ".toast").contains("another tab brought")
+
+  tab.click("Nap")
+  other.nap()
+  expect saved(tab) == other
+}
+
+test "in any mixup, a yes brings a newborn if the save is the named calf, unreadable or gone" {
+  set_time_limit(120s)
+  stored = each(some(json.encode(aged(Hour(2), 60))), some("junk"), none)
+  tab = part_with_kito(each(Mixup.all), stored)
+  now = saved(tab) else panic("nothing is saved")
+  expect now.calf.seed != 2 and now == Hour(now.calf.seed) and text(tab, "#name") == now.calf.name()
+  expect tab.count(css(".toast")) == 0
+  expect tab.stored(:local, "hour.unread") == (if stored == "junk" { stored } else { none })
 }
 
 test "two tabs share one calf, and the one that hears of a try stops its own" {
