@@ -62,7 +62,7 @@ Proved:
 - No method of an hour swaps the calf, takes anything out of the diary, or changes the gait without adding the walk in which the new one won.
 - Only four functions can write to the browser's storage, which the compiler checks. One is "New calf", which runs only after you've said yes. The others write only after the hour has been given a try, a walk alone or a nap.
 
-Only tested: that those three, which are a few lines each, save the hour just as the rules left it. That's tried before and long after 60:00, and a nap also after storage was full and from a second tab. It's also only tested that "New calf" replaces just the calf that it asked about, and not one that another tab has brought since. A slip inside one of those functions that put another calf in the hour's place would pass the proofs. The first question above has the ways in which a save can be lost.
+Only tested: that those three, which are a few lines each, save the hour just as the rules left it. That's tried before and long after 60:00, and a nap also after storage was full and from a second tab. It's also only tested that "New calf" replaces just the calf that it asked about, and not one that another tab has saved, even after a save in this tab has failed. A slip inside one of those functions that put another calf in the hour's place would pass the proofs. The first question above has the ways in which a save can be lost.
 
 ### A walk is unaided just when the sling bore no weight
 
@@ -108,6 +108,7 @@ Only tested: the words of these four endings, and when the "Report" button is th
 - A milestone stays earned, though later practice can cost the calf the skill. The report then says that it has slowed, or has lost the knack.
 - A walk takes 15 seconds of the hour, and a nap 3 minutes. The clock stands still otherwise. A report comes at 60 minutes, and at the last milestone. Practice waits for it, and you can go on after it.
 - The hour is saved in the browser, and its tabs share one calf from its first walk on. Until then, each visit gets a newborn of its own. After a reload, the sling and the ground are those of the last try that left a trail. A save that's edited by hand is checked for the ranges of its gaits, supports, distances, ticks and energy, but not for its truth, and a count that's set to the largest number allowed stops the picture at the next try.
+- A yes to "New calf" erases only the calf that it named. If another tab has saved a different one, that stays just as it was, and this tab shows it, says so, and can save again. Otherwise a yes brings a newborn. A calf that you gave up while storage was full stays given up, unless another tab has gone on with it.
 
 ## The code
 

@@ -1,4 +1,5 @@
 // The page's state, and everything that a person can do to it.
+import json
 import storage
 import widgets/toasts
 import ./rules/body { ticks_a_second }
@@ -12,6 +13,7 @@ import ./rules/walk { Conditions, Outcome }
 import ./stage/scene { Cue, Scene }
 
 pub const speeds = [1, 3, 10]
+const hour_key = "hour"
 
 // The result of the latest walk that counted.
 pub type News = tried(number: Int, verdict: Verdict) | alone(Outcome)
@@ -21,7 +23,10 @@ type OtherGait {}
 
 // This is the calf that a first visit gets.
 var newborn = random_hour()
-live saved = storage.slot("hour", @newborn, on.outside_change: take_up_hour())
+live saved = storage.slot(hour_key, @newborn, on.outside_change: take_up_hour())
+
+// A save that the keeper agreed to erase, which stayed because the newborn couldn't be saved.
+var given_up: Hour? = none
 
 pub var conditions = last_conditions(@saved.value)
 pub var scene = Scene.waiting(@saved.value.calf.gait, @conditions)
@@ -70,16 +75,22 @@ fn save_walk_alone(shown: Gait, ground: Ground) -> Outcome? {
 
 fn save_nap() { @saved.change(it => it.nap()) }
 
-// `leaving` is the seed of the calf that the keeper was asked about. Another tab may have replaced
-// it while the question was open, and nobody has agreed to part with the newcomer.
+// Once a save has failed, the slot keeps this tab's hour, whatever other tabs have stored since.
+fn stored_hour() -> Hour? { json.try_decode<Hour>(try Storage.get(:local, hour_key)) }
+
+// `leaving` is the seed of the calf that the keeper was asked about. Another tab may have saved a
+// different one, and nobody has agreed to part with that.
 pub fn start_again(leaving: u32) {
-  @saved.read_again()
-  if @calf.seed != leaving {
+  stored = stored_hour()
+  if stored is some(other) and other.calf.seed != leaving and stored != @given_up {
+    // This leaves the stored text as it is, and has the slot follow it again.
+    @saved.set(other)
     toasts.show("That calf has already gone. This is the one that another tab brought.")
-    return
+  } else {
+    @saved.set(random_hour())
+    @given_up = if @saved.has_failed { stored } else { none }
   }
 
-  @saved.set(random_hour())
   take_up_hour()
 }
 

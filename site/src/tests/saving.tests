@@ -278,6 +278,26 @@ test "in any mixup, a yes brings a newborn if the save is the named calf, unread
   expect tab.stored(:local, "hour.unread") == (if stored == "junk" { stored } else { none })
 }
 
+test "a calf that's given up while storage is full comes back only if another tab went on with it" {
+  tab = open_with(Hour(2))
+  tab.set_storage_full(true)
+  tab.click("New calf")
+  tab.click("Start again")
+  expect saved(tab) == Hour(2)
+  tab.set_storage_full(false)
+
+  (went_on, older) = (each(false, true), aged(Hour(2), 60))
+  if went_on { tab.store(:local, "hour", json.encode(older)) }
+  tab.click("New calf")
+  tab.click("Start again")
+  now = saved(tab) else panic("nothing is saved")
+  if went_on {
+    expect now == older and text(tab, ".toast").contains("another tab brought")
+  } else {
+    expect now.calf.seed != 2 and now == Hour(now.calf.seed) and tab.count(css(".toast")) == 0
+  }
+}
+
 test "two tabs share one calf, and the one that hears of a try stops its own" {
   (first, second) = (open_with(Hour(2)), open_slowly())
   first.click("Practice")
