@@ -1,6 +1,8 @@
 // What the page says of a save that it can't read.
+import json
 import test_tabs { css, wait }
-import ./helpers { open_slowly, saved, text }
+import ../rules/hour { Hour }
+import ./helpers { open_slowly, open_with, saved, text }
 
 with test_tabs
 
@@ -24,4 +26,28 @@ test "a save that can't be read has a notice until the newborn is saved, and is 
   expect not tab.is_visible(css(notice))
   tab.reload()
   expect not tab.is_visible(css(notice))
+}
+
+test "whatever is wrong with a save, and whenever it comes, the page says so" {
+  set_time_limit(120s)
+  var hour = Hour(2)
+  _ = hour.walk_alone(:grass)
+  sound = json.encode(hour)
+  tab = open_with(hour)
+  for damaged in [
+    "",
+    "null",
+    "[]",
+    sound.first_bytes(sound.size - 1),
+    sound.replace(`"energy":94`, `"energy":101`),
+    sound.replace(`"gait"`, `"stride"`),
+  ] {
+    tab.store(:local, "hour", damaged)
+    expect tab.is_visible(css(notice)) and text(tab, "#clock") == "0:00 of 60:00"
+    tab.reload()
+    expect tab.is_visible(css(notice)) and tab.stored(:local, "hour") == damaged
+
+    tab.store(:local, "hour", sound)
+    expect not tab.is_visible(css(notice)) and text(tab, "#clock") == "0:15 of 60:00"
+  }
 }
