@@ -109,6 +109,7 @@ Only tested: the words of these four endings, and when the "Report" button is th
 - A walk takes 15 seconds of the hour, and a nap 3 minutes. The clock stands still otherwise. A report comes at 60 minutes, and at the last milestone. Practice waits for it, and you can go on after it.
 - The hour is saved in the browser, and its tabs share one calf from its first walk on. Until then, each visit gets a newborn of its own. After a reload, the sling and the ground are those of the last try that left a trail. A save that's edited by hand is checked for the ranges of its gaits, supports, distances, ticks and energy, but not for its truth, and a count that's set to the largest number allowed stops the picture at the next try.
 - A yes to "New calf" erases only the calf that it named. If another tab has saved a different one, that stays just as it was, and this tab shows it, says so, and can save again. Otherwise a yes brings a newborn. A calf that you gave up while storage was full stays given up, unless another tab has gone on with it.
+- A save that can't be read gives a newborn, and a notice that stays until you dismiss it or a calf is saved. Saving the newborn moves the old text to the key `hour.unread`. Until then, a reload brings the notice back. A tab that's already open keeps its calf, and has no notice.
 
 ## The code
 
@@ -123,4 +124,4 @@ Only tested: the words of these four endings, and when the "Report" button is th
 
 A replay walks its gait again, so a change to the physics would make saved diaries disagree with their replays.
 
-The page uses Stet's look, icons, dialogs, toasts, tooltips and shortcuts. It leaves out extra/gestures, which pans and zooms, since the only drag here is one number going up and down. It leaves out extra/data_table too, since the milestones are a checklist and the footfalls are a chart.
+The page uses Stet's look, icons, dialogs, toasts, tooltips and shortcuts. It leaves out extra/gestures, which pans and zooms, since the only drag here is one number going up and down. It leaves out extra/data_table too, since the milestones are a checklist and the footfalls are a chart. The notice of a save that can't be read is the look's alert and not a toast, since the page can't take a toast away once the newborn is saved.

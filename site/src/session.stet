@@ -44,6 +44,7 @@ var is_report_due = false
 var spare_ticks = 0.0
 
 pub live hour = @saved.value
+pub live is_save_unreadable = @saved.is_unreadable
 pub live calf = @hour.calf
 pub live act = @scene.act
 pub live is_practicing = @wants_practice and not @calf.is_worn_out()
