@@ -11,19 +11,6 @@ It's a web page written in Stet, whose pages are experimental. It has been tried
     stet prove
     stet release        # writes the site to site/dist
 
-## Questions for the owner
-
-The brief doesn't settle these, so each is as it was built.
-
-1. **Should saving be made safer?** The hour is one value in the browser's local storage, and there are three ways to lose some of it. Another kind of storage would help with the first two, and would need old saves to be moved.
-   - A browser that's killed can lose a minute of saves, which at 10× is much of the hour.
-   - If two tabs save within a few milliseconds of each other, one change can be lost.
-   - If a tab fails to save, and another tab then saves, the first keeps its own calf but can't save it again, and says so. A reload loses what it learned since, and "New calf" there replaces the other tab's calf unseen.
-2. **Should the page say when a save can't be read?** It shows a newborn without a word, and at the next save moves the old text to the key `hour.unread`. It could warn, and ask first.
-3. **Should there be a way to see the report again?** It's shown once, and is missed if the page is reloaded, or another tab saves, in the few seconds for which it's waiting. A button could bring it back.
-4. **Does a calf that was carried through mud for an hour count as leaning?** The report says "has learned to lean" only of one that got to the bottle in the sling, which a high sling in mud seldom allows. It tells this keeper that the calf needs a sling that's high enough. It could go by the sling's load instead.
-5. **Should the strip have a limit?** It draws every trail as the page opens. That takes a second or two for the 200 or so that an hour can hold, but over 30 seconds for 2,000, long past the hour. It could draw only those in view.
-
 ## How to play
 
 - **Practice** starts the tries. The pale calf beside each one is the old gait, which it has to beat.
@@ -62,7 +49,7 @@ Proved:
 - No method of an hour swaps the calf, takes anything out of the diary, or changes the gait without adding the walk in which the new one won.
 - Only four functions can write to the browser's storage, which the compiler checks. One is "New calf", which runs only after you've said yes. The others write only after the hour has been given a try, a walk alone or a nap.
 
-Only tested: that those three, which are a few lines each, save the hour just as the rules left it. That's tried before and long after 60:00, and a nap also after storage was full and from a second tab. It's also only tested that "New calf" replaces just the calf that it asked about, and not one that another tab has saved, even after a save in this tab has failed. A slip inside one of those functions that put another calf in the hour's place would pass the proofs. The first question above has the ways in which a save can be lost.
+Only tested: that those three, which are a few lines each, save the hour just as the rules left it. That's tried before and long after 60:00, and a nap also after storage was full and from a second tab. It's also only tested that "New calf" replaces just the calf that it asked about, and not one that another tab has saved, even after a save in this tab has failed. A slip inside one of those functions that put another calf in the hour's place would pass the proofs. "Limits" has the ways in which a save can be lost.
 
 ### A walk is unaided just when the sling bore no weight
 
@@ -97,7 +84,7 @@ Only tested: the words of these four endings, and when the "Report" button is th
 - The physics, including when the calf has fallen and how far it has gone, which the proofs take as given.
 - The lesson that comes out of it. Ten calves that practice in a high sling all fall without it, and ten that get no help learn nothing. Of twenty whose keeper follows the page's advice, at least 14 run within the hour, so a run isn't certain.
 - What "First steps" and "On its feet" need besides being unaided, the rest of the advice, the energy and the rest of the report.
-- The controls, reading a save back, and the figures and trails that the page shows. Tests read back a few pixels of the drawing, and the rest of it has only been looked at.
+- The controls, reading a save back, the notice of one that can't be read, and the figures and trails that the page shows. Tests read back a few pixels of the drawing, and the rest of it has only been looked at.
 
 ## What the brief left open
 
@@ -106,10 +93,20 @@ Only tested: the words of these four endings, and when the "Report" button is th
 - A walk doesn't count if you interrupt it, as by moving the sling, changing the ground or pausing, or if another tab changes the gait that it would take. It costs no time or energy.
 - A walk in a slack sling is unaided, but one touch of the sling spoils it.
 - A milestone stays earned, though later practice can cost the calf the skill. The report then says that it has slowed, or has lost the knack.
-- A walk takes 15 seconds of the hour, and a nap 3 minutes. The clock stands still otherwise. A report comes at 60 minutes, and at the last milestone. Practice waits for it, and you can go on after it.
-- The hour is saved in the browser, and its tabs share one calf from its first walk on. Until then, each visit gets a newborn of its own. After a reload, the sling and the ground are those of the last try that left a trail. A save that's edited by hand is checked for the ranges of its gaits, supports, distances, ticks and energy, but not for its truth, and a count that's set to the largest number allowed stops the picture at the next try.
+- A walk takes 15 seconds of the hour, and a nap 3 minutes. The clock stands still otherwise. A report comes by itself at 60 minutes, and at the last milestone. Practice waits for it, and you can go on after it.
+- The hour is saved in the browser, and its tabs share one calf from its first walk on. Until then, each visit gets a newborn of its own. After a reload, the sling and the ground are those of the last try that left a trail.
 - A yes to "New calf" erases only the calf that it named. If another tab has saved a different one, that stays just as it was, and this tab shows it, says so, and can save again. Otherwise a yes brings a newborn. A calf that you gave up while storage was full stays given up, unless another tab has gone on with it.
 - A save that can't be read gives a newborn, and a notice that stays until you dismiss it or a calf is saved. Saving the newborn moves the old text to the key `hour.unread`. Until then, a reload brings the notice back. A tab that's already open keeps its calf, and has no notice.
+
+## Limits
+
+The hour is one value in the browser's local storage, and the strip draws every trail.
+
+- A browser that's killed can lose a minute of saves, which at 10× is much of the hour.
+- If two tabs save within a few milliseconds of each other, one change can be lost.
+- If a tab fails to save, and another tab then saves, the first keeps its own calf but can't save it again, and says so. A reload loses what it learned since.
+- Thousands of trails make the page slow to open. The 200 or so that an hour can hold take a second or two, but 2,000 take over 30 seconds.
+- A save that's edited by hand is checked for the ranges of its gaits, supports, distances, ticks and energy, but not for its truth, and a count that's set to the largest number allowed stops the picture at the next try.
 
 ## The code
 
