@@ -20,6 +20,8 @@ It's a web page written in Stet, whose pages are experimental. It has been tried
 - **Nap** when it's drowsy, since a tired calf's variations are timid.
 - **The strip of hoofprints** has a trail for each gait that it kept, each time you let go, and any other try that reached a milestone or was its best yet unaided. Choose a trail to watch it again.
 - **Report** sums up the hour as it stands. It's there from 60:00 on, or once all six milestones are met. It stops whatever is playing, and changes nothing that's saved.
+- **New calf** puts your calf in the herd, unless its clock is at 0:00, and brings a newborn.
+- **The herd** ranks up to 12 calves by a trial with no sling. **Race** one of them, or **Raise a twin** of it, to see what another way of helping does for the same calf.
 
 The goal is a run of its own: 10 m to the bottle, unaided, in 5 seconds. "How it works" lists the keys.
 
@@ -78,6 +80,24 @@ For a calf whose diary has no unaided arrival, the report ends with the first of
 Proved: the ending and the ground are chosen just so. No ending says that the calf can't reach the bottle without you when its present gait can, and it does get there on the ground that's named.
 
 Only tested: the words of these four endings, and when the "Report" button is there. The compiler checks that opening the report can't write to storage, and it's tested that a walk that it cuts short doesn't count.
+
+### No calf is lost on its way to the herd
+
+- A saved calf that has walked is never replaced without joining the herd, exactly once.
+- The herd holds 12. When another joins, the lowest ranked of those 12 leaves, and only if the question named it.
+- Members are numbered from 1 as they join, and no number is reused.
+- A twin is another calf, and a yes about one never applies to the other.
+- If a yes can't be saved, nothing changes.
+
+### A member's results are real, and never change
+
+- Its trial is a walk on each ground with no sling, in the gait that it had at 60:00, or its last if it joined sooner.
+- More arrivals rank higher, then the greater total distance, then the smaller total of arrival times, and then the lower number.
+
+### A race is a "Let go"
+
+- No member's walk earns your calf anything or changes its gait, and your sling never touches the member.
+- The better score wins, and nobody does if your calf's walk doesn't count.
 
 ### The rest is only tested
 
