@@ -55,7 +55,7 @@ claim before Hour.walk_alone(hour, ground) {
   }
 }
 
-live advice = advise(session.hour, session.conditions)
+live advice = advise(session.hour, session.conditions, is_practicing: session.is_practicing)
 
 view Page() {
   var listener = shortcuts.Listener()

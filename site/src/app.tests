@@ -111,3 +111,18 @@ test "the advice follows the sling" {
   tab.type("Sling height", "100")
   expect text(tab, "#advice").contains("Lower the sling")
 }
+
+test "the first try isn't asked for while it's on, and the pale calf is named only while it's there" {
+  tab = open_slowly()
+  expect text(tab, "#advice").starts_with("Press Practice.") and news(tab) == ""
+  caption = tab.bounding_box(css("figcaption"))
+
+  tab.click("Practice")
+  wait(1s)
+  expect text(tab, "#advice")
+    == "The calf tries small changes to its gait, and keeps those that get it farther."
+  expect news(tab).starts_with("The pale calf ") and tab.bounding_box(css("figcaption")) == caption
+
+  tab.click(each("Pause", "Let go"))
+  expect text(tab, "#advice").starts_with("Press Practice.") and news(tab) == ""
+}

@@ -6,6 +6,7 @@ import ./walk { Conditions, arrives_alone, outcome_of, unaided_needs_no_sling }
 
 pub table Advice | text: Str {
   begin          | "Press Practice. The calf will try small changes to its gait, and keep those that get it farther."
+  begun          | "The calf tries small changes to its gait, and keeps those that get it farther."
   nap_now        | "It’s worn out, and won’t walk again until it has had a nap."
   nap_soon       | "It’s getting drowsy, and its variations are growing timid. A nap would help."
   raise          | "It goes down before it can learn anything. Raise the sling until it can take some steps."
@@ -19,14 +20,17 @@ pub table Advice | text: Str {
   done           | "There’s nothing left for you to teach. It’s ready for the herd."
 }
 
-pub fn advise(hour: Hour, conditions: Conditions) -> Advice {
+pub fn advise(hour: Hour, conditions: Conditions, is_practicing: Bool = false) -> Advice {
   // It never treats a calf as weaned if it can't get to the bottle without the sling.
   claim if result is :own_legs | :other_ground | :done { arrives_alone(hour.calf.gait) }
+
+  // Nor does it ask for practice that has already begun.
+  claim if is_practicing { result != :begin }
 
   calf = hour.calf
   if calf.is_worn_out() { return :nap_now }
   if calf.energy < drowsy_energy { return :nap_soon }
-  if calf.tries == 0 { return :begin }
+  if calf.tries == 0 { return if is_practicing { :begun } else { :begin } }
   if hour.has_met_all() and hour.could_meet(:bottle) { return :done }
 
   usual = outcome_of(calf.gait, conditions)

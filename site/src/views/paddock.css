@@ -38,6 +38,7 @@ p {
 }
 
 #news {
+  min-height: 1lh;
   color: var(--muted-foreground);
 }
 

@@ -66,7 +66,9 @@ pub view Paddock() {
 
 view News() {
   match session.news {
-    none => "The pale calf that walks beside each try is the gait it has to beat."
+    none => if session.scene.rival is not none {
+      "The pale calf that walks beside each try is the gait it has to beat."
+    }
     some(:alone(outcome)) => {
       <b>"On its own: "</b>
       "{words.how_far(outcome)}."
