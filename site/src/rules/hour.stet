@@ -1,6 +1,6 @@
 // The hour is a calf, and a diary of the walks that mattered. It's all that the page saves.
 import json { Json }
-import ./calf { Calf, Verdict, is_after_nap }
+import ./calf { Calf, Verdict, hour_seconds, is_after_nap }
 import ./gait { Gait }
 import ./ground { Ground }
 import ./milestone { Milestone }
@@ -48,6 +48,12 @@ spec fn ends_with_win(before: Hour, after: Hour) -> Bool {
     and win.outcome.score() > outcome_of(before.calf.gait, win.conditions).score()
 }
 
+// Until 60:00, the trial's gait is whichever the calf has. Nothing that ends later changes it.
+spec fn keeps_trial(before: Hour, after: Hour) -> Bool {
+  if after.calf.seconds > hour_seconds { return after.trial_gait() == before.trial_gait() }
+  before.trial_gait() != before.calf.gait or after.trial_gait() == after.calf.gait
+}
+
 pub type Hour {
   pub readonly calf: Calf,
   pub readonly diary: List<Entry> = [],
@@ -55,10 +61,23 @@ pub type Hour {
   pub readonly naps: List<Size> = [],
 }
   claim every method { keeps_learning(old self, self) }
+  claim every method { keeps_trial(old self, self) }
 
 pub Hour is Json
 
-pub fn Hour.new(seed: u32) -> Hour { Hour { calf: Calf(seed) } }
+pub fn Hour.new(seed: u32) -> Hour {
+  claim result.trial_gait() == result.calf.gait
+
+  Hour { calf: Calf(seed) }
+}
+
+// The walks whose gaits it kept up to 60:00, counting one that ended just then.
+pub fn Hour.kept_in_time(self) -> List<Entry> {
+  @diary.filter(entry => entry.kind == :kept and entry.seconds <= hour_seconds)
+}
+
+// The gait by which the herd will judge it.
+pub fn Hour.trial_gait(self) -> Gait { @kept_in_time().last()?.gait else Calf(@calf.seed).gait }
 
 // The first walk that reached a milestone.
 pub fn Hour.first_to_meet(self, milestone: Milestone) -> Entry? {

@@ -1,4 +1,5 @@
 // How the hour turned out.
+import json { Json }
 import ./calf { hour_seconds }
 import ./ground { Ground }
 import ./hour { Hour }
@@ -14,6 +15,8 @@ pub type Summary =
   | leaner
   | plodder
   | beginner
+
+pub Summary is Json
 
 // A title follows the calf's name.
 pub table Summary.title(self) -> Str {
