@@ -64,6 +64,13 @@ fn Member.time(self) -> Int {
   @results.sum(walk => if walk.ending == :reached_bottle { walk.hundredths() } else { 0 })
 }
 
+pub spec fn Member.outranks(self, other: Member) -> Bool {
+  if @arrivals() != other.arrivals() { return @arrivals() > other.arrivals() }
+  if @distance() != other.distance() { return @distance() > other.distance() }
+  if @time() != other.time() { return @time() < other.time() }
+  @number < other.number
+}
+
 // Whoever has the lesser of these ranks higher.
 pub fn Member.standing(self) -> (Int, Int, Int, Int) {
   (-@arrivals(), -@distance(), @time(), @number)
