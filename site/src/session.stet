@@ -1,5 +1,4 @@
 // The page's state, and everything that a person can do to it.
-import json
 import storage
 import widgets/toasts
 import ./rules/body { ticks_a_second }
@@ -8,12 +7,13 @@ import ./rules/gait { Gait }
 import ./rules/ground { Ground }
 import ./rules/hour { Hour }
 import ./rules/milestone { Milestone }
+import ./rules/parting { HerdSave, Joining, Question, answer, present_hour }
 import ./rules/sling { Support }
 import ./rules/walk { Conditions, Outcome }
+import ./saves { herd_key, hour_key }
 import ./stage/scene { Cue, Scene }
 
 pub const speeds = [1, 3, 10]
-const hour_key = "hour"
 
 // The result of the latest walk that counted.
 pub type News = tried(number: Int, verdict: Verdict) | alone(Outcome)
@@ -24,9 +24,7 @@ type OtherGait {}
 // This is the calf that a first visit gets.
 var newborn = random_hour()
 live saved = storage.slot(hour_key, @newborn, on.outside_change: take_up_hour())
-
-// A save that the keeper agreed to erase, which stayed because the newborn couldn't be saved.
-var given_up: Hour? = none
+live saved_herd = storage.slot(herd_key, HerdSave {})
 
 pub var conditions = last_conditions(@saved.value)
 pub var scene = Scene.waiting(@saved.value.calf.gait, @conditions)
@@ -44,6 +42,7 @@ var is_report_due = false
 var spare_ticks = 0.0
 
 pub live hour = @saved.value
+pub live herd = @saved_herd.value.herd_beside(@hour)
 pub live is_save_unreadable = @saved.is_unreadable
 pub live calf = @hour.calf
 pub live act = @scene.act
@@ -76,22 +75,50 @@ fn save_walk_alone(shown: Gait, ground: Ground) -> Outcome? {
 
 fn save_nap() { @saved.change(it => it.nap()) }
 
-// Once a save has failed, the slot keeps this tab's hour, whatever other tabs have stored since.
-fn stored_hour() -> Hour? { json.try_decode<Hour>(try Storage.get(:local, hour_key)) }
-
-// `leaving` is the seed of the calf that the keeper was asked about. Another tab may have saved a
-// different one, and nobody has agreed to part with that.
-pub fn start_again(leaving: u32) {
-  stored = stored_hour()
-  if stored is some(other) and other.calf.seed != leaving and stored != @given_up {
-    // This leaves the stored text as it is, and has the slot follow it again.
-    @saved.set(other)
-    toasts.show("That calf has already gone. This is the one that another tab brought.")
-  } else {
-    @saved.set(random_hour())
-    @given_up = if @saved.has_failed { stored } else { none }
+// Another tab may have changed the calf or the herd since the keeper was asked, so this goes by
+// what's stored now.
+pub fn start_again(asked: Question) {
+  stored = saves.stored_hour()
+  present = present_hour(@hour, stored)
+  @saved_herd.read_again()
+  before = @saved_herd.value.herd_beside(present)
+  next = random_hour()
+  is_saved = match answer(asked, present, stored is not none, before) {
+    :other_calf => {
+      toasts.show("That calf has already gone. This is the one that another tab brought.")
+      return catch_up(stored)
+    }
+    :other_leaver(member) => {
+      toasts.show("Nobody has joined the herd, since {member.label()} would now have to leave it.")
+      return catch_up(stored)
+    }
+    :never_walked => saves.store_hour(next)
+    :joins(after) => saves.store_joining(before, Joining { calf: asked.calf, herd: after }, next)
   }
 
+  if not is_saved {
+    return toasts.show(
+      "That couldn’t be saved, so nothing has changed. The browser’s storage is full or off.",
+      kind: :error,
+      duration: 10s,
+    )
+  }
+
+  if present.calf.seconds > 0 and not asked.joins {
+    toasts.show("{present.calf.name()} had walked in another tab, so it has joined the herd.")
+  }
+
+  follow(next)
+}
+
+// This tab's own hour is kept if it's ahead of the one that's stored.
+fn catch_up(stored: Hour?) {
+  if stored is some(hour) and present_hour(@hour, stored) == hour { follow(hour) }
+}
+
+// For an hour that's stored, this leaves the text as it is, and has the slot follow it again.
+fn follow(stored: Hour) {
+  @saved.set(stored)
   take_up_hour()
 }
 

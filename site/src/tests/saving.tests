@@ -1,6 +1,6 @@
 import json
 import test_tabs { BrowserTab, css, wait }
-import ./helpers { doing, news, open_slowly, open_with, saved, text }
+import ./helpers { doing, members, news, open_slowly, open_with, saved, text, toast }
 import ../rules/calf { on_grass }
 import ../rules/ground { Ground }
 import ../rules/hour { Hour, train_hour, well_taught }
@@ -192,9 +192,11 @@ test "whatever is saved while the question is open, a yes replaces just the calf
 
   now = saved(tab) else panic("nothing is saved")
   if meanwhile.calf.seed == 2 {
-    expect now.calf.seed != 2 and now == Hour(now.calf.seed) and tab.count(css(".toast")) == 0
+    expect now.calf.seed != 2 and now == Hour(now.calf.seed) and members(tab) == ["Kito 1"]
+    expect toast(tab) == "Kito had walked in another tab, so it has joined the herd."
   } else {
     expect now == meanwhile and text(tab, ".toast").contains("has already gone")
+    expect members(tab) == []
   }
 
   expect text(tab, "#name") == now.calf.name() and tab.count(css(".trail")) == now.diary.size
@@ -259,7 +261,7 @@ test "in any mixup, a yes leaves a calf that it didn't name saved to the letter,
   // The page would write this without the space.
   stored = " {json.encode(other)}"
   tab = part_with_kito(each(Mixup.all), stored)
-  expect tab.stored(:local, "hour") == stored
+  expect tab.stored(:local, "hour") == stored and members(tab) == []
   expect text(tab, "#name") == other.calf.name()
   expect text(tab, ".toast").contains("another tab brought")
 
@@ -271,31 +273,16 @@ test "in any mixup, a yes leaves a calf that it didn't name saved to the letter,
 test "in any mixup, a yes brings a newborn if the save is the named calf, unreadable or gone" {
   set_time_limit(120s)
   stored = each(some(json.encode(aged(Hour(2), 60))), some("junk"), none)
-  tab = part_with_kito(each(Mixup.all), stored)
+  mixup = each(Mixup.all)
+  tab = part_with_kito(mixup, stored)
   now = saved(tab) else panic("nothing is saved")
   expect now.calf.seed != 2 and now == Hour(now.calf.seed) and text(tab, "#name") == now.calf.name()
-  expect tab.count(css(".toast")) == 0
+
+  // Kito joins if it walked in either tab, and that's news only if this one didn't know.
+  walked_elsewhere = stored is some(json_text) and json_text != "junk"
+  expect members(tab) == (if walked_elsewhere or mixup.has_failed { ["Kito 1"] } else { [] })
+  expect tab.count(css(".toast")) == (if walked_elsewhere and not mixup.has_failed { 1 } else { 0 })
   expect tab.stored(:local, "hour.unread") == (if stored == "junk" { stored } else { none })
-}
-
-test "a calf that's given up while storage is full comes back only if another tab went on with it" {
-  tab = open_with(Hour(2))
-  tab.set_storage_full(true)
-  tab.click("New calf")
-  tab.click("Start again")
-  expect saved(tab) == Hour(2)
-  tab.set_storage_full(false)
-
-  (went_on, older) = (each(false, true), aged(Hour(2), 60))
-  if went_on { tab.store(:local, "hour", json.encode(older)) }
-  tab.click("New calf")
-  tab.click("Start again")
-  now = saved(tab) else panic("nothing is saved")
-  if went_on {
-    expect now == older and text(tab, ".toast").contains("another tab brought")
-  } else {
-    expect now.calf.seed != 2 and now == Hour(now.calf.seed) and tab.count(css(".toast")) == 0
-  }
 }
 
 test "two tabs share one calf, and the one that hears of a try stops its own" {

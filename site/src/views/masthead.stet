@@ -1,25 +1,10 @@
 // The title, the calf's clock, and the way to start again.
-import widgets/dialog
 import ../rules/calf { hour_seconds, nap_seconds }
 import ../rules/summary { has_report }
 import ../session
 import ../words
 import ./help { Help }
-
-action ask_for_new_calf() {
-  skip if running
-
-  session.pause()
-  (seed, name) = (session.calf.seed, session.calf.name())
-  is_sure = await dialog.confirm(
-    "Start again with a new calf?",
-    detail: "{name} will join the herd, and its hoofprints will be gone from this page.",
-    accept: "Start again",
-    decline: "Stay with {name}",
-    is_destructive: true,
-  )
-  if is_sure { session.start_again(seed) }
-}
+import ./question
 
 fn percent_of_hour(seconds: Int) -> F64 {
   100.0 * F64(min(seconds, hour_seconds)) / F64(hour_seconds)
@@ -62,7 +47,7 @@ pub view Masthead() {
       >
         "How it works"
       </button>
-      <button class="ghost" on.click={ask_for_new_calf()}>"New calf"</button>
+      <button class="ghost" on.click={question.ask_for_new_calf()}>"New calf"</button>
     </div>
   </header>
   if @is_helping { <Help on.close={@is_helping = false}/> }

@@ -1,0 +1,41 @@
+// The writes that replace a calf. A slot keeps a value that it couldn't save, and a yes that can't
+// be saved has to change nothing, so these go to the browser's storage directly.
+import json { Json }
+import ./rules/herd { Herd }
+import ./rules/hour { Hour }
+import ./rules/parting { HerdSave, Joining }
+
+pub const hour_key = "hour"
+pub const herd_key = "herd"
+
+// Once a save has failed, the slot keeps this tab's hour, whatever other tabs have stored since.
+pub fn stored_hour() -> Hour? { json.try_decode<Hour>(try Storage.get(:local, hour_key)) }
+
+// Text that can't be read is kept aside first, under the key that a slot would give it.
+fn store<T: Json>(key: Str, value: T) -> Bool {
+  if Storage.get(:local, key) is some(text) and json.try_decode<T>(text) is none {
+    if not Storage.set(:local, "{key}.unread", text) { return false }
+  }
+
+  Storage.set(:local, key, json.encode(value))
+}
+
+pub fn store_hour(hour: Hour) -> Bool { store(hour_key, hour) }
+
+fn store_herd(save: HerdSave) -> Bool { store(herd_key, save) }
+
+// Returns false if nothing has changed. Wherever this stops, the calf that's leaving is either in
+// the herd or still the keeper's, and never both.
+pub fn store_joining(herd: Herd, joining: Joining, newborn: Hour) -> Bool {
+  before = Storage.get(:local, herd_key)
+  if not store_herd(HerdSave { herd, joining }) { return false }
+
+  // The writes after this one only tidy up, so it doesn't matter if they fail.
+  if not store_hour(newborn) {
+    _ = Storage.set(:local, herd_key, before)
+    return false
+  }
+
+  _ = store_herd(HerdSave { herd: joining.herd })
+  true
+}

@@ -1,0 +1,140 @@
+// What a yes to "New calf" does to the herd.
+import json
+import test_tabs { BrowserTab, css, wait }
+import ../rules/herd { Herd, fallen, twelve }
+import ../rules/hour { Hour, held, train_hour }
+import ../rules/member { Member }
+import ../rules/parting { HerdSave, Joining }
+import ./helpers {
+  herd_text, members, open_slowly, open_with, open_with_herd, saved, saved_herd, say_yes, text,
+  toast,
+}
+
+with test_tabs
+
+fn question(tab: BrowserTab) -> Text { text(tab, "dialog.confirm p") }
+
+fn storage_of(tab: BrowserTab) -> List<(Text, Text?)> {
+  tab.stored_keys(:local).map(key => (key, tab.stored(:local, key)))
+}
+
+const will_join = "Tamu will join the herd, and its hoofprints will be gone from this page."
+
+test "a calf that has walked joins once, and a newborn doesn't join" {
+  tab = open_with(fallen(100))
+  tab.click("New calf")
+  expect question(tab) == will_join
+  tab.click("Start again")
+  expect saved_herd(tab).members == [Member(fallen(100), 1)]
+
+  name = text(tab, "#name")
+  tab.click("New calf")
+  expect question(tab) == "{name} hasn’t walked yet, so it won’t join the herd."
+  tab.click("Start again")
+  expect members(tab) == ["Tamu 1"] and tab.count(css(".toast")) == 0
+}
+
+test "the question names the member that leaves a full herd, and only a yes sends it away" {
+  set_time_limit(120s)
+  herd = twelve()
+  tab = open_with_herd(fallen(100), herd)
+  before = storage_of(tab)
+  tab.click("New calf")
+  expect question(tab) == "{will_join} The herd is full, so Tamu 2 will leave it."
+  tab.click("Stay with Tamu")
+  expect storage_of(tab) == before
+
+  say_yes(tab)
+  after = saved_herd(tab)
+  expect after.members == herd.members[..1] + herd.members[2..] + [Member(fallen(100), 13)]
+  expect after.ranked().last()?.label() == "Tamu 13"
+
+  tab.click("New calf")
+  expect question(tab) == "{text(tab, "#name")} hasn’t walked yet, so it won’t join the herd."
+  tab.click("Start again")
+  expect saved_herd(tab) == after
+}
+
+test "nobody leaves unnamed when the calf walks, or the herd changes, behind the question" {
+  set_time_limit(120s)
+  var changed = twelve()
+  changed.join(fallen(0))
+  (hour, herd, leaver) = each((Hour(100), twelve(), "Tamu 2"), (fallen(100), changed, "Pili 13"))
+  tab = open_with_herd(hour, twelve())
+  tab.click("New calf")
+  is_heard = each(true, false)
+  tab.store(:local, "hour", json.encode(fallen(100)), is_heard: is_heard)
+  tab.store(:local, "herd", herd_text(herd), is_heard: is_heard)
+  tab.click("Start again")
+  expect saved(tab) == fallen(100) and saved_herd(tab) == herd
+  expect toast(tab) == "Nobody has joined the herd, since {leaver} would now have to leave it."
+
+  tab.click("New calf")
+  expect question(tab).ends_with("so {leaver} will leave it.")
+  tab.click("Start again")
+  expect saved_herd(tab).joined == herd.joined + 1 and not members(tab).has(leaver)
+}
+
+test "a calf that two tabs both say yes about joins once" {
+  (first, second) = (open_with(fallen(100)), open_slowly())
+  for tab in [first, second] { tab.click("New calf") }
+
+  for tab in [second, first] { tab.click("Start again") }
+
+  expect members(first) == ["Tamu 1"] and text(first, "#name") == text(second, "#name")
+  expect toast(first).contains("has already gone")
+}
+
+test "a yes that can't be saved changes nothing, says why, and can be given again" {
+  set_time_limit(120s)
+  (hour, joined) = each((held(104, 30, :grass), "Neema 1"), (Hour(104), ""))
+  tab = open_with(hour)
+  (before, clock) = (storage_of(tab), text(tab, "#clock"))
+  tab.set_storage_full(true)
+  say_yes(tab)
+  expect storage_of(tab) == before
+    and text(tab, "#name") == "Neema"
+    and text(tab, "#clock") == clock
+  expect toast(tab).contains("storage is full")
+
+  tab.set_storage_full(false)
+  say_yes(tab)
+  tab.reload()
+  expect members(tab).join(", ") == joined and text(tab, "#clock") == "0:00 of 60:00"
+  expect saved(tab)?.calf.seed != 104
+}
+
+test "what a calf learned while nothing could be saved outlasts a failed yes, and joins with it" {
+  set_time_limit(120s)
+  var hour = Hour(2)
+  tab = open_with(hour)
+  tab.set_storage_full(true)
+  tab.click("10×")
+  tab.click("Practice")
+  while text(tab, "#clock") != "1:00 of 60:00" { wait(250ms) }
+
+  say_yes(tab)
+  expect text(tab, "#clock") == "1:00 of 60:00" and saved(tab) == Hour(2)
+  tab.set_storage_full(false)
+  say_yes(tab)
+  train_hour(edit hour, 60, 4)
+  expect saved_herd(tab).members == [Member(hour, 1)] and hour.calf.gait != Hour(2).calf.gait
+
+  tab.click("Let go")
+  wait(1s)
+  expect saved(tab)?.calf.seconds == 15
+}
+
+test "a yes that was cut off between its writes has happened altogether or not at all" {
+  var herd = Herd()
+  herd.join(fallen(100))
+  tab = open_with(each(fallen(100), Hour(0)))
+  tab.store(:local, "herd", json.encode(HerdSave { joining: Joining { calf: 100, herd } }))
+  tab.reload()
+  say_yes(tab)
+  tab.click("Let go")
+  wait(1s)
+  name = text(tab, "#name")
+  say_yes(tab)
+  expect members(tab) == ["Tamu 1", "{name} 2"]
+}
