@@ -15,7 +15,7 @@ import ./views/milestones { Milestones }
 import ./views/paddock { Paddock }
 import ./views/report { Report }
 import ./views/strip { Strip }
-import ./views/unread { UnreadNotice }
+import ./views/unread { UnreadNotices }
 
 // A calf is never replaced without asking.
 claim before session.start_again(_) { dialog.confirm returned true }
@@ -62,7 +62,7 @@ view Page() {
 
   <main on.keydown={if @listener.press(event, help.commands) is some(order) { help.obey(order) }}>
     <Masthead/>
-    <UnreadNotice/>
+    <UnreadNotices/>
     <div class="play">
       <Paddock/>
       <Controls/>

@@ -44,6 +44,7 @@ var spare_ticks = 0.0
 pub live hour = @saved.value
 pub live herd = @saved_herd.value.herd_beside(@hour)
 pub live is_save_unreadable = @saved.is_unreadable
+pub live is_herd_unreadable = @saved_herd.is_unreadable
 pub live calf = @hour.calf
 pub live act = @scene.act
 pub live is_practicing = @wants_practice and not @calf.is_worn_out()

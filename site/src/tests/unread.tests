@@ -1,8 +1,11 @@
 // What the page says of a save that it can't read.
 import json
 import test_tabs { BrowserTab, css, wait }
+import ../rules/herd { Herd, fallen }
 import ../rules/hour { Hour }
-import ./helpers { doing, open_slowly, open_with, saved, text }
+import ./helpers {
+  doing, herd_text, members, open_slowly, open_with, open_with_herd, saved, say_yes, text,
+}
 
 with test_tabs
 
@@ -92,4 +95,52 @@ test "a tab that keeps its own unsaved calf doesn't call it a newborn" {
   expect not tab.is_visible(css(notice))
   tab.click("Nap")
   expect text(tab, "#clock") == "3:15 of 60:00" and not tab.is_visible(css(notice))
+}
+
+const herd_notice = "#unread-herd"
+
+fn herd_of_tamu() -> Herd {
+  var herd = Herd()
+  herd.join(fallen(100))
+  herd
+}
+
+test "a herd that can't be read has a notice until one is saved, is kept aside, and spares the calf" {
+  set_time_limit(120s)
+  damaged = each("junk", "[]", herd_text(herd_of_tamu()).replace(`"joined":1`, `"joined":0`))
+  tab = open_with(fallen(2))
+  expect not tab.is_visible(css(herd_notice))
+  tab.store(:local, "herd", damaged)
+  tab.reload()
+  expect text(tab, "{herd_notice} p")
+    == "The saved herd couldn’t be read, so this one is empty. The old save is being kept aside."
+  expect text(tab, "#clock") == "0:15 of 60:00" and not tab.is_visible(css(notice))
+
+  tab.click("Nap")
+  tab.set_storage_full(true)
+  say_yes(tab)
+  expect tab.is_visible(css(herd_notice)) and tab.stored(:local, "herd") == damaged
+
+  tab.set_storage_full(false)
+  say_yes(tab)
+  expect members(tab) == ["Kito 1"] and tab.stored(:local, "herd.unread") == damaged
+  expect not tab.is_visible(css(herd_notice))
+}
+
+test "a calf that can't be read costs the herd nobody" {
+  tab = open_with_herd(Hour(2), herd_of_tamu())
+  tab.store(:local, "hour", broken)
+  tab.reload()
+  expect tab.is_visible(css(notice)) and not tab.is_visible(css(herd_notice))
+  say_yes(tab)
+  expect members(tab) == ["Tamu 1"] and tab.stored(:local, "hour.unread") == broken
+  expect not tab.is_visible(css(notice))
+}
+
+test "a tab that's open when the herd's save is spoiled keeps its herd, and saves it again" {
+  tab = open_with_herd(fallen(2), herd_of_tamu())
+  tab.store(:local, "herd", "junk", is_heard: each(true, false))
+  expect not tab.is_visible(css(herd_notice))
+  say_yes(tab)
+  expect members(tab) == ["Tamu 1", "Kito 2"] and tab.stored(:local, "herd.unread") == "junk"
 }

@@ -1,4 +1,4 @@
-#unread {
+.alert {
   display: flex;
   align-items: center;
   justify-content: space-between;
