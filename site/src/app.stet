@@ -10,6 +10,7 @@ import ./stage/scene { Scene }
 import ./views/controls { Controls }
 import ./views/footfalls { Footfalls }
 import ./views/help
+import ./views/herd { HerdTable }
 import ./views/masthead { Masthead }
 import ./views/milestones { Milestones }
 import ./views/paddock { Paddock }
@@ -81,6 +82,7 @@ view Page() {
         <Footfalls gait={session.calf.gait}/>
       </section>
     </div>
+    <HerdTable/>
     if session.shows_report { <Report/> }
     <toasts.ToastList/>
     <tooltips.Tooltips/>

@@ -2,6 +2,7 @@
 import ./rules/calf { hour_seconds }
 import ./rules/gait { Gait, Leg }
 import ./rules/hour { Entry }
+import ./rules/member { Lift }
 import ./rules/walk { Outcome }
 
 fn hundredths(count: Int) -> Text { "{count / 100}.{(count % 100).zero_pad(2)}" }
@@ -39,6 +40,27 @@ pub fn briefly(outcome: Outcome) -> Text {
   }
 
   "{count / 100}.{count / 10 % 10} {unit}"
+}
+
+// The time if it reached the bottle, and otherwise the distance, to the hundredth.
+pub fn exactly(outcome: Outcome) -> Text {
+  if outcome.ending == :reached_bottle {
+    "{hundredths(outcome.hundredths())} s"
+  } else {
+    "{hundredths(outcome.distance)} m"
+  }
+}
+
+// Says what a member's chart shows.
+pub fn sling_history(lifts: [Lift]) -> Text {
+  (first, last) = (lifts.first() else return "No walks kept", lifts[lifts.size - 1])
+  heights = if lifts.all(lift => lift.support == first.support) {
+    "at {first.support}"
+  } else {
+    "first at {first.support} and last at {last.support}"
+  }
+
+  "{lifts.size.with_noun("walk", "walks")} kept, with the sling {heights}"
 }
 
 pub fn story(entry: Entry) -> Text {

@@ -30,7 +30,10 @@ pub fn advise(hour: Hour, conditions: Conditions, is_practicing: Bool = false) -
   calf = hour.calf
   if calf.is_worn_out() { return :nap_now }
   if calf.energy < drowsy_energy { return :nap_soon }
-  if calf.tries == 0 { return if is_practicing { :begun } else { :begin } }
+  if calf.tries == 0 {
+    return if is_practicing { :begun } else { :begin }
+  }
+
   if hour.has_met_all() and hour.could_meet(:bottle) { return :done }
 
   usual = outcome_of(calf.gait, conditions)

@@ -37,7 +37,9 @@ pub fn saved_herd(tab: BrowserTab) -> Herd {
 }
 
 // The saved members, in the order that they joined in.
-pub fn members(tab: BrowserTab) -> List<Text> { saved_herd(tab).members.map(member => member.label()) }
+pub fn members(tab: BrowserTab) -> List<Text> {
+  saved_herd(tab).members.map(member => member.label())
+}
 
 pub fn say_yes(tab: BrowserTab) {
   tab.click("New calf")
@@ -54,3 +56,8 @@ pub fn doing(tab: BrowserTab) -> Text { text(tab, "#doing") }
 
 // What the toasts say, without their buttons.
 pub fn toast(tab: BrowserTab) -> Text { text(tab, ".toast").replace(" ×", "") }
+
+// The texts in one row of the herd's table.
+pub fn row(tab: BrowserTab, rank: Int, selector: Str) -> Text {
+  text(tab, "#herd tbody tr:nth-child({rank}) {selector}")
+}

@@ -4,7 +4,10 @@ import ../rules/parting { Question, question_about }
 import ../session
 
 fn what_will_happen(question: Question, name: Str) -> Text {
-  if not question.joins { return "{name} hasn’t walked yet, so it won’t join the herd." }
+  if not question.joins {
+    return "{name} hasn’t walked yet, so it won’t join the herd."
+  }
+
   joining = "{name} will join the herd, and its hoofprints will be gone from this page."
   leaver = question.leaver else return joining
   "{joining} The herd is full, so {leaver.label()} will leave it."
