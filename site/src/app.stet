@@ -19,7 +19,7 @@ import ./views/strip { Strip }
 import ./views/unread { UnreadNotices }
 
 // A calf is never replaced without asking.
-claim before session.start_again(_) { dialog.confirm returned true }
+claim before session.start_again(_, _) { dialog.confirm returned true }
 
 // Nothing else writes to the browser's storage but a try, a walk alone or a nap.
 claim never uses Storage.set except [

@@ -5,9 +5,10 @@ import ./rules/body { ticks_a_second }
 import ./rules/calf { Verdict, hour_seconds }
 import ./rules/gait { Gait }
 import ./rules/ground { Ground }
-import ./rules/hour { Hour }
+import ./rules/hour { CalfId, Hour }
+import ./rules/member { Member }
 import ./rules/milestone { Milestone }
-import ./rules/parting { HerdSave, Joining, Question, answer, present_hour }
+import ./rules/parting { HerdSave, Joining, Question, answer, newborn_after, present_hour }
 import ./rules/sling { Support }
 import ./rules/walk { Conditions, Outcome }
 import ./saves { herd_key, hour_key }
@@ -22,7 +23,7 @@ pub type News = tried(number: Int, verdict: Verdict) | alone(Outcome)
 type OtherGait {}
 
 // This is the calf that a first visit gets.
-var newborn = random_hour()
+var newborn = Hour(random_seed())
 live saved = storage.slot(hour_key, @newborn, on.outside_change: take_up_hour())
 live saved_herd = storage.slot(herd_key, HerdSave {})
 
@@ -51,7 +52,7 @@ pub live is_practicing = @wants_practice and not @calf.is_worn_out()
 pub live shows_report = @is_report_due and @act == :waiting
 pub live can_let_go = not @calf.is_worn_out() and @act != :alone and @act != :nap
 
-fn random_hour() -> Hour { Hour(u32(Random.below(1_000_000_000))) }
+fn random_seed() -> u32 { u32(Random.below(1_000_000_000)) }
 
 fn last_conditions(from: Hour) -> Conditions {
   practiced = from.diary.last_where(entry => entry.kind != :alone)
@@ -60,16 +61,16 @@ fn last_conditions(from: Hour) -> Conditions {
 
 // Apart from `start_again`, only these three may write the saved hour, as app.stet claims. Each
 // changes it only by one of the hour's methods, which can't lose what was learned. Keep it so.
-fn save_practice(shown: Gait, held: Conditions) -> Verdict? {
+fn save_practice(walker: CalfId, shown: Gait, held: Conditions) -> Verdict? {
   @saved.change(it => {
-    if it.calf.next_gait() != shown { fail OtherGait {} }
+    if it.calf_id() != walker or it.calf.next_gait() != shown { fail OtherGait {} }
     it.practice(held)
   })
 }
 
-fn save_walk_alone(shown: Gait, ground: Ground) -> Outcome? {
+fn save_walk_alone(walker: CalfId, shown: Gait, ground: Ground) -> Outcome? {
   @saved.change(it => {
-    if it.calf.gait != shown { fail OtherGait {} }
+    if it.calf_id() != walker or it.calf.gait != shown { fail OtherGait {} }
     it.walk_alone(ground)
   })
 }
@@ -78,12 +79,12 @@ fn save_nap() { @saved.change(it => it.nap()) }
 
 // Another tab may have changed the calf or the herd since the keeper was asked, so this goes by
 // what's stored now.
-pub fn start_again(asked: Question) {
+pub fn start_again(asked: Question, twin: Member?) {
   stored = saves.stored_hour()
   present = present_hour(@hour, stored)
   @saved_herd.read_again()
   before = @saved_herd.value.herd_beside(present)
-  next = random_hour()
+  next = newborn_after(present, twin, random_seed())
   is_saved = match answer(asked, present, stored is not none, before) {
     :other_calf => {
       toasts.show("That calf has already gone. This is the one that another tab brought.")
@@ -213,12 +214,12 @@ fn finish_walk() {
 }
 
 fn count_walk() {
-  (gait, held) = (@scene.actor.gait, @scene.conditions)
+  (walker, gait, held) = (@hour.calf_id(), @scene.actor.gait, @scene.conditions)
   match @act {
-    :practice => if save_practice(gait, held) is some(verdict) {
+    :practice => if save_practice(walker, gait, held) is some(verdict) {
       @news = :tried(@calf.tries, verdict)
     }
-    :alone => if save_walk_alone(gait, held.ground) is some(outcome) { @news = :alone(outcome) }
+    :alone => if save_walk_alone(walker, gait, held.ground) is some(outcome) { @news = :alone(outcome) }
     else => {}
   }
 }

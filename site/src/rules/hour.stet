@@ -1,4 +1,4 @@
-// The hour is a calf, and a diary of the walks that mattered. It's all that the page saves.
+// The hour is a calf, and a diary of the walks that mattered. The page saves it, beside the herd.
 import json { Json }
 import ./calf { Calf, Verdict, hour_seconds, is_after_nap }
 import ./gait { Gait }
@@ -35,7 +35,8 @@ spec fn only_adds_true_entries(before: [Entry], after: [Entry]) -> Bool {
 // Whether nothing was lost between two moments. It's the same calf, and its diary has only grown.
 // If its gait is new, the diary ends with the walk in which that beat the old one.
 pub spec fn keeps_learning(before: Hour, after: Hour) -> Bool {
-  after.calf.seed == before.calf.seed
+  after.calf_id() == before.calf_id()
+    and after.twin_of == before.twin_of
     and only_adds_true_entries(before.diary, after.diary)
     and (after.calf.gait == before.calf.gait or ends_with_win(before, after))
 }
@@ -54,22 +55,31 @@ spec fn keeps_trial(before: Hour, after: Hour) -> Bool {
   before.trial_gait() != before.calf.gait or after.trial_gait() == after.calf.gait
 }
 
+// Twins share a seed, so it takes more than that to tell two calves apart.
+pub data CalfId is Json { seed: u32, birth: Size }
+
 pub type Hour {
   pub readonly calf: Calf,
   pub readonly diary: List<Entry> = [],
   // The time at which each nap began.
   pub readonly naps: List<Size> = [],
+  // This goes up by one with each newborn that takes a calf's place.
+  pub readonly birth: Size = 0,
+  // The number of the member whose twin it is.
+  pub readonly twin_of: Size? = none,
 }
   claim every method { keeps_learning(old self, self) }
   claim every method { keeps_trial(old self, self) }
 
 pub Hour is Json
 
-pub fn Hour.new(seed: u32) -> Hour {
+pub fn Hour.new(seed: u32, birth: Size = 0, twin_of: Size? = none) -> Hour {
   claim result.trial_gait() == result.calf.gait
 
-  Hour { calf: Calf(seed) }
+  Hour { calf: Calf(seed), birth, twin_of }
 }
+
+pub fn Hour.calf_id(self) -> CalfId { CalfId { seed: @calf.seed, birth: @birth } }
 
 // The walks whose gaits it kept up to 60:00, counting one that ended just then.
 pub fn Hour.kept_in_time(self) -> List<Entry> {

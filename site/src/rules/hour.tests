@@ -19,7 +19,10 @@ pub fn well_taught() -> Hour {
 
 // A newborn that spends its whole hour in one sling on one ground, and naps when it's drowsy.
 pub fn held(seed: u32, support: Support, ground: Ground) -> Hour {
-  var hour = Hour(seed)
+  hold(Hour(seed), support, ground)
+}
+
+pub fn hold(take hour: Hour, support: Support, ground: Ground) -> Hour {
   while hour.calf.seconds < hour_seconds {
     if hour.calf.energy < drowsy_energy {
       hour.nap()
@@ -124,4 +127,11 @@ test "a dropped try leaves no trail if it falls at the start, or has done as wel
   while hour.practice(on_grass(0))?.is_kept == true {}
 
   expect hour.diary[size..].all(entry => entry.kind == :kept)
+}
+
+test "an hour that was saved before there were twins is read as nobody's twin" {
+  hour = well_taught()
+  earlier = json.encode(hour).replace(`,"birth":0`, "")
+  expect not earlier.contains("birth") and not earlier.contains("twin")
+  expect json.try_decode<Hour>(earlier) == hour
 }

@@ -15,6 +15,7 @@ pub data Lift is Json { seconds: Size, support: Support }
 pub type Member {
   pub readonly number: Size,
   pub readonly seed: u32,
+  pub readonly twin_of: Size? = none,
   // What its report said when it joined.
   pub readonly summary: Summary,
   // The gait of its trial, and what that did on each ground, in the order of Ground.
@@ -32,6 +33,7 @@ pub fn Member.new(hour: Hour, number: Size) -> Member {
   Member {
     number,
     seed: hour.calf.seed,
+    twin_of: hour.twin_of,
     summary: summarize(hour),
     gait,
     results: [alone(gait, :straw), alone(gait, :grass), alone(gait, :mud), alone(gait, :stones)],
@@ -46,12 +48,15 @@ fn alone(gait: Gait, ground: Ground) -> Outcome {
 
 // Whether it's that calf, and its results are what the calf's trial gait does with no sling.
 pub spec fn Member.is_record_of(self, hour: Hour) -> Bool {
-  @seed == hour.calf.seed and @gait == hour.trial_gait() and every ground: Ground {
+  @seed == hour.calf.seed and @twin_of == hour.twin_of and @gait == hour.trial_gait() and every ground: Ground {
     @result_on(ground) == outcome_of(@gait, Conditions { support: 0, ground })
   }
 }
 
 pub fn Member.label(self) -> Text { "{Calf(@seed).name()} {@number}" }
+
+// Twins share a name, so this still works once the elder has left the herd.
+pub fn Member.twin_label(self) -> Text? { "{Calf(@seed).name()} {try @twin_of}" }
 
 pub fn Member.result_on(self, ground: Ground) -> Outcome { @results[Int(ground)] }
 

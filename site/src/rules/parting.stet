@@ -1,18 +1,19 @@
 // What "New calf" asks, and what comes of a yes. Other tabs can act while the question is open.
 import json { Json }
+import ./calf { Calf }
 import ./herd { Herd, is_after_joining }
-import ./hour { Hour }
+import ./hour { CalfId, Hour }
 import ./member { Member }
 
 // What the keeper was told: whom they'd part with, whether it would join, and who would leave.
-pub data Question { calf: u32, joins: Bool, leaver: Member? }
+pub data Question { calf: CalfId, joins: Bool, leaver: Member? }
 
 pub fn question_about(hour: Hour, herd: Herd) -> Question {
-  claim result.calf == hour.calf.seed and result.joins == (hour.calf.seconds > 0)
+  claim result.calf == hour.calf_id() and result.joins == (hour.calf.seconds > 0)
   claim result.leaver == (if result.joins { herd.leaver() } else { none })
 
   joins = hour.calf.seconds > 0
-  Question { calf: hour.calf.seed, joins, leaver: if joins { herd.leaver() } else { none } }
+  Question { calf: hour.calf_id(), joins, leaver: if joins { herd.leaver() } else { none } }
 }
 
 // A tab may have missed another's save, or failed to make its own. Of two copies of one calf, this
@@ -20,13 +21,13 @@ pub fn question_about(hour: Hour, herd: Herd) -> Question {
 pub fn present_hour(shown: Hour, stored: Hour?) -> Hour {
   claim result == shown or result == stored
   claim if stored is some(saved) {
-    result.calf.seed == saved.calf.seed and result.calf.seconds >= saved.calf.seconds
+    result.calf_id() == saved.calf_id() and result.calf.seconds >= saved.calf.seconds
   }
 
-  claim if result.calf.seed == shown.calf.seed { result.calf.seconds >= shown.calf.seconds }
+  claim if result.calf_id() == shown.calf_id() { result.calf.seconds >= shown.calf.seconds }
 
   saved = stored else return shown
-  is_behind = saved.calf.seed == shown.calf.seed and saved.calf.seconds < shown.calf.seconds
+  is_behind = saved.calf_id() == shown.calf_id() and saved.calf.seconds < shown.calf.seconds
   if is_behind { shown } else { saved }
 }
 
@@ -35,7 +36,7 @@ pub type Answer = other_calf | other_leaver(Member) | never_walked | joins(Herd)
 
 pub fn answer(asked: Question, present: Hour, is_saved: Bool, herd: Herd) -> Answer {
   // A yes about one calf never replaces another, unless that's a newborn that was never saved.
-  spec is_named = present.calf.seed == asked.calf
+  spec is_named = present.calf_id() == asked.calf
   claim (result == :other_calf) == (not is_named and (is_saved or present.calf.seconds > 0))
 
   // A calf that has walked goes only into the herd, where only the member that was named gives way.
@@ -60,13 +61,26 @@ pub fn answer(asked: Question, present: Hour, is_saved: Bool, herd: Herd) -> Ans
   :joins(after)
 }
 
+// The calf that takes the place of `present`. `seed` is for one that's nobody's twin.
+pub fn newborn_after(present: Hour, twin: Member?, seed: u32) -> Hour {
+  // It's never taken for the calf before it, or for one before that.
+  claim result.birth > present.birth
+
+  // A twin is just what its member was at birth.
+  claim result.diary == [] and result.naps == [] and result.twin_of == twin?.number
+  claim if twin is some(member) { result.calf == Calf(member.seed) }
+  claim result.calf.seconds == 0
+
+  Hour(twin?.seed else seed, birth: present.birth + 1, twin_of: twin?.number)
+}
+
 // The herd as it will be once `calf` has been replaced.
-pub data Joining is Json { calf: u32, herd: Herd }
+pub data Joining is Json { calf: CalfId, herd: Herd }
 
 // The calf and the herd are saved apart, so that damage to one spares the other, and a browser
 // can't write both at once. So a joining is saved first, and takes effect with the newborn's save.
 pub data HerdSave is Json { herd: Herd = Herd(), joining: Joining? = none }
 
 pub fn HerdSave.herd_beside(self, present: Hour) -> Herd {
-  if @joining is some(joining) and joining.calf != present.calf.seed { joining.herd } else { @herd }
+  if @joining is some(joining) and joining.calf != present.calf_id() { joining.herd } else { @herd }
 }

@@ -87,20 +87,28 @@ test "a calf that two tabs both say yes about joins once" {
 
 test "a yes that can't be saved changes nothing, says why, and can be given again" {
   set_time_limit(120s)
-  (hour, joined) = each((held(104, 30, :grass), "Neema 1"), (Hour(104), ""))
-  tab = open_with(hour)
+  (hour, joined, trial) =
+    each((held(104, 30, :grass), "Neema 1", "5.10 s|4.63 s|7.17 s|4.91 s"), (Hour(104), "", ""))
+  tab = open_slowly()
+
+  // This is how the page saved an hour before it had a herd.
+  tab.store(:local, "hour", json.encode(hour).replace(`,"birth":0`, ""))
+  tab.reload()
+  expect saved(tab) == hour and tab.count(css(".trail")) == hour.diary.size
   (before, clock) = (storage_of(tab), text(tab, "#clock"))
   tab.set_storage_full(true)
   say_yes(tab)
   expect storage_of(tab) == before
     and text(tab, "#name") == "Neema"
     and text(tab, "#clock") == clock
-  expect toast(tab).contains("storage is full")
+  expect toast(tab).contains("storage is full") and text(tab, ".member") == ""
 
   tab.set_storage_full(false)
   say_yes(tab)
   tab.reload()
-  expect members(tab).join(", ") == joined and text(tab, "#clock") == "0:00 of 60:00"
+  expect text(tab, ".member") == joined
+    and text(tab, ".trial") == trial
+    and text(tab, "#clock") == "0:00 of 60:00"
   expect saved(tab)?.calf.seed != 104
 }
 
@@ -129,7 +137,10 @@ test "a yes that was cut off between its writes has happened altogether or not a
   var herd = Herd()
   herd.join(fallen(100))
   tab = open_with(each(fallen(100), Hour(0)))
-  tab.store(:local, "herd", json.encode(HerdSave { joining: Joining { calf: 100, herd } }))
+  tab.store(:local, "herd", json.encode(HerdSave {
+    joining: Joining { calf: fallen(100).calf_id(), herd },
+  }))
+
   tab.reload()
   say_yes(tab)
   tab.click("Let go")

@@ -192,7 +192,9 @@ test "whatever is saved while the question is open, a yes replaces just the calf
 
   now = saved(tab) else panic("nothing is saved")
   if meanwhile.calf.seed == 2 {
-    expect now.calf.seed != 2 and now == Hour(now.calf.seed) and members(tab) == ["Kito 1"]
+    expect now.calf.seed != 2
+      and now == Hour(now.calf.seed, birth: 1)
+      and members(tab) == ["Kito 1"]
     expect toast(tab) == "Kito had walked in another tab, so it has joined the herd."
   } else {
     expect now == meanwhile and text(tab, ".toast").contains("has already gone")
@@ -276,7 +278,9 @@ test "in any mixup, a yes brings a newborn if the save is the named calf, unread
   mixup = each(Mixup.all)
   tab = part_with_kito(mixup, stored)
   now = saved(tab) else panic("nothing is saved")
-  expect now.calf.seed != 2 and now == Hour(now.calf.seed) and text(tab, "#name") == now.calf.name()
+  expect now.calf.seed != 2
+    and now == Hour(now.calf.seed, birth: 1)
+    and text(tab, "#name") == now.calf.name()
 
   // Kito joins if it walked in either tab, and that's news only if this one didn't know.
   walked_elsewhere = stored is some(json_text) and json_text != "junk"

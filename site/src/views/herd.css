@@ -53,6 +53,17 @@ p:last-child {
   font-weight: 400;
 }
 
+.twin {
+  color: var(--primary-text);
+  font-weight: 400;
+  white-space: nowrap;
+}
+
+.choices {
+  display: grid;
+  gap: 0.3rem;
+}
+
 .trial {
   display: inline-block;
   padding-bottom: 0.1rem;
@@ -99,6 +110,10 @@ section :global(:is(tr, th)) {
     display: block;
     line-height: 1;
   }
+
+  section :global(:is(th, td):not(:first-child)) {
+    padding-inline: 0.4rem;
+  }
 }
 
 /* At this width the table makes a card of each row. These put its four results side by side. */
@@ -106,15 +121,18 @@ section :global(:is(tr, th)) {
   section :global(tbody tr) {
     display: grid;
     grid-template-columns: repeat(4, minmax(0, 1fr));
+    align-items: stretch;
     gap: 0.5rem 0.4rem;
     padding: 0.8rem 0;
   }
 
-  section :global(tbody td) {
+  section :global(tbody tr > td[data-label]),
+  section :global(tbody tr > td:last-child) {
     display: flex;
     flex-direction: column;
     align-items: start;
     justify-content: space-between;
+    order: 0;
     gap: 0.1rem;
     width: auto;
     margin: 0;
@@ -123,7 +141,11 @@ section :global(:is(tr, th)) {
   }
 
   section :global(tbody td::before) {
-    flex: none;
+    position: static;
+    float: none;
+    width: auto;
+    margin: 0;
+    font-size: 0.8rem;
   }
 
   section :global(td:first-child) {
@@ -132,6 +154,12 @@ section :global(:is(tr, th)) {
 
   section :global(td.chart-cell) {
     grid-column: span 2;
+  }
+
+  section :global(tbody tr > td:last-child) {
+    grid-column: span 2;
+    align-items: stretch;
+    justify-content: end;
   }
 
   .lifts {

@@ -8,6 +8,7 @@ import ../rules/member { Lift, Member }
 import ../rules/walk { Outcome }
 import ../session
 import ../words
+import ./question
 
 data Row { rank: Size, number: Size }
 Row is fields.Fields
@@ -16,6 +17,7 @@ fn columns() -> List<data_table.Column> {
   [column("name", "Calf", cell_class: "wrap", has_data: false)].list()
     + Ground.all.map(ground => column(ground.name, ground.label, numeric: true, has_data: false))
     + [column("sling", "Sling, up to 60:00", cell_class: "chart-cell", has_data: false)]
+    + [data_table.actions_column("Actions", width: 130)]
 }
 
 pub view HerdTable() {
@@ -39,6 +41,8 @@ pub view HerdTable() {
             <TrialResult outcome={member.result_on(ground)} ground={ground}/>
           } else if field == "sling" {
             <SlingChart lifts={member.lifts}/>
+          } else if field == "actions" {
+            <Choices member={member}/>
           } else {
             <Name member={member} rank={row.rank}/>
           }
@@ -53,8 +57,21 @@ view Name(member: Member, rank: Size) {
     <span class="rank" class.leader={rank == 1}><span class="sr-only">"Rank "</span>"{rank}"</span>
     <div>
       <b class="member">{member.label()}</b>
+      if member.twin_label() is some(elder) { " " <small class="twin">"twin of {elder}"</small> }
       <small class="title">{member.summary.title()}</small>
     </div>
+  </div>
+}
+
+view Choices(member: Member) {
+  <div class="choices">
+    <button
+      class="small"
+      aria-label="Raise a twin of {member.label()}"
+      on.click={question.ask_for_new_calf(twin: member)}
+    >
+      "Raise a twin"
+    </button>
   </div>
 }
 

@@ -46,8 +46,11 @@ fn animate(canvas: HTMLCanvasElement) {
   }
 }
 
+// The caption comes too.
+pub fn bring_into_view() { document.element("figure#stage").scroll_into_view(block: :nearest) }
+
 pub view Paddock() {
-  <figure>
+  <figure id="stage">
     <div class="frame">
       <canvas
         id="paddock"

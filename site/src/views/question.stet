@@ -1,7 +1,9 @@
 // The question that comes before a calf is replaced.
 import widgets/dialog
+import ../rules/member { Member }
 import ../rules/parting { Question, question_about }
 import ../session
+import ./paddock
 
 fn what_will_happen(question: Question, name: Str) -> Text {
   if not question.joins {
@@ -13,17 +15,22 @@ fn what_will_happen(question: Question, name: Str) -> Text {
   "{joining} The herd is full, so {leaver.label()} will leave it."
 }
 
-pub action ask_for_new_calf() {
+pub action ask_for_new_calf(twin: Member? = none) {
   skip if running
 
   session.pause()
   (question, name) = (question_about(session.hour, session.herd), session.calf.name())
+  newborn = twin.map(member => " The newborn will be a twin of {member.label()}.") else ""
   is_sure = await dialog.confirm(
     "Start again with a new calf?",
-    detail: what_will_happen(question, name),
+    detail: what_will_happen(question, name) + newborn,
     accept: "Start again",
     decline: "Stay with {name}",
     is_destructive: true,
   )
-  if is_sure { session.start_again(question) }
+  if not is_sure { return }
+  session.start_again(question, twin)
+
+  // A twin is asked for at the foot of the page.
+  if twin is not none and session.hour.calf_id() != question.calf { paddock.bring_into_view() }
 }

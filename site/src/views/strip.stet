@@ -29,7 +29,7 @@ pub view Strip() {
         </p>
       } else {
         <div class="scroller">
-          <ol key={session.calf.seed}>
+          <ol key={session.hour.calf_id()}>
             for i, entry in session.hour.diary key entry.seconds {
               if session.hour.napped_before(i) {
                 <li class="slept" data-tip="A nap">

@@ -1,0 +1,88 @@
+import json
+import test_tabs { BrowserTab, css, wait }
+import ../rules/herd { Herd, fallen, twelve }
+import ../rules/hour { Hour, held, hold }
+import ./helpers {
+  members, open_slowly, open_with, open_with_herd, row, saved, say_yes, text, toast,
+}
+
+with test_tabs
+
+fn raise_twin(tab: BrowserTab, member: Str) {
+  tab.click("Raise a twin of {member}")
+  tab.click("Start again")
+}
+
+test "a twin that's handled another way lives the hour that its seed would, and outranks its elder" {
+  set_time_limit(120s)
+  tab = open_with(held(100, 85, :grass))
+  say_yes(tab)
+  expect row(tab, 1, ".title") == "has learned to lean"
+  expect tab.texts(css(".trial")) == List.filled(4, "fell at 0.00 m")
+
+  name = text(tab, "#name")
+  tab.click("Raise a twin of Tamu 1")
+  expect text(tab, "dialog.confirm p")
+    == "{name} hasn’t walked yet, so it won’t join the herd. The newborn will be a twin of Tamu 1."
+  tab.click("Start again")
+  expect text(tab, "#name") == "Tamu" and members(tab) == ["Tamu 1"]
+  expect tab.bounding_box(css("#paddock")).y > -1.0
+
+  twin = hold(saved(tab) else panic("nothing is saved"), 30, :grass)
+  expect twin.diary == held(100, 30, :grass).diary
+  tab.store(:local, "hour", json.encode(twin))
+  say_yes(tab)
+  expect text(tab, ".member") == "Tamu 2|Tamu 1" and text(tab, ".twin") == "twin of Tamu 1"
+  expect row(tab, 1, ".twin") != "" and row(tab, 1, ".trial") == "6.40 s|6.76 s|8.83 m|5.10 s"
+}
+
+test "a yes about a calf doesn't apply to the twin that another tab has raised since" {
+  set_time_limit(120s)
+  (first, second) = (open_with(held(100, 30, :grass)), open_slowly())
+  first.click("New calf")
+  say_yes(second)
+  raise_twin(second, "Tamu 1")
+  second.click("Let go")
+  wait(1s)
+  first.click("Start again")
+  for tab in [first, second] {
+    expect text(tab, "#name") == "Tamu" and text(tab, "#clock") == "0:15 of 60:00"
+    expect text(tab, ".member") == "Tamu 1"
+  }
+
+  expect toast(first).contains("has already gone")
+}
+
+test "a yes about one twin doesn't apply to another of the same member" {
+  var herd = Herd()
+  herd.join(fallen(100))
+  (first, second) = (open_with_herd(Hour(2), herd), open_slowly())
+  raise_twin(first, "Tamu 1")
+  first.click("New calf")
+  raise_twin(second, "Tamu 1")
+  younger = saved(second)
+  first.click("Start again")
+  expect saved(first) == younger and toast(first).contains("has already gone")
+}
+
+test "a calf's walk isn't counted for its twin, even by a tab that missed the birth" {
+  twin = Hour(100, birth: 1, twin_of: 1)
+  tab = open_with(Hour(100))
+  tab.click("10×")
+  tab.click(each("Let go", "Practice"))
+  tab.store(:local, "hour", json.encode(twin), is_heard: false)
+  wait(2s)
+  expect saved(tab) == twin
+}
+
+test "the member that leaves can have a twin, whose row still names it" {
+  set_time_limit(120s)
+  tab = open_with_herd(fallen(0), twelve())
+  tab.press_in("Raise a twin of Tamu 2", "enter")
+  expect text(tab, "dialog.confirm p").contains("so Tamu 2 will leave it.")
+  tab.press_in("Start again", "enter")
+  tab.press("l")
+  wait(1s)
+  say_yes(tab)
+  expect row(tab, 12, ".member") == "Tamu 14" and row(tab, 12, ".twin") == "twin of Tamu 2"
+}
