@@ -9,6 +9,7 @@ import ./rules/hour { CalfId, Hour }
 import ./rules/member { Member }
 import ./rules/milestone { Milestone }
 import ./rules/parting { HerdSave, Joining, Question, answer, newborn_after, present_hour }
+import ./rules/race { Winner, judge }
 import ./rules/sling { Support }
 import ./rules/walk { Conditions, Outcome }
 import ./saves { herd_key, hour_key }
@@ -16,8 +17,11 @@ import ./stage/scene { Cue, Scene }
 
 pub const speeds = [1, 3, 10]
 
-// The result of the latest walk that counted.
-pub type News = tried(number: Int, verdict: Verdict) | alone(Outcome)
+pub data RaceResult { rival: Text, calf: Outcome, member: Outcome, winner: Winner }
+
+// The result of the latest walk that counted, or of the latest race. A race that's still `racing`
+// when its scene has gone was cut short.
+pub type News = tried(number: Int, verdict: Verdict) | alone(Outcome) | racing(rival: Text) | raced(RaceResult)
 
 // Another tab has changed the calf, so the walk that was shown is no longer one that it would take.
 type OtherGait {}
@@ -164,6 +168,13 @@ pub fn let_go() {
   @scene = Scene.walking(:alone, @calf.gait, Conditions { ..@conditions, support: 0 })
 }
 
+pub fn start_race(member: Member) {
+  if not @can_let_go { return }
+  @wants_practice = false
+  @scene = Scene.race(@calf.gait, @conditions.ground, member)
+  @news = :racing(member.label())
+}
+
 // A replay is only for watching. It takes none of the hour, and teaches the calf nothing.
 pub fn replay(index: Size) {
   entry = @hour.diary.get(index) else return
@@ -191,6 +202,7 @@ pub fn pass_time(seconds: F64) {
     @spare_ticks -= 1.0
     match @scene.advance() else continue {
       :fair_walk_ended => finish_walk()
+      :race_ended => finish_race()
       :over => next_scene()
     }
   }
@@ -222,6 +234,17 @@ fn count_walk() {
     :alone => if save_walk_alone(walker, gait, held.ground) is some(outcome) { @news = :alone(outcome) }
     else => {}
   }
+}
+
+fn finish_race() {
+  // The calf's own walk has been counted by now, and the result adds nothing to that.
+  claim never uses Storage.set
+
+  racer = @scene.racer else panic("a race has a member")
+  mine = @scene.actor.walk?.outcome() else panic("the calf has walked")
+  theirs = racer.actor.walk?.outcome() else panic("the member has walked")
+  counted = if @news is some(:alone(outcome)) { some(outcome) } else { none }
+  @news = :raced(RaceResult { rival: racer.label, calf: mine, member: theirs, winner: judge(counted, theirs) })
 }
 
 fn watch_clock(before: Int) {

@@ -4,6 +4,7 @@ import ../rules/body { ticks_a_second }
 import ../rules/calf { Calf }
 import ../rules/gait { Gait }
 import ../rules/ground { Ground }
+import ../rules/member { Member }
 import ../rules/sling { Support }
 import ../rules/walk { Conditions, outcome_of }
 import ./actor { Actor }
@@ -15,8 +16,12 @@ const nap_ticks = 4 * ticks_a_second
 // A replay holds the position of its entry in the diary.
 pub type Act = waiting | practice | alone | replay(Size) | nap
 
-// A fair walk is one that had the same support from start to finish.
-pub type Cue = fair_walk_ended | over
+// A fair walk is one that had the same support from start to finish. A race ends a tick after
+// the later of its two walks, fair or not.
+pub type Cue = fair_walk_ended | race_ended | over
+
+// A member of the herd, as it walks in a race.
+pub data Racer { label: Text, actor: Actor }
 
 pub type Scene {
   pub readonly act: Act,
@@ -26,6 +31,8 @@ pub type Scene {
   pub readonly actor: Actor,
   // In practice, the old gait walks beside the new one.
   pub readonly rival: Actor? = none,
+  // A race is a walk alone that has one of these beside it.
+  pub readonly racer: Racer? = none,
   pub readonly ticks: Int = 0,
   // When the sling last moved during the walk.
   disturbed_at: Int? = none,
@@ -34,6 +41,10 @@ pub type Scene {
   claim if @actor.walk is not none and @disturbed_at is none { @actor.follows(@conditions) }
   claim if @act == :alone { @conditions.support == 0 }
   claim if @act == :nap { @actor.walk is none }
+  // However the sling is moved, it never touches a member.
+  claim if @racer is some(racer) {
+    @act == :alone and racer.actor.follows(Conditions { support: 0, ground: @conditions.ground })
+  }
 
 pub fn Scene.waiting(gait: Gait, conditions: Conditions) -> Scene {
   actor = Actor.waiting(gait, conditions.ground)
@@ -55,6 +66,15 @@ pub fn Scene.practice(calf: Calf, conditions: Conditions) -> Scene {
 
   rival = Actor.walking(calf.gait, conditions.ground)
   Scene { ..Scene.walking(:practice, calf.next_gait(), conditions), rival }
+}
+
+pub fn Scene.race(gait: Gait, ground: Ground, member: Member) -> Scene {
+  // For the calf, it's a walk alone. The member walks in the gait of its trial.
+  claim result.act == :alone and result.actor.gait == gait and result.conditions.ground == ground
+  claim result.racer is some(racer) and racer.actor.gait == member.gait
+
+  racer = Racer { label: member.label(), actor: Actor.walking(member.gait, ground) }
+  Scene { ..Scene.walking(:alone, gait, Conditions { support: 0, ground }), racer }
 }
 
 pub fn Scene.nap(gait: Gait, ground: Ground) -> Scene {
@@ -93,16 +113,28 @@ pub fn Scene.advance(edit self) -> Cue? {
     @actor.walk is some(walk) and walk.outcome() == outcome_of(@actor.gait, @conditions)
   }
 
+  // A race is neither judged nor over until both have walked to their ends. The member has then
+  // done just what its gait does with no sling.
+  claim @racer?.actor.gait == old @racer?.actor.gait
+  claim if @racer is some(racer) and (result == Cue.race_ended or result == Cue.over) {
+    no_sling = Conditions { support: 0, ground: @conditions.ground }
+    not @actor.is_walking()
+      and racer.actor.walk is some(walk)
+      and walk.outcome() == outcome_of(racer.actor.gait, no_sling)
+  }
+
   was_walking = @actor.is_walking()
   @ticks += 1
   @actor.advance(@support)
   if edit @rival is some(rival) { rival.advance(@support) }
+  if edit @racer is some(racer) { racer.actor.advance(0) }
 
+  if was_walking and not @actor.is_walking() and not @is_disturbed() { return :fair_walk_ended }
+  if @racer is some(racer) { return race_cue(@actor, racer.actor) }
   if @disturbed_at is some(then) {
     return if @ticks - then >= linger_ticks { :over } else { none }
   }
 
-  if was_walking and not @actor.is_walking() { return :fair_walk_ended }
   is_over = match @act {
     :waiting => false
     :nap => @ticks >= nap_ticks
@@ -111,4 +143,16 @@ pub fn Scene.advance(edit self) -> Cue? {
   }
 
   if is_over { :over } else { none }
+}
+
+fn race_cue(calf: Actor, member: Actor) -> Cue? {
+  if calf.is_walking() or member.is_walking() { return none }
+  still_ticks = min(calf.still_ticks, member.still_ticks)
+  if still_ticks == 1 {
+    :race_ended
+  } else if still_ticks >= 2 * linger_ticks {
+    :over
+  } else {
+    none
+  }
 }

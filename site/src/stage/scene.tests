@@ -1,4 +1,5 @@
 import ../rules/calf { on_grass }
+import ../rules/hour { held }
 import ../rules/walk { trot }
 
 // The cues that a scene gives, up to its end or for 20 seconds.
@@ -49,4 +50,26 @@ test "a waiting calf waits however the sling moves, and a napping one isn't lift
   napping.move_sling(90)
   expect play(edit waiting) == [] and waiting.support == 90
   expect play(edit napping) == [:over] and napping.support == 0
+}
+
+test "whoever ends first, a race is reported once, and the member walks its trial in any sling" {
+  // One falls at the start, one falls later or runs out of time, and one arrives.
+  members = [(104, 85), (101, 30), (104, 30)].map(
+    ((seed, support)) => Member(held(u32(seed), support, :grass), 1)
+  )
+  for calf in members {
+    for member in members {
+      for (ground, support) in [(Ground.grass, 0), (Ground.mud, 0), (Ground.stones, 100)] {
+        var scene = Scene.race(calf.gait, ground, member)
+        for _ in 0..5 { _ = scene.advance() }
+
+        scene.move_sling(support)
+        is_fair = support == 0
+        expect play(edit scene)
+          == [Cue.fair_walk_ended, :race_ended, :over][if is_fair { 0 } else { 1 }..]
+        expect scene.racer?.actor.walk?.outcome() == member.result_on(ground)
+        expect (scene.actor.walk?.outcome() == calf.result_on(ground)) == is_fair
+      }
+    }
+  }
 }

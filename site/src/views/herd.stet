@@ -1,5 +1,6 @@
 // The table of the herd's members, by rank.
 import fields
+import icons { Icon }
 import extra/data_table { column }
 import ../rules/calf { hour_seconds }
 import ../rules/ground { Ground }
@@ -8,6 +9,7 @@ import ../rules/member { Lift, Member }
 import ../rules/walk { Outcome }
 import ../session
 import ../words
+import ./paddock
 import ./question
 
 data Row { rank: Size, number: Size }
@@ -63,8 +65,23 @@ view Name(member: Member, rank: Size) {
   </div>
 }
 
+fn race(member: Member) {
+  if not session.can_let_go { return }
+  session.start_race(member)
+  paddock.bring_into_view()
+}
+
+// A `disabled` button would lose the focus as its race began, and the keeper's place with it.
 view Choices(member: Member) {
   <div class="choices">
+    <button
+      class="small"
+      aria-label="Race {member.label()}"
+      aria-disabled={not session.can_let_go}
+      on.click={race(member)}
+    >
+      <Icon name={icons.flag}/>"Race"
+    </button>
     <button
       class="small"
       aria-label="Raise a twin of {member.label()}"

@@ -20,6 +20,7 @@ fn describe_scene() -> Text {
 
   match scene.act {
     :alone if scene.support > 0 => "{name} is back in the sling."
+    :alone if scene.racer is some(racer) => "No sling. {name} is racing {racer.label}."
     :alone => "No sling. {name} is on its own."
     :replay(index) => "Replay. {session.hour.diary.get(index).map(words.story) else ""}"
     :nap => "{name} is napping, and will remember every step."
@@ -76,6 +77,12 @@ view News() {
       <b>"On its own: "</b>
       "{words.how_far(outcome)}."
     }
+    some(:racing(rival)) => if session.scene.racer is none {
+      "The race with {rival} was cut short, so nobody wins."
+    } else {
+      "{rival} has the blue-gray coat, and walks in the gait of its trial."
+    }
+    some(:raced(race)) => <RaceNews race={race}/>
     some(:tried(number, verdict)) => {
       <b class.kept={verdict.is_kept}>
         "Try {number} {if verdict.is_kept { "kept" } else { "dropped" }}: "
@@ -84,4 +91,19 @@ view News() {
       "The old gait {words.how_far(verdict.usual)}."
     }
   }
+}
+
+view RaceNews(race: session.RaceResult) {
+  name = session.calf.name()
+  <b class.kept={race.winner == :calf}>
+    match race.winner {
+      :calf => "{name} wins: "
+      :member => "{race.rival} wins: "
+      :tie => "It’s a tie: "
+      :nobody => "Nobody wins, since {name}’s walk doesn’t count: "
+    }
+  </b>
+  "{name} {words.how_far(race.calf)}"
+  if not race.calf.is_unaided() { " {words.how_helped(race.calf)}" }
+  ", and {race.rival} {words.how_far(race.member)}."
 }

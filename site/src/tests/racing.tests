@@ -1,0 +1,120 @@
+import json
+import test_tabs { BrowserTab, css, wait }
+import ../rules/herd { Herd, nine }
+import ../rules/hour { Hour, held }
+import ./helpers { doing, news, open_with_herd, saved, saved_herd, text }
+
+with test_tabs
+
+fn wait_for_end(tab: BrowserTab) {
+  while tab.is_disabled("Let go") { wait(1s) }
+}
+
+test "a race is a walk alone that has a winner, unless the sling moves" {
+  set_time_limit(120s)
+  var hour = held(103, 30, :grass)
+  herd = nine()
+  tab = open_with_herd(hour, herd)
+  tab.click("Race Neema 8")
+  expect doing(tab) == "No sling. Bahati is racing Neema 8." and tab.is_disabled("Race Tamu 2")
+  wait_for_end(tab)
+  expect news(tab)
+    == "Bahati wins: Bahati reached the bottle in 4.40 s, and Neema 8 reached the bottle in 4.63 s."
+
+  tab.click("Mud")
+  tab.click("Race Neema 8")
+  expect not news(tab).contains("wins")
+  wait_for_end(tab)
+  expect news(tab)
+    == "Neema 8 wins: Bahati reached the bottle in 7.22 s, and Neema 8 reached the bottle in 7.17 s."
+  _ = hour.walk_alone(:grass)
+  _ = hour.walk_alone(:mud)
+  expect saved(tab) == hour
+    and text(tab, ".met b") == "First steps|On its feet|The bottle|Mudlark|A run of its own"
+
+  tab.click("Race Neema 8")
+  wait(1s)
+  tab.type("Sling height", "90")
+  wait_for_end(tab)
+  expect news(tab).starts_with("Nobody wins, since Bahati’s walk doesn’t count: Bahati ")
+  expect news(tab).ends_with("% on the sling, and Neema 8 reached the bottle in 7.17 s.")
+  expect saved(tab) == hour and saved_herd(tab) == herd
+}
+
+test "a member goes on after a newborn has fallen, and earns it nothing" {
+  set_time_limit(120s)
+  var hour = Hour(100)
+  tab = open_with_herd(hour, nine())
+  tab.click("Race Neema 8")
+  wait(4s)
+  expect news(tab) == "On its own: fell at the start." and doing(tab).contains("is racing")
+  wait_for_end(tab)
+  expect news(tab)
+    == "Neema 8 wins: Tamu fell at the start, and Neema 8 reached the bottle in 4.63 s."
+  _ = hour.walk_alone(:grass)
+  expect saved(tab) == hour and tab.count(css(".met")) == 0 and tab.count(css(".toast")) == 0
+
+  tab.click("Race Neema 1")
+  wait_for_end(tab)
+  expect news(tab) == "It’s a tie: Tamu fell at the start, and Neema 1 fell at the start."
+}
+
+fn herd_of_neema() -> Herd {
+  var herd = Herd()
+  herd.join(held(104, 30, :grass))
+  herd
+}
+
+test "a calf can't race when it's worn out or napping" {
+  var hour = Hour(100)
+  while not hour.calf.is_worn_out() { _ = hour.walk_alone(:grass) }
+
+  tab = open_with_herd(hour, herd_of_neema())
+  tab.press_in("Race Neema 1", "enter")
+  expect tab.is_disabled("Race Neema 1") and doing(tab) == "Tamu is worn out."
+  tab.click("Nap")
+  tab.press_in("Race Neema 1", "enter")
+  expect tab.is_disabled("Race Neema 1") and doing(tab).contains("is napping")
+  wait(5s)
+  expect tab.is_enabled("Race Neema 1")
+}
+
+test "nobody wins a race that's cut short, and it costs nothing" {
+  set_time_limit(120s)
+  hour = held(103, 30, :grass)
+  tab = open_with_herd(hour, herd_of_neema())
+  for control in ["Straw", "Practice"] {
+    tab.click("Race Neema 1")
+    wait(2s)
+    tab.click(control)
+    expect news(tab) == "The race with Neema 1 was cut short, so nobody wins."
+  }
+
+  expect saved(tab) == hour
+}
+
+test "nobody wins if another tab has worn the calf out meanwhile" {
+  var hour = Hour(100)
+  tab = open_with_herd(hour, herd_of_neema())
+  tab.click("Race Neema 1")
+  while not hour.calf.is_worn_out() { _ = hour.walk_alone(:grass) }
+
+  tab.store(:local, "hour", json.encode(hour), is_heard: false)
+  wait(6s)
+  expect not news(tab).contains("Neema 1 wins") and saved(tab) == hour
+}
+
+test "a race that's begun by keyboard comes into view with its caption, and keeps the keeper's place" {
+  tab = open_with_herd(Hour(100), herd_of_neema())
+  tab.resize(390, 700)
+  tab.focus("Race Neema 1")
+  expect tab.bounding_box(css("#stage")).y < -100.0
+  tab.press("enter")
+  wait(1s)
+  stage = tab.bounding_box(css("#stage"))
+  expect doing(tab).contains("is racing") and stage.y > -1.0 and stage.y + stage.height < 701.0
+  wait_for_end(tab)
+  expect tab.is_focused("Race Neema 1")
+  tab.press("tab")
+  expect tab.is_focused("Raise a twin of Neema 1")
+}
