@@ -15,6 +15,16 @@ pub const tawny = Coat {
   ear: "#96553c",
 }
 
+// A member of the herd, in a race.
+pub const slate = Coat {
+  fur: "#6f7fb3",
+  back: "#596899",
+  far_fur: "#4c5985",
+  pale: "#e6eaf7",
+  dark: "#232946",
+  ear: "#3f4970",
+}
+
 // The old gait is a pale shadow of the calf.
 const mist = "rgb(255 255 255 / 0.42)"
 const nothing = "transparent"

@@ -5,20 +5,22 @@ import ../rules/vector { at, progress }
 import ../rules/walk { Walk }
 import ../stage/scene { Scene }
 import ./camera { Camera, view_height }
-import ./figure { draw_calf, ghostly, tawny }
+import ./figure { draw_calf, ghostly, slate, tawny }
 import ./pen { Pen }
-import ./pose { Pose }
+import ./pose { Pose, mix }
 import ./prints { draw_print }
 import ./rig { draw_rig, hand_position }
 import ./savanna { draw_savanna }
-import ./signs { draw_course, draw_load, draw_snores, draw_tag }
+import ./signs { draw_course, draw_load, draw_name, draw_snores, draw_tag }
 import ./track { draw_track }
+
+const shadow = "rgb(50 30 10 / 0.16)"
 
 // `is_kept` is the verdict on the scene's try, once it has one. `seconds` is any steady clock.
 pub fn draw(canvas: HTMLCanvasElement, scene: Scene, calf: Calf, is_kept: Bool?, seconds: F64) {
   pen = Pen.of(canvas) else return
   (width, height) = (F64(canvas.client_width), F64(max(canvas.client_height, 1)))
-  camera = Camera.following(scene.actor.body.position.x, width / height)
+  camera = Camera.following(point_of_interest(scene), width / height)
   pen.context.scale(height / view_height, -height / view_height)
   pen.context.translate(-camera.left, -camera.top())
 
@@ -30,8 +32,16 @@ pub fn draw(canvas: HTMLCanvasElement, scene: Scene, calf: Calf, is_kept: Bool?,
     pen.placed(at(0.0, 0.04), () => draw_calf(pen, Pose.of(rival, seconds, 0.0), ghostly, () => {}))
   }
 
+  if scene.racer is some(racer) {
+    // Its lane is farther off still, so that it shows even when the two are level.
+    pen.placed(at(0.0, 0.07), () => {
+      pen.oval(shadow, at(racer.actor.body.position.x, 0.0), 0.5, 0.035)
+      draw_calf(pen, Pose.of(racer.actor, seconds, 0.0), slate, () => {})
+    })
+  }
+
   pose = Pose.of(scene.actor, seconds, progress(F64(calf.energy), F64(drowsy_energy), 0.0))
-  pen.oval("rgb(50 30 10 / 0.16)", at(pose.center.x, 0.0), 0.5, 0.035)
+  pen.oval(shadow, at(pose.center.x, 0.0), 0.5, 0.035)
   draw_calf(pen, pose, tawny, () => draw_rig(pen, pose, scene.support, scene.actor.load))
 
   if scene.act == :nap { draw_snores(pen, scene) }
@@ -41,11 +51,21 @@ pub fn draw(canvas: HTMLCanvasElement, scene: Scene, calf: Calf, is_kept: Bool?,
 
   draw_load(pen, scene)
   draw_course(pen, camera, scene)
+  if scene.racer is some(racer) { draw_name(pen, camera, racer) }
   if is_kept is some(kept) {
     place = at(pose.center.x + 0.7, 1.32 + 0.04 * min(scene.actor.still_seconds(), 1.0))
     (word, color) = if kept { ("Kept!", "#3f7d2c") } else { ("Dropped", "#7a6a5c") }
     draw_tag(pen, word, place, color, size: 0.1)
   }
+}
+
+// The camera follows the calf. If a member is still walking when that's done, it glides over there.
+fn point_of_interest(scene: Scene) -> F64 {
+  calf = scene.actor
+  member = scene.racer?.actor else return calf.body.position.x
+  if member.still_ticks >= calf.still_ticks { return calf.body.position.x }
+  glide = progress(calf.still_seconds(), 0.5, 1.3)
+  mix(calf.body.position, member.body.position, glide * glide * (3.0 - 2.0 * glide)).x
 }
 
 fn draw_trail(pen: Pen, camera: Camera, walk: Walk) {

@@ -1,8 +1,9 @@
 // Draws the words and markers that float over the scene.
 import ../rules/vector { Vector, at, progress }
 import ../stage/actor { Actor }
-import ../stage/scene { Scene }
+import ../stage/scene { Racer, Scene }
 import ./camera { Camera }
+import ./figure { slate }
 import ./pen { Pen }
 
 const ink = "#3a2418"
@@ -26,6 +27,21 @@ pub fn draw_load(pen: Pen, scene: Scene) {
   }
 }
 
+// A member's name goes over its back, or at the picture's edge while it's out of sight.
+pub fn draw_name(pen: Pen, camera: Camera, racer: Racer) {
+  body = racer.actor.body.position
+  text = if body.x > camera.right() {
+    "{racer.label} →"
+  } else if body.x < camera.left {
+    "← {racer.label}"
+  } else {
+    racer.label
+  }
+
+  x = max(camera.left + 0.38, min(body.x - 0.12, camera.right() - 0.38))
+  draw_tag(pen, text, at(x, body.y + 0.5), slate.far_fur, size: 0.08)
+}
+
 // A small map of the whole track, since the bottle is usually out of sight.
 pub fn draw_course(pen: Pen, camera: Camera, scene: Scene) {
   end = at(camera.right() - 0.2, camera.top() - 0.15)
@@ -36,6 +52,11 @@ pub fn draw_course(pen: Pen, camera: Camera, scene: Scene) {
   pen.line("#d9705a", 0.018, end + at(0.05, 0.035), end + at(0.05, 0.05))
   if scene.rival is some(rival) {
     pen.disc("rgb(255 255 255 / 0.7)", along(rival, start, end), 0.03)
+  }
+
+  if scene.racer is some(racer) {
+    pen.disc(paper, along(racer.actor, start, end), 0.056)
+    pen.disc(slate.far_fur, along(racer.actor, start, end), 0.048)
   }
 
   pen.disc(paper, along(scene.actor, start, end), 0.036)

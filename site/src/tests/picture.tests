@@ -1,13 +1,16 @@
 import test_tabs { BrowserTab, css, wait }
 import ../rules/calf { on_grass }
-import ../rules/hour { Hour, well_taught }
+import ../rules/herd { Herd }
+import ../rules/hour { Hour, held, well_taught }
 import ../rules/walk { outcome_of }
 import ../words
-import ./helpers { doing, open_with }
+import ./helpers { doing, open_with, open_with_herd }
 
 with test_tabs
 
 const fur = (0xd9, 0x92, 0x4a)
+const member_fur = (0x6f, 0x7f, 0xb3)
+const name_tag = (0x4c, 0x59, 0x85)
 const sling = (0x1f, 0x7a, 0x80)
 const marker = (0xd9, 0x82, 0x2f)
 
@@ -60,4 +63,28 @@ test "a replay walks the gait that the calf had then" {
   tab.click(words.story(hour.diary[0]))
   wait(9s)
   expect is_marked_at(tab, hour.diary[0].outcome.distance) and not is_marked_at(tab, 1000)
+}
+
+// Whether a color is anywhere on an upright line through the picture.
+fn is_seen(tab: BrowserTab, wanted: (Int, Int, Int), ahead: F64) -> Bool {
+  List.filled_by(24, i => 0.1 + 0.05 * F64(i)).any(up => color(tab, ahead, up) == wanted)
+}
+
+test "a race begins side by side, and the picture follows a member that outlasts the calf" {
+  set_time_limit(120s)
+  var herd = Herd()
+  herd.join(held(104, 30, :grass))
+  tab = open_with_herd(Hour(100), herd)
+  expect not is_seen(tab, member_fur, -0.2)
+  tab.click("Race Neema 1")
+  wait(500ms)
+  expect [fur, member_fur, name_tag].all(wanted => is_seen(tab, wanted, -0.2))
+
+  // The member is now in the middle, with the bottle's post just ahead of it.
+  wait(5s)
+  expect [member_fur, name_tag].all(wanted => is_seen(tab, wanted, -0.2))
+  expect not is_seen(tab, fur, -0.2) and is_marked_at(tab, 0)
+  expect List
+    .filled_by(20, i => 0.5 + 0.03 * F64(i))
+    .any(ahead => color(tab, ahead, 0.5) == (0x6b, 0x4a, 0x2e))
 }
