@@ -1,6 +1,6 @@
 // What an old hand would tell the keeper. It goes by what the keeper could see, which is mostly how
 // the calf walks under the conditions that it has now.
-import ./calf { drowsy_energy }
+import ./calf { drowsy_energy, hour_seconds }
 import ./hour { Hour }
 import ./walk { Conditions, arrives_alone, outcome_of, unaided_needs_no_sling }
 
@@ -17,14 +17,20 @@ pub table Advice | text: Str {
   take_off       | "The sling hardly touches it, but one touch is enough to count as help. Try it with the sling off."
   own_legs       | "It’s on its own legs now. More practice will make it quicker, and grass is the place to run."
   other_ground   | "It has run! Now see whether it can reach the bottle alone over stones, and through mud."
+  done_early     | "There’s nothing left for you to teach. It’s ready for the herd, though until 60:00 practice can still better its trial."
   done           | "There’s nothing left for you to teach. It’s ready for the herd."
 }
 
 pub fn advise(hour: Hour, conditions: Conditions, is_practicing: Bool = false) -> Advice {
   // It never treats a calf as weaned if it can't get to the bottle without the sling.
-  claim if result is :own_legs | :other_ground | :done { arrives_alone(hour.calf.gait) }
+  claim if result is :own_legs | :other_ground | :done_early | :done {
+    arrives_alone(hour.calf.gait)
+  }
 
-  // Nor does it ask for practice that has already begun.
+  // It offers a better trial just while there's time for one.
+  claim if result is :done_early | :done { (result == :done_early) == (hour.calf.seconds < 3600) }
+
+  // It doesn't ask for practice that has already begun.
   claim if is_practicing { result != :begin }
 
   calf = hour.calf
@@ -34,7 +40,9 @@ pub fn advise(hour: Hour, conditions: Conditions, is_practicing: Bool = false) -
     return if is_practicing { :begun } else { :begin }
   }
 
-  if hour.has_met_all() and hour.could_meet(:bottle) { return :done }
+  if hour.has_met_all() and hour.could_meet(:bottle) {
+    return if calf.seconds < hour_seconds { :done_early } else { :done }
+  }
 
   usual = outcome_of(calf.gait, conditions)
   if usual.ending == :fell and usual.distance < 100 { return :raise }

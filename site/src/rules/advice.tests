@@ -86,10 +86,24 @@ test "the advice puts a nap before anything else" {
 test "a calf that has learned to lean isn't ready for the herd, whatever it did before" {
   var hour = accomplished()
   hour.nap()
-  expect advise(hour, on_grass(95)) == :done
+  expect advise(hour, on_grass(95)) == :done_early
 
   hour = spoiled(3600)
   hour.nap()
   expect hour.has_met_all() and outcome_of(hour.calf.gait, on_grass(0)).ending == :fell
   expect advise(hour, on_grass(95)) == :leaning
+}
+
+test "a calf that's ready for the herd is offered a better trial only before 60:00" {
+  var hour = accomplished()
+  while hour.calf.seconds < 3300 {
+    _ = hour.walk_alone(:straw)
+    hour.nap()
+  }
+
+  while hour.calf.seconds < 3585 { _ = hour.walk_alone(:straw) }
+
+  expect hour.calf.seconds == 3585 and advise(hour, on_grass(0)) == :done_early
+  _ = hour.walk_alone(:straw)
+  expect advise(hour, on_grass(0)) == :done
 }

@@ -64,11 +64,18 @@ test "the hour doesn't run on while the help is being read" {
   tab = open_slowly()
   tab.click("Practice")
   tab.click("How it works")
-  expect tab.is_visible("Raise the sling")
+  expect tab.is_visible("Raise the sling") and tab.has_text(css("dialog"), "The herd holds 12")
   tab.press("p")
   wait(9s)
   tab.click("Back to the calf")
   expect text(tab, "#clock") == "0:00 of 60:00" and not tab.is_visible("Raise the sling")
+}
+
+test "the help opens at its top on a phone" {
+  tab = open_slowly()
+  tab.resize(390, 600)
+  tab.click("How it works")
+  expect tab.bounding_box(css("#help-title")).y > 0.0
 }
 
 test "the page fits a phone" {

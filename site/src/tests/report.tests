@@ -4,7 +4,7 @@ import ../rules/advice { accomplished, advised, spoiled }
 import ../rules/hour { Hour }
 import ../rules/milestone { Milestone }
 import ../words
-import ./helpers { doing, news, open_with, saved, text }
+import ./helpers { doing, members, news, open_with, saved, text }
 
 with test_tabs
 
@@ -207,4 +207,19 @@ test "the Report button fits a phone" {
     expect 0.0 <= button.x and button.x + button.width <= F64(width)
     expect not tab.overflows_horizontally(css("html"))
   }
+}
+
+test "the report offers a new calf, and stays open unless one comes" {
+  tab = open_with(idle_hour(19))
+  tab.resize(320, 700)
+  tab.click("Report")
+  expect not tab.overflows_horizontally(css(".report"))
+  tab.click(css(".report button", text: "New calf"))
+  tab.click("Stay with Kito")
+  expect tab.count(css(".report")) == 1 and saved(tab) == idle_hour(19)
+
+  tab.click(css(".report button", text: "New calf"))
+  tab.click("Start again")
+  expect tab.count(css(".report")) == 0 and members(tab) == ["Kito 1"]
+  expect text(tab, "#clock") == "0:00 of 60:00"
 }

@@ -1,6 +1,7 @@
 // The keyboard's shortcuts, and the dialog that explains the page.
 import widgets/dialog
 import widgets/shortcuts { Command }
+import ../rules/herd { herd_limit }
 import ../session
 
 pub type Order = practice | let_go | nap | raise | lower
@@ -24,9 +25,10 @@ pub fn obey(order: Order) {
   }
 }
 
+// The title takes the focus, or a small screen would open scrolled down to the button.
 pub view Help(on.close) {
   <dialog.Dialog aria-labelledby="help-title" on.close={on.close()}>
-    <h2 id="help-title">"How a calf learns"</h2>
+    <h2 id="help-title" tabindex="-1" autofocus style.outline="none">"How a calf learns"</h2>
     <p>
       "On each try, it changes its timing or stiffness a little. It keeps the change only if that "
       "beats its old gait, with the same sling and on the same ground. Farther wins, and if both "
@@ -39,6 +41,17 @@ pub view Help(on.close) {
     <p>
       "A walk takes 15 seconds of its hour. One that you interrupt, as by moving the sling, takes "
       "nothing and teaches nothing."
+    </p>
+    <h3>"The herd"</h3>
+    <p>
+      "“New calf” puts your calf in the herd, if it has walked. Its trial is a walk on each ground "
+      "with no sling, in the gait that it had at 60:00, or its last if it joins sooner. More "
+      "arrivals rank higher, then more distance, and then less time. The herd holds {herd_limit}, "
+      "and after that the lowest ranked leaves to make room."
+    </p>
+    <p>
+      "“Race” is “Let go” with a member walking alongside. “Raise a twin” brings a newborn that’s "
+      "just as that member was, so any difference between them is your doing."
     </p>
     <shortcuts.Sheet commands={commands}/>
     <footer><button class="primary" on.click={on.close()}>"Back to the calf"</button></footer>

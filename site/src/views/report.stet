@@ -4,6 +4,7 @@ import ../rules/summary { best_alone, summarize }
 import ../session
 import ../words
 import ./milestones { Milestones }
+import ./question
 
 pub view Report() {
   live summary = summarize(session.hour)
@@ -46,6 +47,7 @@ pub view Report() {
           "Watch its best walk"
         </button>
       }
+      <button on.click={question.ask_for_new_calf()}>"New calf"</button>
       <button class="primary" autofocus on.click={session.close_report()}>
         "Stay a little longer"
       </button>
