@@ -62,6 +62,7 @@ p:last-child {
 .choices {
   display: grid;
   gap: 0.3rem;
+  padding: 0.3rem;
 }
 
 .trial {
@@ -132,7 +133,9 @@ section :global(:is(tr, th)) {
     flex-direction: column;
     align-items: start;
     justify-content: space-between;
+    align-self: stretch;
     order: 0;
+    height: auto;
     gap: 0.1rem;
     width: auto;
     margin: 0;
@@ -160,6 +163,14 @@ section :global(:is(tr, th)) {
     grid-column: span 2;
     align-items: stretch;
     justify-content: end;
+  }
+
+  .trial {
+    margin-top: auto;
+  }
+
+  .choices {
+    padding: 0;
   }
 
   .lifts {

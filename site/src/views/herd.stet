@@ -85,7 +85,7 @@ view Choices(member: Member) {
     <button
       class="small"
       aria-label="Raise a twin of {member.label()}"
-      on.click={question.ask_for_new_calf(twin: member)}
+      on.click={question.ask_for_new_calf(twin: copy member)}
     >
       "Raise a twin"
     </button>
