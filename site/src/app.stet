@@ -5,6 +5,8 @@ import widgets/toasts
 import widgets/tooltips
 import ./rules/advice { advise }
 import ./rules/hour { Hour }
+import ./rules/parting { question_about }
+import ./saves
 import ./session
 import ./stage/scene { Scene }
 import ./views/controls { Controls }
@@ -20,6 +22,27 @@ import ./views/unread { UnreadNotices }
 
 // A calf is never replaced without asking.
 claim before session.start_again(_, _) { dialog.confirm returned true }
+
+// A stored calf that has walked is written over only once a herd that it has joined is saved.
+claim before saves.store_hour(_) {
+  any saves.stored_hour() returned stored {
+    if stored is some(leaving) and leaving.calf.seconds > 0 {
+      any saves.store_herd(save) returned true { save.takes_in(leaving) }
+    }
+  }
+}
+
+// The slot is given only an hour that has been stored, so it's no way around that.
+claim before session.follow(hour) {
+  saves.store_hour(hour) returned true or any saves.stored_hour() returned stored { stored == hour }
+}
+
+// No member is left out of that herd, unless it's the one that the question named.
+claim before saves.store_joining(herd, joining, _) {
+  any question_about(_, _) returned asked {
+    every member in herd.members { joining.herd.members.has(member) or member == asked.leaver }
+  }
+}
 
 // Nothing else writes to the browser's storage but a try, a walk alone or a nap.
 claim never uses Storage.set except [

@@ -22,7 +22,7 @@ fn store<T: Json>(key: Str, value: T) -> Bool {
 
 pub fn store_hour(hour: Hour) -> Bool { store(hour_key, hour) }
 
-fn store_herd(save: HerdSave) -> Bool { store(herd_key, save) }
+pub fn store_herd(save: HerdSave) -> Bool { store(herd_key, save) }
 
 // Returns false if nothing has changed. Wherever this stops, the calf that's leaving is either in
 // the herd or still the keeper's, and never both.

@@ -84,6 +84,9 @@ fn save_nap() { @saved.change(it => it.nap()) }
 // Another tab may have changed the calf or the herd since the keeper was asked, so this goes by
 // what's stored now.
 pub fn start_again(asked: Question, twin: Member?) {
+  // It has no other way to write.
+  claim never uses Storage.set except [saves.store_hour, saves.store_joining, follow]
+
   stored = saves.stored_hour()
   present = present_hour(@hour, stored)
   @saved_herd.read_again()
@@ -123,7 +126,7 @@ fn catch_up(stored: Hour?) {
 }
 
 // For an hour that's stored, this leaves the text as it is, and has the slot follow it again.
-fn follow(stored: Hour) {
+pub fn follow(stored: Hour) {
   @saved.set(stored)
   take_up_hour()
 }

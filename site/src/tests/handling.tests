@@ -1,6 +1,7 @@
 import test_tabs { css, open_blank_tab, wait }
+import ../rules/herd { Herd, fallen }
 import ../rules/hour { well_taught }
-import ./helpers { doing, news, open_slowly, open_with, text }
+import ./helpers { doing, news, open_slowly, open_with, open_with_herd, saved_herd, text }
 
 with test_tabs
 
@@ -91,4 +92,16 @@ test "no run of random clicks breaks the page" {
   tab = open_with(well_taught())
   tab.run_random_steps(60)
   expect tab.count(css("#paddock")) == 1
+}
+
+test "no run of random clicks breaks the herd" {
+  set_time_limit(120s)
+  var herd = Herd()
+  for seed in 0..12 { herd.join(fallen(u32(seed))) }
+
+  tab = open_with_herd(fallen(100), herd)
+  tab.run_random_steps(60)
+  after = saved_herd(tab)
+  expect after.members.size == 12 and tab.count(css(".member")) == 12
+  expect after.members.all(member => member.number > 12 or herd.members.has(member))
 }
