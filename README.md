@@ -51,7 +51,7 @@ Proved:
 - No method of an hour swaps the calf, takes anything out of the diary, or changes the gait without adding the walk in which the new one won.
 - Only four functions can write to the browser's storage, which the compiler checks. One is "New calf", which runs only after you've said yes. The others write only after the hour has been given a try, a walk alone or a nap.
 
-Only tested: that those three, which are a few lines each, save the hour just as the rules left it. That's tried before and long after 60:00, and a nap also after storage was full and from a second tab. It's also only tested that "New calf" replaces just the calf that it asked about, and not one that another tab has saved, even after a save in this tab has failed. A slip inside one of those functions that put another calf in the hour's place would pass the proofs. "Limits" has the ways in which a save can be lost.
+Only tested: that those three, which are a few lines each, save the hour just as the rules left it. That's tried before and long after 60:00, and a nap also after storage was full and from a second tab. A slip inside one of them that put another calf in the hour's place would pass the proofs. "Limits" has the ways in which a save can be lost.
 
 ### A walk is unaided just when the sling bore no weight
 
@@ -83,28 +83,42 @@ Only tested: the words of these four endings, and when the "Report" button is th
 
 ### No calf is lost on its way to the herd
 
-- A saved calf that has walked is never replaced without joining the herd, exactly once.
-- The herd holds 12. When another joins, the lowest ranked of those 12 leaves, and only if the question named it.
-- Members are numbered from 1 as they join, and no number is reused.
-- A twin is another calf, and a yes about one never applies to the other.
-- If a yes can't be saved, nothing changes.
+Proved:
+
+- A yes writes over a stored calf that has walked only after saving a herd that has it as its newest member. Each joining adds that one member, under the next number, and no number is used twice.
+- The herd never has more than 12. A member leaves only a full herd, only as its lowest ranked, and only if it's the one that the question was made for.
+- A yes about one calf never replaces another that's saved or has walked. Every newborn has a later birth than the calf that it replaces, so that goes for twins too. If nothing has changed since the question, the rules don't turn a yes down.
+- A twin starts as a newborn of its member's seed, with an empty diary.
+
+Only tested: the question's words, that a calf joins just once when two tabs say yes, and that a yes that can't be saved changes nothing, whichever of its writes are refused. It's also only tested that a twin that's handled the same way lives the same hour.
 
 ### A member's results are real, and never change
 
-- Its trial is a walk on each ground with no sling, in the gait that it had at 60:00, or its last if it joined sooner.
-- More arrivals rank higher, then the greater total distance, then the smaller total of arrival times, and then the lower number.
+Proved:
+
+- A member's four results are what its trial gait does with no sling, on each ground.
+- The trial gait is the calf's own until 60:00, counting a walk that ends just then. Nothing that ends later changes it.
+- No method of the herd changes a member.
+- The ranking has each member once: by more arrivals, then the greater total distance, then the smaller total time, and then the lower number.
+
+Only tested: adding up those totals, a member's title and chart, and what the table shows.
 
 ### A race is a "Let go"
 
-- No member's walk earns your calf anything or changes its gait, and your sling never touches the member.
-- The better score wins, and nobody does if your calf's walk doesn't count.
+Proved:
+
+- A race's scene is a walk alone for your calf, so all that's proved of those holds. Only its own gait's walk is counted, and a member's walk earns it nothing. The compiler checks that giving the result can't write to storage.
+- The member walks in its trial gait with no sling, however you move yours. The scene doesn't end by itself, or give a result, until both walks have ended.
+- Given the two walks, the better score wins, equal scores tie, and nobody wins if your calf's didn't count.
+
+Only tested: when "Race" is allowed, that the page hands the right two walks to that rule, the caption and the picture.
 
 ### The rest is only tested
 
 - The physics, including when the calf has fallen and how far it has gone, which the proofs take as given.
 - The lesson that comes out of it. Ten calves that practice in a high sling all fall without it, and ten that get no help learn nothing. Of twenty whose keeper follows the page's advice, at least 14 run within the hour, so a run isn't certain.
 - What "First steps" and "On its feet" need besides being unaided, the rest of the advice, the energy and the rest of the report.
-- The controls, reading a save back, the notice of one that can't be read, and the figures and trails that the page shows. Tests read back a few pixels of the drawing, and the rest of it has only been looked at.
+- The controls, reading a save back, the notices of one that can't be read, and the figures and trails that the page shows. Tests read back a few pixels of the drawing, and the rest of it has only been looked at.
 
 ## What the brief left open
 
@@ -115,30 +129,36 @@ Only tested: the words of these four endings, and when the "Report" button is th
 - A milestone stays earned, though later practice can cost the calf the skill. The report then says that it has slowed, or has lost the knack.
 - A walk takes 15 seconds of the hour, and a nap 3 minutes. The clock stands still otherwise. A report comes by itself at 60 minutes, and at the last milestone. Practice waits for it, and you can go on after it.
 - The hour is saved in the browser, and its tabs share one calf from its first walk on. Until then, each visit gets a newborn of its own. After a reload, the sling and the ground are those of the last try that left a trail.
-- A yes to "New calf" erases only the calf that it named. If another tab has saved a different one, that stays just as it was, and this tab shows it, says so, and can save again. Otherwise a yes brings a newborn. A calf that you gave up while storage was full stays given up, unless another tab has gone on with it.
+- A yes to "New calf" replaces only the calf that it named. If another tab has saved a different one, that stays just as it was, and this tab shows it, says so, and can save again.
+- If the calf has walked in another tab since the question said that it wouldn't join, it joins, and the page says so. If a member that the question didn't name would have to leave, nobody joins or leaves, and the page says who. Where a tab's calf and its save differ, the one with the later clock joins.
+- In a race, the picture follows your calf, and then the member if that's still walking. A race in which the sling moved plays on to its end. Anything else that would stop a "Let go" stops the race, and nobody wins, though your calf's walk still counts if it had ended.
+- A twin's row names its elder even after that has left the herd.
 - A save that can't be read gives a newborn, and a notice that stays until you dismiss it or a calf is saved. Saving the newborn moves the old text to the key `hour.unread`. Until then, a reload brings the notice back. A tab that's already open keeps its calf, and has no notice.
+- The herd is saved apart from the calf, so damage to one spares the other. One that can't be read gives an empty herd and a notice in the same way, and moves to `herd.unread` when the next calf joins.
 
 ## Limits
 
-The hour is one value in the browser's local storage, and the strip draws every trail.
+The hour is one value in the browser's local storage, the herd is another, and the strip draws every trail.
 
 - A browser that's killed can lose a minute of saves, which at 10× is much of the hour.
 - If two tabs save within a few milliseconds of each other, one change can be lost.
 - If a tab fails to save, and another tab then saves, the first keeps its own calf but can't save it again, and says so. A reload loses what it learned since.
+- After a herd that can't be read, numbers start again from 1, since the last one was in that herd.
 - Thousands of trails make the page slow to open. The 200 or so that an hour can hold take a second or two, but 2,000 take over 30 seconds.
-- A save that's edited by hand is checked for the ranges of its gaits, supports, distances, ticks and energy, but not for its truth, and a count that's set to the largest number allowed stops the picture at the next try.
+- A save that's edited by hand is checked for the ranges of its gaits, supports, distances, ticks and energy, and a herd for its size and its numbers, but neither for its truth. A count that's set to the largest number allowed stops the picture at the next try, or stops a yes.
 
 ## The code
 
 | In site/src | What it has |
 |-|-|
-| rules/ | The gait, the physics, the learning and the diary, with their claims |
+| rules/ | The gait, the physics, the learning, the diary and the herd, with their claims |
 | stage/ | Scenes, which play a walk out a tick at a time |
 | art/ | The drawing on the canvas |
 | session.stet | The page's state, and all that a person can do to it |
+| saves.stet | The writes that replace a calf, and put it in the herd |
 | views/, app.stet, words.stet | The markup and the wording. app.stet also has the claims about the whole page |
 | tests/, app.tests | Tests that use the page in a browser |
 
-A replay walks its gait again, so a change to the physics would make saved diaries disagree with their replays.
+A replay walks its gait again, so a change to the physics would make saved diaries disagree with their replays, and members' results with their races.
 
-The page uses Stet's look, icons, dialogs, toasts, tooltips and shortcuts. It leaves out extra/gestures, which pans and zooms, since the only drag here is one number going up and down. It leaves out extra/data_table too, since the milestones are a checklist and the footfalls are a chart. The notice of a save that can't be read is the look's alert and not a toast, since the page can't take a toast away once the newborn is saved.
+The page uses Stet's look, icons, dialogs, toasts, tooltips and shortcuts, and extra/data_table for the herd. It leaves out extra/gestures, which pans and zooms, since the only drag here is one number going up and down. The milestones and the footfalls aren't data tables, since they're a checklist and a chart. The notice of a save that can't be read is the look's alert and not a toast, since the page can't take a toast away once the newborn is saved.
