@@ -86,7 +86,7 @@ Only tested: the words of these four endings, and when the "Report" button is th
 Proved:
 
 - A yes writes over a stored calf that has walked only after saving a herd that has it as its newest member. Each joining adds that one member, under the next number, and no number is used twice.
-- The herd never has more than 12. A member leaves only a full herd, only as its lowest ranked, and only if it's the one that the question was made for.
+- The herd never has more than 12. A member leaves only a full herd, only as its lowest ranked, and only if the question named it.
 - A yes about one calf never replaces another that's saved or has walked. Every newborn has a later birth than the calf that it replaces, so that goes for twins too. If nothing has changed since the question, the rules don't turn a yes down.
 - A twin starts as a newborn of its member's seed, with an empty diary.
 

@@ -21,7 +21,11 @@ pub data RaceResult { rival: Text, calf: Outcome, member: Outcome, winner: Winne
 
 // The result of the latest walk that counted, or of the latest race. A race that's still `racing`
 // when its scene has gone was cut short.
-pub type News = tried(number: Int, verdict: Verdict) | alone(Outcome) | racing(rival: Text) | raced(RaceResult)
+pub type News =
+  | tried(number: Int, verdict: Verdict)
+  | alone(Outcome)
+  | racing(rival: Text)
+  | raced(RaceResult)
 
 // Another tab has changed the calf, so the walk that was shown is no longer one that it would take.
 type OtherGait {}
@@ -234,7 +238,9 @@ fn count_walk() {
     :practice => if save_practice(walker, gait, held) is some(verdict) {
       @news = :tried(@calf.tries, verdict)
     }
-    :alone => if save_walk_alone(walker, gait, held.ground) is some(outcome) { @news = :alone(outcome) }
+    :alone => if save_walk_alone(walker, gait, held.ground) is some(outcome) {
+      @news = :alone(outcome)
+    }
     else => {}
   }
 }
@@ -247,7 +253,12 @@ fn finish_race() {
   mine = @scene.actor.walk?.outcome() else panic("the calf has walked")
   theirs = racer.actor.walk?.outcome() else panic("the member has walked")
   counted = if @news is some(:alone(outcome)) { some(outcome) } else { none }
-  @news = :raced(RaceResult { rival: racer.label, calf: mine, member: theirs, winner: judge(counted, theirs) })
+  @news = :raced(RaceResult {
+    rival: racer.label,
+    calf: mine,
+    member: theirs,
+    winner: judge(counted, theirs),
+  })
 }
 
 fn watch_clock(before: Int) {

@@ -48,9 +48,12 @@ fn alone(gait: Gait, ground: Ground) -> Outcome {
 
 // Whether it's that calf, and its results are what the calf's trial gait does with no sling.
 pub spec fn Member.is_record_of(self, hour: Hour) -> Bool {
-  @seed == hour.calf.seed and @twin_of == hour.twin_of and @gait == hour.trial_gait() and every ground: Ground {
-    @result_on(ground) == outcome_of(@gait, Conditions { support: 0, ground })
-  }
+  @seed == hour.calf.seed
+    and @twin_of == hour.twin_of
+    and @gait == hour.trial_gait()
+    and every ground: Ground {
+      @result_on(ground) == outcome_of(@gait, Conditions { support: 0, ground })
+    }
 }
 
 pub fn Member.label(self) -> Text { "{Calf(@seed).name()} {@number}" }

@@ -85,7 +85,8 @@ pub fn HerdSave.herd_beside(self, present: Hour) -> Herd {
   if @joining is some(joining) and joining.calf != present.calf_id() { joining.herd } else { @herd }
 }
 
-// Whether the herd is unchanged beside that calf, and has it as its one new member beside any other.
+// Whether the herd is unchanged beside that calf, and has it as its one new member beside any
+// other.
 pub spec fn HerdSave.takes_in(self, leaving: Hour) -> Bool {
   joining = @joining else return false
   newcomer = joining.herd.members.last() else return false

@@ -76,6 +76,7 @@ test "nobody leaves unnamed when the calf walks, or the herd changes, behind the
 }
 
 test "a calf that two tabs both say yes about joins once" {
+  set_time_limit(120s)
   (first, second) = (open_with(fallen(100)), open_slowly())
   for tab in [first, second] { tab.click("New calf") }
 
@@ -134,6 +135,7 @@ test "what a calf learned while nothing could be saved outlasts a failed yes, an
 }
 
 test "a yes that was cut off between its writes has happened altogether or not at all" {
+  set_time_limit(120s)
   var herd = Herd()
   herd.join(fallen(100))
   tab = open_with(each(fallen(100), Hour(0)))

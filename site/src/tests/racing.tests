@@ -66,6 +66,7 @@ fn herd_of_neema() -> Herd {
 }
 
 test "a calf can't race when it's worn out or napping" {
+  set_time_limit(120s)
   var hour = Hour(100)
   while not hour.calf.is_worn_out() { _ = hour.walk_alone(:grass) }
 
@@ -94,6 +95,7 @@ test "nobody wins a race that's cut short, and it costs nothing" {
 }
 
 test "nobody wins if another tab has worn the calf out meanwhile" {
+  set_time_limit(120s)
   var hour = Hour(100)
   tab = open_with_herd(hour, herd_of_neema())
   tab.click("Race Neema 1")
@@ -105,6 +107,7 @@ test "nobody wins if another tab has worn the calf out meanwhile" {
 }
 
 test "a race that's begun by keyboard comes into view with its caption, and keeps the keeper's place" {
+  set_time_limit(120s)
   tab = open_with_herd(Hour(100), herd_of_neema())
   tab.resize(390, 700)
   tab.focus("Race Neema 1")

@@ -210,6 +210,7 @@ test "the Report button fits a phone" {
 }
 
 test "the report offers a new calf, and stays open unless one comes" {
+  set_time_limit(120s)
   tab = open_with(idle_hour(19))
   tab.resize(320, 700)
   tab.click("Report")

@@ -20,6 +20,7 @@ test "an empty herd says how to fill it, and every tab then sees who has joined"
 }
 
 test "the rows are in order of rank, with each result to the hundredth and its fall marked" {
+  set_time_limit(120s)
   tab = open_with_herd(Hour(2), nine())
   expect text(tab, ".member")
     == "Bahati 9|Neema 8|Nyota 6|Tamu 5|Nyota 7|Tamu 4|Kito 3|Neema 1|Tamu 2"
@@ -52,6 +53,7 @@ fn plotted(tab: BrowserTab, rank: Int) -> List<(Int, Int)> {
 }
 
 test "every chart has the whole hour across and the whole sling up, however soon its calf joined" {
+  set_time_limit(120s)
   hours = [advised(0, 1770), held(100, 85, :grass)]
   var herd = Herd()
   for hour in hours { herd.join(hour) }

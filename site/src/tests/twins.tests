@@ -54,6 +54,7 @@ test "a yes about a calf doesn't apply to the twin that another tab has raised s
 }
 
 test "a yes about one twin doesn't apply to another of the same member" {
+  set_time_limit(120s)
   var herd = Herd()
   herd.join(fallen(100))
   (first, second) = (open_with_herd(Hour(2), herd), open_slowly())

@@ -48,7 +48,9 @@ fn animate(canvas: HTMLCanvasElement) {
 }
 
 // The caption comes too.
-pub fn bring_into_view() { document.element("figure#stage").scroll_into_view(block: :nearest) }
+pub fn bring_into_view() {
+  document.element("figure#stage").scroll_into_view(block: :nearest)
+}
 
 pub view Paddock() {
   <figure id="stage">
@@ -95,6 +97,7 @@ view News() {
 
 view RaceNews(race: session.RaceResult) {
   name = session.calf.name()
+
   <b class.kept={race.winner == :calf}>
     match race.winner {
       :calf => "{name} wins: "
