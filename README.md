@@ -19,6 +19,7 @@ It's a web page written in Stet, whose pages are experimental. It has been tried
 - **Choose the ground,** which is straw, grass, mud or stones.
 - **Nap** when it's drowsy, since a tired calf's variations are timid.
 - **The strip of hoofprints** has a trail for each gait that it kept, each time you let go, and any other try that reached a milestone or was its best yet unaided. Choose a trail to watch it again.
+- **Bring this gait back** is offered under the picture once you've chosen a trail. It's a try of that trail's gait, in the trail's sling and on its ground. The gait comes back if it beats the calf's present one there.
 - **Report** sums up the hour as it stands. It's there from 60:00 on, or once all six milestones are met. It stops whatever is playing, and changes nothing that's saved.
 - **New calf** puts your calf in the herd, unless its clock is at 0:00, and brings a newborn.
 - **The herd** ranks up to 12 calves by a trial with no sling. **Race** one of them, or **Raise a twin** of it, to see what another way of helping does for the same calf.
@@ -132,6 +133,9 @@ Only tested: when "Race" is allowed, that the page hands the right two walks to 
 - A yes to "New calf" replaces only the calf that it named. If another tab has saved a different one, that stays just as it was, and this tab shows it, says so, and can save again.
 - If the calf has walked in another tab since the question said that it wouldn't join, it joins, and the page says so. If a member that the question didn't name would have to leave, nobody joins or leaves, and the page says who. Where a tab's calf and its save differ, the one with the later clock joins.
 - In a race, the picture follows your calf, and then the member if that's still walking. A race in which the sling moved plays on to its end. Anything else that would stop a "Let go" stops the race, and nobody wins, though your calf's walk still counts if it had ended.
+- Bringing a gait back is a try, so the brief's rule holds for it: the gait comes back only if it scores better than the present one, in the trail's sling and on its ground. If it ties or does worse, the walk still takes its time and energy and counts as a try, but the calf's gait stays, and there's no new trail. Either way, practice doesn't go on to repeat its last variation.
+- That walk stops practice, plays at 1×, and has the present gait beside it as the pale calf. The sling and the ground stay as the trail had them, even if it's interrupted.
+- "Watch its best walk" chooses that trail too. The offer belongs to one tab, and isn't saved, so a reload drops it. It outlasts a nap in any tab, and ends with a walk that counts in any tab. A walk that was begun on an offer that has since ended doesn't count.
 - A twin's row names its elder even after that has left the herd.
 - A save that can't be read gives a newborn, and a notice that stays until you dismiss it or a calf is saved. Saving the newborn moves the old text to the key `hour.unread`. Until then, a reload brings the notice back. A tab that's already open keeps its calf, and has no notice.
 - The herd is saved apart from the calf, so damage to one spares the other. One that can't be read gives an empty herd and a notice in the same way, and moves to `herd.unread` when the next calf joins.
