@@ -19,7 +19,7 @@ const names: List<Text> = [
   "Pili", "Tamu", "Kito", "Zuri", "Bahati", "Neema", "Jua", "Wimbo", "Upepo", "Asali", "Nyota",
 ]
 
-// How a variation and the old gait each did, under the same conditions.
+// How the gait that was tried and the old one each did, under the same conditions.
 pub data Verdict { tried: Outcome, usual: Outcome, is_kept: Bool }
 
 pub type Calf {
@@ -63,8 +63,7 @@ pub fn Calf.next_gait(self) -> Gait {
   @gait.varied(@next_variation())
 }
 
-// Tries the next variation. The old gait is scored afresh each time, since a score that it earned
-// with another support or on other ground says nothing about these.
+// Tries the next variation.
 pub fn Calf.practice(edit self, conditions: Conditions) -> Verdict? {
   spec tried = outcome_of(old @next_gait(), conditions)
   spec usual = outcome_of(old @gait, conditions)
@@ -86,13 +85,20 @@ pub fn Calf.practice(edit self, conditions: Conditions) -> Verdict? {
     now.ending == :reached_bottle and now.ticks <= usual.ticks
   }
 
-  if @is_worn_out() { return none }
   variation = @next_variation()
-  candidate = @gait.varied(variation)
+  verdict = try @try_gait(@gait.varied(variation), conditions)
+  if verdict.is_kept { @hunch = variation }
+  verdict
+}
+
+// This is the only way in which its gait changes. The old gait is scored afresh each time, since a
+// score that it earned with another support or on other ground says nothing about these.
+pub fn Calf.try_gait(edit self, candidate: Gait, conditions: Conditions) -> Verdict? {
+  if @is_worn_out() { return none }
   (new, kept) = (outcome_of(candidate, conditions), outcome_of(@gait, conditions))
   is_kept = new.score() > kept.score()
   if is_kept { @gait = candidate }
-  @hunch = if is_kept { variation } else { none }
+  @hunch = none
   @tries += 1
   @spend_walk(new, conditions)
   Verdict { tried: new, usual: kept, is_kept }

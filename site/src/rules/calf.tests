@@ -1,5 +1,6 @@
 import json
 import ./sling { Support }
+import ./walk { trot }
 
 pub fn on_grass(support: Support) -> Conditions { Conditions { support, ground: :grass } }
 
@@ -59,6 +60,15 @@ test "a tie keeps the old gait" {
   var calf = Calf(1)
   verdict = calf.practice(on_grass(0)) else panic("it's worn out")
   expect verdict.tried.score() == verdict.usual.score() and not verdict.is_kept
+}
+
+test "a try of some other gait leaves no hunch to follow, whether or not it's kept" {
+  var calf = Calf(1)
+  while calf.practice(on_grass(60))?.is_kept == false {}
+
+  (gait, is_kept) = each((trot, true), (Calf(1).gait, false))
+  expect calf.hunch is not none
+  expect calf.try_gait(gait, on_grass(60))?.is_kept == is_kept and calf.hunch is none
 }
 
 test "a fall is less tiring on straw, and being carried is least tiring of all" {

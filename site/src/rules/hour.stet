@@ -58,6 +58,9 @@ spec fn keeps_trial(before: Hour, after: Hour) -> Bool {
 // Twins share a seed, so it takes more than that to tell two calves apart.
 pub data CalfId is Json { seed: u32, birth: Size }
 
+// A trail that the keeper chose, whose it was, and how many walks that calf had finished by then.
+pub data Choice { trail: Entry, calf: CalfId, walks: Int }
+
 pub type Hour {
   pub readonly calf: Calf,
   pub readonly diary: List<Entry> = [],
@@ -183,6 +186,77 @@ pub fn Hour.practice(edit self, conditions: Conditions) -> Verdict? {
   entry = Entry { seconds: @calf.seconds, kind, gait, conditions, outcome: verdict.tried }
   is_new_milestone = Milestone.all.any(goal => entry.meets(goal) and not @has_met(goal))
   if verdict.is_kept or is_new_milestone or @is_new_best_alone(verdict.tried) { @diary.push(entry) }
+
+  verdict
+}
+
+// Every walk that counts is a try, or else a walk alone, which always leaves a trail.
+fn Hour.walks(self) -> Int { @calf.tries + @diary.count(entry => entry.kind == :alone) }
+
+pub fn Hour.choose(self, index: Size) -> Choice? {
+  // Any trail can be brought back, unless the calf has that gait already.
+  claim (result is none) == (index >= @diary.size)
+  claim if result is some(choice) {
+    choice.trail == @diary[index] and @offers(choice) == (choice.trail.gait != @calf.gait)
+  }
+
+  Choice { trail: try @diary.get(index), calf: @calf_id(), walks: @walks() }
+}
+
+// Whether the offer to bring back that trail's gait stands. A twin may have just the same trail.
+pub fn Hour.offers(self, choice: Choice) -> Bool {
+  choice.calf == @calf_id()
+    and choice.walks == @walks()
+    and choice.trail.gait != @calf.gait
+    and @diary.has(choice.trail)
+}
+
+// This is a try, of a trail's gait in place of a variation.
+pub fn Hour.bring_back(edit self, choice: Choice) -> Verdict? {
+  spec chosen = choice.trail
+  spec tried = outcome_of(chosen.gait, chosen.conditions)
+  spec usual = outcome_of(old @calf.gait, chosen.conditions)
+  spec is_better = tried.score() > usual.score()
+
+  // The gait comes back, with a new trail, just if it scores better under that trail's conditions.
+  claim if old @calf.is_worn_out() or not (old self).offers(choice) {
+    result is none and identical(self, old self)
+  } else {
+    trail = Entry { ..chosen, seconds: @calf.seconds, kind: :kept, outcome: tried }
+    result == Verdict { tried, usual, is_kept: is_better }
+      and @calf.gait == (if is_better { chosen.gait } else { old @calf.gait })
+      and @diary == (if is_better { old @diary + [trail] } else { old @diary })
+      and @calf.tries == old @calf.tries + 1
+      and @calf.seconds == old @calf.seconds + 15
+  }
+
+  // Whatever is asked for, no trail, milestone or nap is lost, and the clock never goes back.
+  claim @diary.starts_with(old @diary) and @naps == old @naps
+  claim every goal: Milestone {
+    if (old self).has_met(goal) { @has_met(goal) }
+  }
+
+  claim @calf.seconds >= old @calf.seconds
+
+  // It never takes up a gait from another calf's trail, or from one that it didn't leave.
+  claim if @calf.gait != old @calf.gait {
+    choice.calf == @calf_id() and (old @diary).has(chosen) and @calf.gait == chosen.gait
+  }
+
+  if not @offers(choice) { return none }
+  (gait, conditions) = (choice.trail.gait, choice.trail.conditions)
+  verdict = try @calf.try_gait(gait, conditions)
+
+  // If it's dropped, it has done nothing that its old trail doesn't show.
+  if verdict.is_kept {
+    @diary.push(Entry {
+      seconds: @calf.seconds,
+      kind: :kept,
+      gait,
+      conditions,
+      outcome: verdict.tried,
+    })
+  }
 
   verdict
 }

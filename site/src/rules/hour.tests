@@ -1,6 +1,7 @@
 import json
 import ./calf { drowsy_energy, hour_seconds, on_grass }
 import ./sling { Support }
+import ../words
 
 pub fn train_hour(edit hour: Hour, support: Support, tries: Int) {
   for _ in 0..tries {
@@ -22,8 +23,8 @@ pub fn held(seed: u32, support: Support, ground: Ground) -> Hour {
   hold(Hour(seed), support, ground)
 }
 
-pub fn hold(take hour: Hour, support: Support, ground: Ground) -> Hour {
-  while hour.calf.seconds < hour_seconds {
+pub fn hold(take hour: Hour, support: Support, ground: Ground, until: Int = hour_seconds) -> Hour {
+  while hour.calf.seconds < until {
     if hour.calf.energy < drowsy_energy {
       hour.nap()
     } else {
@@ -32,6 +33,24 @@ pub fn hold(take hour: Hour, support: Support, ground: Ground) -> Hour {
   }
 
   hour
+}
+
+// Held at 30 until 40:00, and then let go on grass.
+fn let_go_at_forty(seed: u32) -> Hour {
+  var hour = hold(Hour(seed), 30, :grass, until: 40 * 60)
+  _ = hour.walk_alone(:grass)
+  hour
+}
+
+// Jua runs at 40:15, and has lost that to the mud by 55:00.
+pub fn muddied() -> Hour { hold(let_go_at_forty(105), 0, :mud, until: 55 * 60) }
+
+// Bahati runs at 40:15, and can only lean by 60:00.
+pub fn carried_off() -> Hour { hold(let_go_at_forty(103), 95, :grass) }
+
+pub fn trail_at(hour: Hour, time: Str) -> Choice {
+  index = hour.diary.find_where(entry => words.clock(entry.seconds) == time)
+  hour.choose(index else panic("there's no trail of {time}")) else panic("it can't be chosen")
 }
 
 test "the diary has each kept gait, and each is better than the one before" {
@@ -71,7 +90,7 @@ test "a milestone counts even if the variation that reached it is dropped" {
   expect hour.first_to_meet(:first_steps)?.kind == Kind.dropped
 }
 
-type Turn = practice(Conditions) | let_go(Ground) | nap | reload
+type Turn = practice(Conditions) | let_go(Ground) | bring_back(u8) | nap | reload
 type Turns = List<Turn> where it.size <= 12
 
 test "in any order of turns, the diary has each gait that the calf took up, and no other" (
@@ -81,15 +100,24 @@ test "in any order of turns, the diary has each gait that the calf took up, and 
   var hour = Hour(seed), learned = List<Gait>()
   for turn in turns {
     before = hour.calf.gait
+    var tried_in: Conditions? = none
     match turn {
-      :practice(conditions) => _ = hour.practice(conditions)
+      :practice(conditions) => {
+        tried_in = conditions
+        _ = hour.practice(conditions)
+      }
       :let_go(ground) => _ = hour.walk_alone(ground)
+      :bring_back(n) => if hour.choose(Int(n) % max(hour.diary.size, 1)) is some(choice) {
+        tried_in = choice.trail.conditions
+        _ = hour.bring_back(choice)
+        expect hour.calf.gait == before or hour.calf.gait == choice.trail.gait
+      }
       :nap => hour.nap()
       :reload => hour = json.try_decode<Hour>(json.encode(hour)) else panic("it can't be read")
     }
 
     if hour.calf.gait != before {
-      expect turn is :practice(conditions)
+      expect tried_in is some(conditions)
         and outcome_of(hour.calf.gait, conditions).score() > outcome_of(before, conditions).score()
       learned.push(hour.calf.gait)
     }
@@ -134,4 +162,71 @@ test "an hour that was saved before there were twins is read as nobody's twin" {
   earlier = json.encode(hour).replace(`,"birth":0`, "")
   expect not earlier.contains("birth") and not earlier.contains("twin")
   expect json.try_decode<Hour>(earlier) == hour
+}
+
+test "a gait that comes back is the calf's own, and practice starts afresh from it" {
+  var hour = muddied()
+  (before, choice) = (hour, trail_at(hour, "40:15"))
+  verdict = hour.bring_back(choice) else panic("it isn't offered")
+  expect (verdict.tried.hundredths(), verdict.usual.hundredths()) == (488, 515) and verdict.is_kept
+  expect hour.diary == before.diary + [Entry { ..choice.trail, seconds: 3315, kind: :kept }]
+  expect hour.calf.gait == choice.trail.gait and hour.trial_gait() == choice.trail.gait
+  expect (hour.calf.tries - before.calf.tries, before.calf.energy, hour.calf.energy) == (1, 80, 77)
+  expect hour.practice(on_grass(0))?.usual == choice.trail.outcome
+}
+
+test "a gait that's no better under its trail's conditions costs a try, and doesn't come back" {
+  var hour = well_taught()
+  before = hour
+  verdict = hour.bring_back(hour.choose(0) else panic("no trail")) else panic("it isn't offered")
+  expect verdict.tried == before.diary[0].outcome and verdict.tried.score() < verdict.usual.score()
+  expect hour.calf.gait == before.calf.gait and hour.diary == before.diary and not verdict.is_kept
+  expect hour.calf.tries == before.calf.tries + 1 and hour.calf.seconds == before.calf.seconds + 15
+}
+
+test "a trail's gait that only ties doesn't come back" {
+  var hour = Hour(2)
+  _ = hour.walk_alone(:grass)
+  while hour.practice(on_grass(60))?.is_kept == false {}
+
+  learned = hour.calf.gait
+  verdict = hour.bring_back(trail_at(hour, "0:15")) else panic("it isn't offered")
+  expect verdict.tried.score() == verdict.usual.score() and hour.calf.gait == learned
+}
+
+test "an offer outlasts a nap, but no walk that counts" {
+  var hour = Hour(2)
+  train_hour(edit hour, 60, 10)
+  choice = hour.choose(0) else panic("no trail")
+  hour.nap()
+  expect hour.offers(choice)
+
+  // The first and the last of these leave no trail.
+  (size, way) = (hour.diary.size, each(0..3))
+  match way {
+    0 => _ = hour.practice(on_grass(0))
+    1 => _ = hour.walk_alone(:grass)
+    else => _ = hour.bring_back(choice)
+  }
+
+  after = hour
+  expect hour.diary.size == size + way % 2 and not hour.offers(choice)
+  expect hour.bring_back(choice) is none and hour == after
+}
+
+test "a calf isn't offered its present gait, a made-up trail, or its twin's, however alike" {
+  var hour = Hour(2), twin = Hour(2, birth: 1, twin_of: 1)
+  train_hour(edit hour, 60, 10)
+  train_hour(edit twin, 60, 10)
+  first = hour.choose(0) else panic("no trail")
+  expect hour.offers(first) and twin.diary == hour.diary and hour.choose(hour.diary.size) is none
+
+  before = hour
+  for choice in [
+    hour.choose(hour.diary.size - 1) else panic("no trail"),
+    Choice { ..first, trail: Entry { ..first.trail, gait: Calf(3).gait } },
+    twin.choose(0) else panic("no trail"),
+  ] {
+    expect not hour.offers(choice) and hour.bring_back(choice) is none and hour == before
+  }
 }
