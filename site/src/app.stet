@@ -48,6 +48,7 @@ claim before saves.store_joining(herd, joining, _) {
 claim never uses Storage.set except [
   session.start_again,
   session.save_practice,
+  session.save_bring_back,
   session.save_walk_alone,
   session.save_nap,
 ]
@@ -56,6 +57,7 @@ claim never uses Storage.set except [
 claim before Storage.set_if_unchanged(_, _, _, _) {
   dialog.confirm returned true
     or Hour.practice returned _
+    or Hour.bring_back returned _
     or Hour.walk_alone returned _
     or Hour.nap returned _
 }
@@ -67,6 +69,14 @@ claim before Hour.practice(hour, held) {
     scene.act == :practice
       and scene.conditions == held
       and scene.actor.gait == hour.calf.next_gait()
+  }
+}
+
+claim before Hour.bring_back(_, choice) {
+  any Scene.advance(scene) returned some(:fair_walk_ended) {
+    scene.act == :bring_back(choice)
+      and scene.conditions == choice.trail.conditions
+      and scene.actor.gait == choice.trail.gait
   }
 }
 

@@ -5,7 +5,7 @@ import ./rules/body { ticks_a_second }
 import ./rules/calf { Verdict, hour_seconds }
 import ./rules/gait { Gait }
 import ./rules/ground { Ground }
-import ./rules/hour { CalfId, Hour }
+import ./rules/hour { CalfId, Choice, Hour }
 import ./rules/member { Member }
 import ./rules/milestone { Milestone }
 import ./rules/parting { HerdSave, Joining, Question, answer, newborn_after, present_hour }
@@ -23,6 +23,7 @@ pub data RaceResult { rival: Text, calf: Outcome, member: Outcome, winner: Winne
 // when its scene has gone was cut short.
 pub type News =
   | tried(number: Int, verdict: Verdict)
+  | tried_again(trail_seconds: Int, verdict: Verdict)
   | alone(Outcome)
   | racing(rival: Text)
   | raced(RaceResult)
@@ -39,6 +40,9 @@ pub var conditions = last_conditions(@saved.value)
 pub var scene = Scene.waiting(@saved.value.calf.gait, @conditions)
 pub var news: News? = none
 pub var speed = 1
+
+// The trail that was last chosen. Its offer may have ended since.
+var choice: Choice? = none
 
 // This stays true through a nap, so that practice goes on afterward.
 var wants_practice = false
@@ -59,6 +63,7 @@ pub live act = @scene.act
 pub live is_practicing = @wants_practice and not @calf.is_worn_out()
 pub live shows_report = @is_report_due and @act == :waiting
 pub live can_let_go = not @calf.is_worn_out() and @act != :alone and @act != :nap
+pub live offer = if @choice is some(choice) and @hour.offers(choice) { some(choice) } else { none }
 
 fn random_seed() -> u32 { u32(Random.below(1_000_000_000)) }
 
@@ -67,12 +72,19 @@ fn last_conditions(from: Hour) -> Conditions {
   practiced?.conditions else Conditions { support: 60, ground: :grass }
 }
 
-// Apart from `start_again`, only these three may write the saved hour, as app.stet claims. Each
+// Apart from `start_again`, only these four may write the saved hour, as app.stet claims. Each
 // changes it only by one of the hour's methods, which can't lose what was learned. Keep it so.
 fn save_practice(walker: CalfId, shown: Gait, held: Conditions) -> Verdict? {
   @saved.change(it => {
     if it.calf_id() != walker or it.calf.next_gait() != shown { fail OtherGait {} }
     it.practice(held)
+  })
+}
+
+fn save_bring_back(shown: Choice) -> Verdict? {
+  @saved.change(it => {
+    if not it.offers(shown) { fail OtherGait {} }
+    it.bring_back(shown)
   })
 }
 
@@ -186,7 +198,17 @@ pub fn start_race(member: Member) {
 pub fn replay(index: Size) {
   entry = @hour.diary.get(index) else return
   @wants_practice = false
+  @choice = @hour.choose(index)
   @scene = Scene.walking(:replay(index), entry.gait, entry.conditions)
+}
+
+pub fn bring_back() {
+  offered = @offer else return
+  if not @can_let_go { return }
+  @wants_practice = false
+  @conditions = offered.trail.conditions
+  @scene = Scene.bring_back(@calf, offered)
+  @news = none
 }
 
 pub fn nap() {
@@ -237,6 +259,9 @@ fn count_walk() {
   match @act {
     :practice => if save_practice(walker, gait, held) is some(verdict) {
       @news = :tried(@calf.tries, verdict)
+    }
+    :bring_back(shown) => if save_bring_back(shown) is some(verdict) {
+      @news = :tried_again(shown.trail.seconds, verdict)
     }
     :alone => if save_walk_alone(walker, gait, held.ground) is some(outcome) {
       @news = :alone(outcome)

@@ -4,6 +4,7 @@ import ../rules/body { ticks_a_second }
 import ../rules/calf { Calf }
 import ../rules/gait { Gait }
 import ../rules/ground { Ground }
+import ../rules/hour { Choice }
 import ../rules/member { Member }
 import ../rules/sling { Support }
 import ../rules/walk { Conditions, outcome_of }
@@ -14,7 +15,7 @@ const linger_ticks = 3 * ticks_a_second / 2
 const nap_ticks = 4 * ticks_a_second
 
 // A replay holds the position of its entry in the diary.
-pub type Act = waiting | practice | alone | replay(Size) | nap
+pub type Act = waiting | practice | bring_back(Choice) | alone | replay(Size) | nap
 
 // A fair walk is one that had the same support from start to finish. A race ends a tick after
 // the later of its two walks, fair or not.
@@ -29,7 +30,7 @@ pub type Scene {
   pub readonly conditions: Conditions,
   pub readonly support: Support,
   pub readonly actor: Actor,
-  // In practice, the old gait walks beside the new one.
+  // In a try, the calf's own gait walks beside the one that's being tried.
   pub readonly rival: Actor? = none,
   // A race is a walk alone that has one of these beside it.
   pub readonly racer: Racer? = none,
@@ -41,6 +42,9 @@ pub type Scene {
   claim if @actor.walk is not none and @disturbed_at is none { @actor.follows(@conditions) }
   claim if @act == :alone { @conditions.support == 0 }
   claim if @act == :nap { @actor.walk is none }
+  claim if @act is :bring_back(choice) {
+    @actor.gait == choice.trail.gait and @conditions == choice.trail.conditions
+  }
   // However the sling is moved, it never touches a member.
   claim if @racer is some(racer) {
     @act == :alone and racer.actor.follows(Conditions { support: 0, ground: @conditions.ground })
@@ -53,6 +57,9 @@ pub fn Scene.waiting(gait: Gait, conditions: Conditions) -> Scene {
 
 pub fn Scene.walking(act: Act, gait: Gait, conditions: Conditions) -> Scene {
   proved require act != :nap and (act != :alone or conditions.support == 0)
+  proved require if act is :bring_back(choice) {
+    gait == choice.trail.gait and conditions == choice.trail.conditions
+  }
 
   actor = Actor.walking(gait, conditions.ground)
   Scene { act, conditions, support: conditions.support, actor }
@@ -66,6 +73,18 @@ pub fn Scene.practice(calf: Calf, conditions: Conditions) -> Scene {
 
   rival = Actor.walking(calf.gait, conditions.ground)
   Scene { ..Scene.walking(:practice, calf.next_gait(), conditions), rival }
+}
+
+pub fn Scene.bring_back(calf: Calf, choice: Choice) -> Scene {
+  // It starts the trail's gait and the calf's own, both under the trail's conditions.
+  spec held = choice.trail.conditions
+  claim result.act == :bring_back(choice) and result.conditions == held
+  claim result.actor.gait == choice.trail.gait and result.actor.follows(held)
+  claim result.rival is some(usual) and usual.gait == calf.gait and usual.follows(held)
+
+  trail = choice.trail
+  rival = Actor.walking(calf.gait, trail.conditions.ground)
+  Scene { ..Scene.walking(:bring_back(choice), trail.gait, trail.conditions), rival }
 }
 
 pub fn Scene.race(gait: Gait, ground: Ground, member: Member) -> Scene {
@@ -139,7 +158,7 @@ pub fn Scene.advance(edit self) -> Cue? {
     :waiting => false
     :nap => @ticks >= nap_ticks
     :practice => @actor.still_ticks >= linger_ticks
-    :alone | :replay(_) => @actor.still_ticks >= 2 * linger_ticks
+    :alone | :bring_back(_) | :replay(_) => @actor.still_ticks >= 2 * linger_ticks
   }
 
   if is_over { :over } else { none }

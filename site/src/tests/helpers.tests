@@ -1,6 +1,6 @@
 // What the page's tests share.
 import json
-import test_tabs { BrowserTab, css, open_tab }
+import test_tabs { BrowserTab, css, open_tab, wait }
 import ../rules/herd { Herd }
 import ../rules/hour { Hour }
 import ../rules/parting { HerdSave }
@@ -44,6 +44,11 @@ pub fn members(tab: BrowserTab) -> List<Text> {
 pub fn say_yes(tab: BrowserTab) {
   tab.click("New calf")
   tab.click("Start again")
+}
+
+// Waits for a walk alone, or a race, to be over.
+pub fn wait_for_end(tab: BrowserTab) {
+  while tab.is_disabled("Let go") { wait(1s) }
 }
 
 pub fn saved(tab: BrowserTab) -> Hour? { json.try_decode<Hour>(try tab.stored(:local, "hour")) }

@@ -1,14 +1,10 @@
 import json
-import test_tabs { BrowserTab, css, wait }
+import test_tabs { css, wait }
 import ../rules/herd { Herd, nine }
 import ../rules/hour { Hour, held }
-import ./helpers { doing, news, open_with_herd, saved, saved_herd, text }
+import ./helpers { doing, news, open_with_herd, saved, saved_herd, text, wait_for_end }
 
 with test_tabs
-
-fn wait_for_end(tab: BrowserTab) {
-  while tab.is_disabled("Let go") { wait(1s) }
-}
 
 test "a race is a walk alone that has a winner, unless the sling moves" {
   set_time_limit(120s)

@@ -9,9 +9,15 @@ figure {
   box-shadow: 0 0 0 1px var(--border);
 }
 
+/* An offer takes its room from the picture, so that the controls and the strip stay still. */
+#picture {
+  display: grid;
+  grid-template-rows: 1fr auto;
+  min-height: clamp(17rem, 48vh, 34rem);
+}
+
 .frame {
   position: relative;
-  min-height: clamp(17rem, 48vh, 34rem);
 }
 
 canvas {
@@ -19,6 +25,17 @@ canvas {
   inset: 0;
   width: 100%;
   height: 100%;
+}
+
+#offer {
+  display: flex;
+  flex-wrap: wrap;
+  align-items: center;
+  justify-content: space-between;
+  gap: 0.25rem 0.5rem;
+  padding: 0.3rem 1rem;
+  border-bottom: 1px solid var(--border);
+  font-variant-numeric: tabular-nums;
 }
 
 figcaption {
@@ -58,7 +75,7 @@ p {
     min-height: 7.6rem;
   }
 
-  .frame {
+  #picture {
     min-height: 17rem;
   }
 }

@@ -1,6 +1,7 @@
 // The canvas that the calf lives on, and the caption under it.
 import browser
 import ../art/picture
+import ../rules/calf { Verdict }
 import ../session
 import ../words
 import ./grip { Grip }
@@ -14,7 +15,7 @@ fn describe_scene() -> Text {
   }
 
   if scene.is_disturbed() { return "The sling moved, so this walk won’t count." }
-  if scene.rival is some(rival) {
+  if scene.act == :practice and scene.rival is some(rival) {
     return "Trying {words.difference(rival.gait, scene.actor.gait)}."
   }
 
@@ -22,6 +23,7 @@ fn describe_scene() -> Text {
     :alone if scene.support > 0 => "{name} is back in the sling."
     :alone if scene.racer is some(racer) => "No sling. {name} is racing {racer.label}."
     :alone => "No sling. {name} is on its own."
+    :bring_back(choice) => "Trying the gait of {words.clock(choice.trail.seconds)} again."
     :replay(index) => "Replay. {session.hour.diary.get(index).map(words.story) else ""}"
     :nap => "{name} is napping, and will remember every step."
     else => if session.calf.is_worn_out() { "{name} is worn out." } else { "{name} is waiting." }
@@ -31,8 +33,8 @@ fn describe_scene() -> Text {
 // The verdict on the try that's on the screen, if it has had one.
 fn verdict_shown() -> Bool? {
   scene = session.scene
-  if scene.act != :practice or scene.actor.is_walking() or scene.is_disturbed() { return none }
-  if session.news is some(:tried(_, verdict)) { verdict.is_kept } else { none }
+  if scene.rival is none or scene.actor.is_walking() or scene.is_disturbed() { return none }
+  if session.news is some(:tried(_, verdict) | :tried_again(_, verdict)) { verdict.is_kept } else { none }
 }
 
 fn animate(canvas: HTMLCanvasElement) {
@@ -54,20 +56,37 @@ pub fn bring_into_view() {
 
 pub view Paddock() {
   <figure id="stage">
-    <div class="frame">
-      <canvas
-        id="paddock"
-        role="img"
-        aria-label="An antelope calf on the savanna, with a bottle 10 meters ahead"
-        on.mount={await animate(element)}
-      ></canvas>
-      <Grip/>
+    <div id="picture">
+      <div class="frame">
+        <canvas
+          id="paddock"
+          role="img"
+          aria-label="An antelope calf on the savanna, with a bottle 10 meters ahead"
+          on.mount={await animate(element)}
+        ></canvas>
+        <Grip/>
+      </div>
+      if session.offer is some(offer) { <Offer seconds={offer.trail.seconds}/> }
     </div>
     <figcaption>
       <p id="doing">{@doing}</p>
       <p id="news"><News/></p>
     </figcaption>
   </figure>
+}
+
+// A `disabled` button would lose the focus, as when a nap is begun by its key.
+view Offer(seconds: Int) {
+  <div id="offer">
+    <span id="offer-trail">"Trail of {words.clock(seconds)}"</span>
+    <button
+      aria-describedby="offer-trail"
+      aria-disabled={not session.can_let_go}
+      on.click={session.bring_back()}
+    >
+      "Bring this gait back"
+    </button>
+  </div>
 }
 
 view News() {
@@ -85,6 +104,7 @@ view News() {
       "{rival} has the blue-gray coat, and walks in the gait of its trial."
     }
     some(:raced(race)) => <RaceNews race={race}/>
+    some(:tried_again(seconds, verdict)) => <TrailNews seconds={seconds} verdict={verdict}/>
     some(:tried(number, verdict)) => {
       <b class.kept={verdict.is_kept}>
         "Try {number} {if verdict.is_kept { "kept" } else { "dropped" }}: "
@@ -93,6 +113,18 @@ view News() {
       "The old gait {words.how_far(verdict.usual)}."
     }
   }
+}
+
+view TrailNews(seconds: Int, verdict: Verdict) {
+  (fate, other) = if verdict.is_kept {
+    ("is back", "The one it replaces")
+  } else {
+    ("is no better, so it’s dropped", "The one that stays")
+  }
+
+  <b class.kept={verdict.is_kept}>"The gait of {words.clock(seconds)} {fate}: "</b>
+  "{words.how_far(verdict.tried)}, {words.how_helped(verdict.tried)}. "
+  "{other} {words.how_far(verdict.usual)}."
 }
 
 view RaceNews(race: session.RaceResult) {

@@ -1,0 +1,120 @@
+import test_tabs { BrowserTab, css, wait }
+import ../rules/hour { Hour, carried_off, hold, muddied, well_taught }
+import ../words
+import ./helpers {
+  doing, news, open_with, row, saved, saved_herd, say_yes, text, toast, wait_for_end,
+}
+
+with test_tabs
+
+const bring = "Bring this gait back"
+
+fn choose(tab: BrowserTab, time: Str) { tab.click(css(".trail[aria-label^='At {time} ']")) }
+
+fn bring_back(tab: BrowserTab, time: Str) {
+  choose(tab, time)
+  tab.click(bring)
+  while doing(tab).starts_with("Trying") { wait(1s) }
+}
+
+fn let_go(tab: BrowserTab) {
+  tab.click("Let go")
+  wait_for_end(tab)
+}
+
+// Which trail is on offer, or "" if none is.
+fn offer(tab: BrowserTab) -> Text { text(tab, "#offer-trail") }
+
+fn chart_size(tab: BrowserTab) -> Int { tab.count(css(".lifts circle")) }
+
+test "a run that was lost in the mud comes back, with its sling and its ground" {
+  set_time_limit(120s)
+  tab = open_with(muddied())
+  expect text(tab, "#energy") == "80%" and tab.count(css(".trail")) == 58 and offer(tab) == ""
+  expect tab.attribute("Mud", "aria-pressed") == "true"
+  choose(tab, "40:15")
+  wait(9s)
+  expect doing(tab) == "Jua is waiting." and offer(tab) == "Trail of 40:15"
+
+  tab.click(bring)
+  expect doing(tab) == "Trying the gait of 40:15 again." and news(tab).starts_with("The pale calf")
+  expect tab.attribute("Grass", "aria-pressed") == "true" and text(tab, "#sling-setting") == "Off"
+  wait(9s)
+  expect news(tab)
+    == "The gait of 40:15 is back: reached the bottle in 4.88 s, unaided. "
+      + "The one it replaces reached the bottle in 5.15 s."
+  expect text(tab, "#clock") == "55:15 of 60:00" and text(tab, "#energy") == "77%"
+  expect tab.count(css(".trail")) == 59 and text(tab, ".met b").contains("Mudlark")
+  expect doing(tab) == "Jua is waiting." and not tab.is_visible(bring)
+
+  tab.reload()
+  let_go(tab)
+  expect news(tab) == "On its own: reached the bottle in 4.88 s."
+  say_yes(tab)
+  expect row(tab, 1, ".title") == "can run" and chart_size(tab) == 58
+  expect row(tab, 1, ".trial") == "5.25 s|4.88 s|7.00 s|4.85 s"
+}
+
+test "a gait that comes back in the sling earns nothing until the calf is let go" {
+  set_time_limit(120s)
+  tab = open_with(hold(hold(Hour(104), 30, :grass, until: 2400), 95, :grass, until: 3300))
+  expect text(tab, "#energy") == "54%" and tab.value("Sling height") == "95"
+  bring_back(tab, "33:15")
+  expect news(tab)
+    .starts_with("The gait of 33:15 is back: reached the bottle in 4.38 s, with 7% on the sling.")
+  expect tab.value("Sling height") == "30" and text(tab, "#energy") == "51%"
+  expect tab.count(css(".met")) == 0 and toast(tab) == ""
+
+  tab.click("Let go")
+  wait(6s)
+  expect news(tab) == "On its own: reached the bottle in 4.63 s."
+  expect toast(tab).starts_with("A run of its own!")
+}
+
+test "a gait that comes back after 60:00 changes the report, but not the trial" {
+  set_time_limit(120s)
+  tab = open_with(carried_off())
+  tab.click("Report")
+  expect text(tab, "#report-title") == "Bahati has lost the knack"
+  expect text(tab, ".report dd").starts_with("155|63|")
+  tab.click("Stay a little longer")
+  bring_back(tab, "40:15")
+  expect news(tab).starts_with("The gait of 40:15 is back: reached the bottle in 4.75 s, unaided.")
+
+  tab.click("Report")
+  expect text(tab, "#report-title") == "Bahati can run"
+  expect text(tab, ".report dd").starts_with("156|64|")
+  tab.click("Stay a little longer")
+  say_yes(tab)
+  expect row(tab, 1, ".trial") == "fell at 0.51 m|fell at 0.64 m|fell at 0.11 m|fell at 1.10 m"
+  expect chart_size(tab) == 63
+}
+
+test "a gait that comes back at just 60:00 brings the report, and is in time for the trial" {
+  set_time_limit(120s)
+  var hour = muddied()
+  hour.nap()
+  for _ in 0..7 { _ = hour.walk_alone(:grass) }
+
+  tab = open_with(hour)
+  expect text(tab, "#clock") == "59:45 of 60:00"
+  bring_back(tab, "40:15")
+  expect text(tab, ".report hgroup > *") == "60 minutes old|Jua can run"
+  tab.click("Stay a little longer")
+  say_yes(tab)
+  expect row(tab, 1, ".trial") == "5.25 s|4.88 s|7.00 s|4.85 s"
+}
+
+test "the caption says so if a trail's gait is no better, and the calf keeps the one it has" {
+  set_time_limit(120s)
+  var hour = well_taught()
+  (before, choice) = (hour, hour.choose(0) else panic("no trail"))
+  verdict = hour.bring_back(choice) else panic("it isn't offered")
+  time = words.clock(choice.trail.seconds)
+  tab = open_with(before)
+  bring_back(tab, time)
+  expect news(tab)
+    == "The gait of {time} is no better, so it’s dropped: {words.how_far(choice.trail.outcome)}, "
+      + "{words.how_helped(choice.trail.outcome)}. The one that stays {words.how_far(verdict.usual)}."
+  expect saved(tab) == hour and hour.calf.gait == before.calf.gait and offer(tab) == ""
+}
