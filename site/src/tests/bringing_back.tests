@@ -1,8 +1,10 @@
+import json
 import test_tabs { BrowserTab, css, wait }
-import ../rules/hour { Hour, carried_off, hold, muddied, well_taught }
+import ../rules/calf { on_grass }
+import ../rules/hour { Hour, carried_off, hold, muddied, trail_at, well_taught }
 import ../words
 import ./helpers {
-  doing, news, open_with, row, saved, saved_herd, say_yes, text, toast, wait_for_end,
+  doing, news, open_slowly, open_with, row, saved, say_yes, text, toast, wait_for_end,
 }
 
 with test_tabs
@@ -117,4 +119,125 @@ test "the caption says so if a trail's gait is no better, and the calf keeps the
     == "The gait of {time} is no better, so it’s dropped: {words.how_far(choice.trail.outcome)}, "
       + "{words.how_helped(choice.trail.outcome)}. The one that stays {words.how_far(verdict.usual)}."
   expect saved(tab) == hour and hour.calf.gait == before.calf.gait and offer(tab) == ""
+}
+
+test "the offer follows the trail that's chosen, and there's none for the present gait" {
+  set_time_limit(120s)
+  tab = open_with(muddied())
+  for (time, offered) in [("40:15", "Trail of 40:15"), ("54:45", ""), ("47:15", "Trail of 47:15")] {
+    choose(tab, time)
+    expect offer(tab) == offered and tab.is_visible(bring) == (offered != "")
+  }
+}
+
+test "a walk that's interrupted costs nothing, and leaves the offer" {
+  set_time_limit(120s)
+  hour = muddied()
+  tab = open_with(hour)
+  choose(tab, "40:15")
+  for keys in [["w"], ["p", "p"], ["l", "w"]] {
+    tab.click(bring)
+    wait(1s)
+    expect doing(tab) == "Trying the gait of 40:15 again."
+    for key in keys { tab.press(key) }
+
+    wait(6s)
+    expect doing(tab) == "Jua is waiting." and saved(tab) == hour and offer(tab) == "Trail of 40:15"
+  }
+
+  tab.click(bring)
+  tab.click("Mud")
+  wait(6s)
+  expect doing(tab) == "Jua is waiting." and saved(tab) == hour and offer(tab) == "Trail of 40:15"
+}
+
+test "a gait can't be brought back while the calf is worn out, napping or on its own" {
+  set_time_limit(120s)
+  var hour = muddied()
+  while not hour.calf.is_worn_out() { _ = hour.walk_alone(:mud) }
+
+  tab = open_with(hour)
+  choose(tab, "40:15")
+  wait(9s)
+  for (key, state) in [("w", "Jua is worn out."), ("n", "Jua is napping"), ("l", "No sling.")] {
+    tab.press(key)
+    tab.press_in(bring, "enter")
+    expect tab.is_disabled(bring) and tab.is_disabled("Let go") and doing(tab).starts_with(state)
+    expect tab.attribute("Mud", "aria-pressed") == "true"
+    if key == "n" {
+      wait(5s)
+      expect tab.is_enabled(bring)
+    }
+  }
+
+  wait_for_end(tab)
+  expect offer(tab) == ""
+}
+
+test "bringing a gait back stops practice, and counts once however often it's pressed" {
+  set_time_limit(120s)
+  var hour = muddied()
+  tab = open_with(hour)
+  choose(tab, "40:15")
+  tab.click("Practice")
+  tab.double_click(bring)
+  wait(16s)
+  _ = hour.bring_back(trail_at(hour, "40:15"))
+  expect saved(tab) == hour and doing(tab) == "Jua is waiting."
+}
+
+test "a twin that's raised in another tab gets nothing from its elder's trail" {
+  set_time_limit(120s)
+  (first, second) = (open_with(muddied()), open_slowly())
+  choose(first, "40:15")
+  choose(second, "40:15")
+  first.click(bring)
+  wait(1s)
+  say_yes(second)
+  second.click("Raise a twin of Jua 1")
+  second.click("Start again")
+  wait(9s)
+  for tab in [first, second] {
+    expect saved(tab) == Hour(105, birth: 2, twin_of: 1) and text(tab, "#clock") == "0:00 of 60:00"
+    expect tab.count(css(".trail")) == 0 and offer(tab) == ""
+    expect row(tab, 1, ".trial") == "5.28 s|5.15 s|5.63 s|5.17 s"
+  }
+}
+
+test "an offer outlasts another tab's nap, and two tabs that both take it count one walk" {
+  set_time_limit(120s)
+  var hour = muddied()
+  (first, second) = (open_with(hour), open_slowly())
+  choose(first, "40:15")
+  second.click("Nap")
+  choose(second, "40:15")
+  for tab in [first, second] { tab.click(bring) }
+
+  wait(9s)
+  hour.nap()
+  _ = hour.bring_back(trail_at(hour, "40:15"))
+  expect saved(first) == hour and offer(first) == "" and offer(second) == ""
+}
+
+test "a tab that missed a walk, or the birth of a twin with the same trails, counts nothing" {
+  set_time_limit(120s)
+  (hour, is_twin) = (hold(Hour(2), 60, :grass, until: 150), each(false, true))
+  var other = hold(Hour(2, birth: if is_twin { 1 } else { 0 }), 60, :grass, until: 150)
+  if not is_twin { _ = other.practice(on_grass(0)) }
+
+  tab = open_with(hour)
+  choose(tab, words.clock(hour.diary[0].seconds))
+  tab.click(bring)
+  tab.store(:local, "hour", json.encode(other), is_heard: false)
+  wait(9s)
+  expect other.diary == hour.diary and saved(tab) == other
+  expect offer(tab) == "" and news(tab) == "" and doing(tab) == "Kito is waiting."
+}
+
+test "the report's best walk can be brought back" {
+  set_time_limit(120s)
+  tab = open_with(carried_off())
+  tab.click("Report")
+  tab.click("Watch its best walk")
+  expect offer(tab) == "Trail of 40:15"
 }
