@@ -241,3 +241,43 @@ test "the report's best walk can be brought back" {
   tab.click("Watch its best walk")
   expect offer(tab) == "Trail of 40:15"
 }
+
+test "a key takes the offer from the strip, if there is one, and keeps the keeper's place" {
+  set_time_limit(120s)
+  tab = open_with(muddied())
+  tab.press("b")
+  expect doing(tab) == "Jua is waiting."
+
+  trail = css(".trail[aria-label^='At 40:15 ']")
+  tab.press_in(trail, "enter")
+  tab.press("b")
+  wait(6s)
+  expect news(tab).starts_with("The gait of 40:15 is back") and tab.is_focused(trail)
+}
+
+test "the offer comes just before the controls, and Tab goes on from there once it has gone" {
+  set_time_limit(120s)
+  tab = open_with(muddied())
+  choose(tab, "40:15")
+  tab.press_in("Practice", "shift+tab")
+  expect tab.is_focused(bring)
+  tab.press("enter")
+  wait(6s)
+  tab.press("tab")
+  expect news(tab).starts_with("The gait of 40:15 is back") and tab.is_focused("Practice")
+}
+
+test "on any screen, the offer is in sight under the picture, and moves nothing below it" {
+  set_time_limit(120s)
+  (width, height) = each((320, 568), (390, 700), (740, 360), (1280, 800))
+  tab = open_with(muddied())
+  tab.resize(width, height)
+  stage_height = tab.bounding_box(css("#stage")).height
+  choose(tab, "40:15")
+  wait(1s)
+  (picture, button) = (tab.bounding_box(css("#paddock")), tab.bounding_box(bring))
+  expect picture.y > -1.0 and picture.y + picture.height <= button.y
+  expect button.y + button.height <= F64(height) and button.x + button.width <= F64(width)
+  expect tab.bounding_box(css("#stage")).height.is_near(stage_height, 0.1)
+  expect not tab.overflows_horizontally(css("html"))
+}

@@ -66,6 +66,7 @@ test "the hour doesn't run on while the help is being read" {
   tab.click("Practice")
   tab.click("How it works")
   expect tab.is_visible("Raise the sling") and tab.has_text(css("dialog"), "The herd holds 12")
+  expect tab.has_text(css("dialog"), "and then “Bring this gait back”")
   tab.press("p")
   wait(9s)
   tab.click("Back to the calf")

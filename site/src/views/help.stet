@@ -4,13 +4,14 @@ import widgets/shortcuts { Command }
 import ../rules/herd { herd_limit }
 import ../session
 
-pub type Order = practice | let_go | nap | raise | lower
+pub type Order = practice | let_go | bring_back | nap | raise | lower
 
 pub const commands: List<Command<Order>> = [
   Command { id: :practice, label: "Practice or pause", keys: "p" },
   Command { id: :raise, label: "Raise the sling", keys: "w" },
   Command { id: :lower, label: "Lower the sling", keys: "s" },
   Command { id: :let_go, label: "Let go", keys: "l" },
+  Command { id: :bring_back, label: "Bring the chosen trail’s gait back", keys: "b" },
   Command { id: :nap, label: "Nap", keys: "n" },
 ]
 
@@ -19,6 +20,7 @@ pub fn obey(order: Order) {
   match order {
     :practice => session.toggle_practice()
     :let_go => session.let_go()
+    :bring_back => session.bring_back()
     :nap => session.nap()
     :raise => session.set_support(min(100, support + 5))
     :lower => session.set_support(max(0, support - 5))
@@ -41,6 +43,11 @@ pub view Help(on.close) {
     <p>
       "A walk takes 15 seconds of its hour. One that you interrupt, as by moving the sling, takes "
       "nothing and teaches nothing."
+    </p>
+    <p>
+      "If it has lost a gait, choose that trail in the hoofprints, and then “Bring this gait back”. "
+      "That’s one try, with the trail’s sling and ground. The gait is its own again if it beats the "
+      "present one there."
     </p>
     <h3>"The herd"</h3>
     <p>
