@@ -1,7 +1,7 @@
 import json
 import test_tabs { css, wait }
 import ../rules/advice { accomplished, advised, spoiled }
-import ../rules/hour { Hour }
+import ../rules/hour { Hour, carried_off }
 import ../rules/milestone { Milestone }
 import ../words
 import ./helpers { doing, members, news, open_with, saved, text }
@@ -223,4 +223,31 @@ test "the report offers a new calf, and stays open unless one comes" {
   tab.click("Start again")
   expect tab.count(css(".report")) == 0 and members(tab) == ["Kito 1"]
   expect text(tab, "#clock") == "0:00 of 60:00"
+}
+
+test "a short screen shows the report's title and lesson, and each button as it gets the focus" {
+  set_time_limit(120s)
+  (width, height) = each((390, 700), (320, 480), (740, 360))
+  tab = open_with(carried_off())
+  tab.resize(width, height)
+  tab.click("Report")
+  wait(1s)
+  (report, footer) = (tab.bounding_box(css(".report")), tab.bounding_box(css(".report footer")))
+  for part in ["#report-title", ".report > p"] {
+    box = tab.bounding_box(css(part))
+    expect box.y >= report.y >= 0.0 and box.y + box.height <= min(footer.y, F64(height))
+  }
+
+  for label in ["Stay a little longer", "New calf", "Watch its best walk"] {
+    button = css(".report button", text: label)
+    box = tab.bounding_box(button)
+    expect tab.is_focused(button) and box.y >= report.y and box.y + box.height <= F64(height)
+    tab.press("shift+tab")
+  }
+
+  // The buttons hide nothing that can't be scrolled to.
+  tab.scroll_by(css(".report"), 0.0, 2000.0)
+  wait(1s)
+  last = tab.bounding_box(css(".report li:last-child"))
+  expect last.y >= report.y and last.y + last.height <= tab.bounding_box(css(".report footer")).y
 }
