@@ -38,8 +38,14 @@ pub fn draw_name(pen: Pen, camera: Camera, racer: Racer) {
     racer.label
   }
 
-  x = max(camera.left + 0.38, min(body.x - 0.12, camera.right() - 0.38))
-  draw_tag(pen, text, at(x, body.y + 0.5), slate.far_fur, size: 0.08)
+  draw_tag(pen, text, name_place(camera, body), slate.far_fur, size: 0.08)
+}
+
+// The left edge pushes the name toward the member's face, so it first rises clear of the ears.
+fn name_place(camera: Camera, body: Vector) -> Vector {
+  (back, leftmost) = (body.x - 0.12, camera.left + 0.38)
+  x = max(leftmost, min(back, camera.right() - 0.38))
+  at(x, body.y + 0.5 + 0.35 * progress(back - leftmost, 0.15, 0.0))
 }
 
 // A small map of the whole track, since the bottle is usually out of sight.
