@@ -1,10 +1,12 @@
 import json
 import test_tabs { BrowserTab, css, wait }
 import ../rules/calf { on_grass }
+import ../rules/herd { Herd, fallen }
 import ../rules/hour { Hour, carried_off, hold, muddied, trail_at, well_taught }
 import ../words
 import ./helpers {
-  doing, news, open_slowly, open_with, row, saved, say_yes, text, toast, wait_for_end,
+  doing, news, open_slowly, open_with, open_with_herd, row, saved, say_yes, text, toast,
+  wait_for_end,
 }
 
 with test_tabs
@@ -280,4 +282,21 @@ test "on any screen, the offer is in sight under the picture, and moves nothing 
   expect button.y + button.height <= F64(height) and button.x + button.width <= F64(width)
   expect tab.bounding_box(css("#stage")).height.is_near(stage_height, 0.1)
   expect not tab.overflows_horizontally(css("html"))
+}
+
+test "a gait that came back while nothing could be saved runs the next race, and is saved with it" {
+  set_time_limit(120s)
+  var hour = muddied(), herd = Herd()
+  herd.join(fallen(100))
+  tab = open_with_herd(hour, herd)
+  tab.set_storage_full(true)
+  bring_back(tab, "40:15")
+  expect saved(tab) == hour
+
+  tab.set_storage_full(false)
+  tab.click("Race Tamu 1")
+  wait_for_end(tab)
+  _ = hour.bring_back(trail_at(hour, "40:15"))
+  _ = hour.walk_alone(:grass)
+  expect news(tab).starts_with("Jua wins: Jua reached the bottle in 4.88 s") and saved(tab) == hour
 }
