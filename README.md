@@ -34,7 +34,7 @@ The proofs cover every gait, support and ground. Those about the whole page rest
 
 Proved, of `Hour.practice`, which is what the page calls:
 
-- Unless the calf is worn out, a try walks both gaits afresh, and keeps the new one if it scores better. A tie keeps the old one. Nothing else that an hour does changes the gait.
+- Unless the calf is worn out, a try walks both gaits afresh, and keeps the new one if it scores better. A tie keeps the old one. Nothing else that an hour does changes the gait, except bringing one back, which has to score better too.
 - Each of those walks is on the ground that was asked for, with the sling at the height that was asked for at every tick, and stops at its first ending.
 - Farther scores better. Of two arrivals, the one that took fewer whole hundredths of a second scores better.
 - So under those conditions, a try never leaves the calf stopping farther from the bottle. If it got there before, it still does, and no later.
@@ -44,15 +44,27 @@ Proved, of `Hour.practice`, which is what the page calls:
 
 Only tested: that the page starts a scene with the sling and ground that you chose, that it counts each fair walk just once, and that the pale calf walks as the old gait was scored.
 
+### A gait that comes back is its trail's, and nothing is lost for it
+
+Proved, of `Hour.bring_back`, which is what the page calls:
+
+- It takes away no trail, milestone or nap, and never turns the clock back.
+- A gait that comes back is exactly the one in the chosen trail. That trail is in this calf's diary, and was chosen from this calf, so an elder's trail does nothing for its twin.
+- Any trail that has just been chosen is on offer, unless the calf has that gait now.
+- While the offer stands and the calf isn't worn out, it's one try of 15 seconds. The gait comes back, with a new kept trail, just if it scores better than the present one in the trail's sling and on its ground. With no offer, or no energy, nothing changes.
+- The page counts it only after a scene of that gait, under those conditions, has been played to its end with the sling held still.
+
+Only tested: the energy that it takes, when an offer ends, when the button works, that it sets your sling and ground, and the offer's and the caption's words.
+
 ### A nap never erases learning
 
 Proved:
 
 - A nap changes the calf's energy and its clock, and nothing else about it. The diary, and so the milestones, stay as they were.
 - No method of an hour swaps the calf, takes anything out of the diary, or changes the gait without adding the walk in which the new one won.
-- Only four functions can write to the browser's storage, which the compiler checks. One is "New calf", which runs only after you've said yes. The others write only after the hour has been given a try, a walk alone or a nap.
+- Only five functions can write to the browser's storage, which the compiler checks. One is "New calf", which runs only after you've said yes. The others write only after the hour has been given a try, a gait to bring back, a walk alone or a nap.
 
-Only tested: that those three, which are a few lines each, save the hour just as the rules left it. That's tried before and long after 60:00, and a nap also after storage was full and from a second tab. A slip inside one of them that put another calf in the hour's place would pass the proofs. "Limits" has the ways in which a save can be lost.
+Only tested: that those four, which are a few lines each, save the hour just as the rules left it. That's tried before and after 60:00, and a nap also after storage was full and from a second tab. A slip inside one of them that put another calf in the hour's place would pass the proofs. "Limits" has the ways in which a save can be lost.
 
 ### A walk is unaided just when the sling bore no weight
 
@@ -119,7 +131,7 @@ Only tested: when "Race" is allowed, that the page hands the right two walks to 
 - The physics, including when the calf has fallen and how far it has gone, which the proofs take as given.
 - The lesson that comes out of it. Ten calves that practice in a high sling all fall without it, and ten that get no help learn nothing. Of twenty whose keeper follows the page's advice, at least 14 run within the hour, so a run isn't certain.
 - What "First steps" and "On its feet" need besides being unaided, the rest of the advice, the energy and the rest of the report.
-- The controls, reading a save back, the notices of one that can't be read, and the figures and trails that the page shows. Tests read back a few pixels of the drawing, and the rest of it has only been looked at.
+- The controls, reading a save back, the notices of one that can't be read, and the figures and trails that the page shows. Tests read back a few pixels of the drawing and the place of a member's name at the left edge, and the rest of it has only been looked at.
 
 ## What the brief left open
 
@@ -133,9 +145,11 @@ Only tested: when "Race" is allowed, that the page hands the right two walks to 
 - A yes to "New calf" replaces only the calf that it named. If another tab has saved a different one, that stays just as it was, and this tab shows it, says so, and can save again.
 - If the calf has walked in another tab since the question said that it wouldn't join, it joins, and the page says so. If a member that the question didn't name would have to leave, nobody joins or leaves, and the page says who. Where a tab's calf and its save differ, the one with the later clock joins.
 - In a race, the picture follows your calf, and then the member if that's still walking. A race in which the sling moved plays on to its end. Anything else that would stop a "Let go" stops the race, and nobody wins, though your calf's walk still counts if it had ended.
-- Bringing a gait back is a try, so the brief's rule holds for it: the gait comes back only if it scores better than the present one, in the trail's sling and on its ground. If it ties or does worse, the walk still takes its time and energy and counts as a try, but the calf's gait stays, and there's no new trail. Either way, practice doesn't go on to repeat its last variation.
+- Bringing a gait back is a try, so the brief's rule holds for it: the gait comes back only if it scores better than the present one, in the trail's sling and on its ground. If it ties or does worse, the walk still takes its time and energy and counts as a try, but the calf's gait stays, and there's no new trail. The caption gives both walks. Either way, the calf loses any hunch to repeat the variation that it last kept, as after a dropped try.
 - That walk stops practice, plays at 1×, and has the present gait beside it as the pale calf. The sling and the ground stay as the trail had them, even if it's interrupted.
+- The offer takes its room from the picture, so the controls and the strip don't move. B is its key, since it can be many trails away by Tab.
 - "Watch its best walk" chooses that trail too. The offer belongs to one tab, and isn't saved, so a reload drops it. It outlasts a nap in any tab, and ends with a walk that counts in any tab. A walk that was begun on an offer that has since ended doesn't count.
+- On a short screen, the report scrolls behind its buttons, which stay in sight.
 - A twin's row names its elder even after that has left the herd.
 - A save that can't be read gives a newborn, and a notice that stays until you dismiss it or a calf is saved. Saving the newborn moves the old text to the key `hour.unread`. Until then, a reload brings the notice back. A tab that's already open keeps its calf, and has no notice.
 - The herd is saved apart from the calf, so damage to one spares the other. One that can't be read gives an empty herd and a notice in the same way, and moves to `herd.unread` when the next calf joins.
