@@ -34,7 +34,11 @@ fn describe_scene() -> Text {
 fn verdict_shown() -> Bool? {
   scene = session.scene
   if scene.rival is none or scene.actor.is_walking() or scene.is_disturbed() { return none }
-  if session.news is some(:tried(_, verdict) | :tried_again(_, verdict)) { verdict.is_kept } else { none }
+  if session.news is some(:tried(_, verdict) | :tried_again(_, verdict)) {
+    verdict.is_kept
+  } else {
+    none
+  }
 }
 
 fn animate(canvas: HTMLCanvasElement) {
