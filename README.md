@@ -28,43 +28,48 @@ The goal is a run of its own: 10 m to the bottle, unaided, in 5 seconds. "How it
 
 ## The rules, and how they're checked
 
-The proofs cover every gait, support and ground. Those about the whole page rest on Stet's experimental model of a page.
+The proofs cover every gait, support and ground. Those about the whole page rest on Stet's experimental model of a page. The *diary* is the saved list of a calf's trails, and a *tick* is 1/120 s.
+
+Three things are only tested, for all of these rules: that the page hands a rule the sling, ground, trail or member that you chose, that it saves the answer just as the rule gave it, and the words and figures that show it. "Limits" has the ways in which a save can be lost.
 
 ### A new gait is kept just when it scores better, under the same support and ground
 
-Proved, of `Hour.practice`, which is what the page calls:
+Proved:
 
-- Unless the calf is worn out, a try walks both gaits afresh, and keeps the new one if it scores better. A tie keeps the old one. Nothing else that an hour does changes the gait, except bringing one back, which has to score better too.
+- Unless the calf is worn out, a try walks both gaits afresh, and keeps the new one if it scores better. A tie keeps the old one. Nothing else changes the gait, except bringing one back, which has to score better too.
 - Each of those walks is on the ground that was asked for, with the sling at the height that was asked for at every tick, and stops at its first ending.
 - Farther scores better. Of two arrivals, the one that took fewer whole hundredths of a second scores better.
 - So under those conditions, a try never leaves the calf stopping farther from the bottle. If it got there before, it still does, and no later.
 - The new gait differs from the old by no more than 10 points in 100 in each trait.
-- A gait that's kept always leaves a trail in the diary, and one that's dropped does just when it reached a new milestone, or was unaided, got past the start and beat every unaided walk in the diary. So no unaided try scores better than the report's best walk alone. Each walk that's added has the outcome that its gait really gets.
-- The page counts a try or a walk alone only after a scene of that kind has been played to its end with the sling held still, and counts it under that scene's conditions, and only for the gait that the scene showed, whatever another tab has saved. The scene's walk has the outcome that the rules give for its gait.
+- A gait that's kept always leaves a trail. One that's dropped leaves a trail just when it reached a new milestone, or was the best unaided walk yet and got past the start. So no unaided try scores better than the report's best walk alone.
+- Each new trail has the result that its gait really gets.
+- The page counts a try or a "Let go" only after playing it to its end with the sling held still. What counts is the gait, sling, ground and result that it played, whatever another tab has saved.
 
-Only tested: that the page starts a scene with the sling and ground that you chose, that it counts each fair walk just once, and that the pale calf walks as the old gait was scored.
+Only tested: that each such walk is counted just once, and that the pale calf walks as the old gait was scored.
 
-### A gait that comes back is its trail's, and nothing is lost for it
+### A gait that comes back is its trail's, and no trail or milestone is lost for it
 
-Proved, of `Hour.bring_back`, which is what the page calls:
+Proved:
 
-- It takes away no trail, milestone or nap, and never turns the clock back.
+- Bringing a gait back takes away no trail, milestone or nap, and never turns the clock back.
 - A gait that comes back is exactly the one in the chosen trail. That trail is in this calf's diary, and was chosen from this calf, so an elder's trail does nothing for its twin.
 - Any trail that has just been chosen is on offer, unless the calf has that gait now.
 - While the offer stands and the calf isn't worn out, it's one try of 15 seconds. The gait comes back, with a new kept trail, just if it scores better than the present one in the trail's sling and on its ground. With no offer, or no energy, nothing changes.
-- The page counts it only after a scene of that gait, under those conditions, has been played to its end with the sling held still.
+- The page counts it only after playing that walk to its end with the sling held still.
 
-Only tested: the energy that it takes, when an offer ends, when the button works, that it sets your sling and ground, and the offer's and the caption's words.
+Only tested: the energy that it takes, when an offer ends, and when the button works.
+
+The gait that scores better in the trail's sling may be the worse one without it. So a gait that leans can come back in place of a run, and an unaided walk in a slack sling can lose to a present gait that's quicker with help.
 
 ### A nap never erases learning
 
 Proved:
 
 - A nap changes the calf's energy and its clock, and nothing else about it. The diary, and so the milestones, stay as they were.
-- No method of an hour swaps the calf, takes anything out of the diary, or changes the gait without adding the walk in which the new one won.
-- Only five functions can write to the browser's storage, which the compiler checks. One is "New calf", which runs only after you've said yes. The others write only after the hour has been given a try, a gait to bring back, a walk alone or a nap.
+- No walk or nap swaps the calf, takes anything out of the diary, or changes the gait without adding the walk in which the new one won.
+- Only five functions can write to the browser's storage, which the compiler checks. One is "New calf", which runs only after you've said yes. The others write only after a try, a gait brought back, a "Let go" or a nap.
 
-Only tested: that those four, which are a few lines each, save the hour just as the rules left it. That's tried before and after 60:00, and a nap also after storage was full and from a second tab. A slip inside one of them that put another calf in the hour's place would pass the proofs. "Limits" has the ways in which a save can be lost.
+What those four write is only tested, so a slip that saved another calf in place of yours would pass the proofs.
 
 ### A walk is unaided just when the sling bore no weight
 
@@ -75,11 +80,11 @@ Proved:
 - So an unaided walk has the very outcome that it would have with no sling, and a walk with no sling is always unaided.
 - The figure on the sling's tag is 0, which shows as "sling slack", just when the sling bears nothing and has borne nothing in that walk.
 - Only an unaided walk can earn a milestone, or be the report's best walk alone. The report credits the calf with a run, or a walk to its bottle, just when the diary has an unaided walk that shows it.
-- The report says that the calf can run, or can get to its bottle, only if the gait that it has now does so with no sling, on some ground. The advice calls it ready for the herd only if that gait gets to the bottle.
+- The report says that the calf can run, or can get to its bottle, only if the gait that it has now does so with no sling, on some ground. The advice calls it ready for the herd only if that gait gets to the bottle. After 60:00, neither says anything about its trial, whose gait is fixed by then and may fall on every ground.
 - An unaided arrival earns "Mudlark" just on mud, and "Sure-footed" just on stones, and no other walk earns either. The other four milestones ask the same on every ground.
 - An unaided arrival is a run just when it took 601 ticks or fewer, which is 5.00 s as the page shows it.
 
-Only tested: how much a taut sling bears, what that does to the body, and the words and marks by which the page shows that a walk was unaided.
+Only tested: how much a taut sling bears, and what that does to the body.
 
 ### The report's lesson fits the calf
 
@@ -92,18 +97,25 @@ For a calf whose diary has no unaided arrival, the report ends with the first of
 
 Proved: the ending and the ground are chosen just so. No ending says that the calf can't reach the bottle without you when its present gait can, and it does get there on the ground that's named.
 
-Only tested: the words of these four endings, and when the "Report" button is there. The compiler checks that opening the report can't write to storage, and it's tested that a walk that it cuts short doesn't count.
+Only tested: when the "Report" button is there. The compiler checks that opening the report can't write to storage, and it's tested that a walk that it cuts short doesn't count.
 
-### No calf is lost on its way to the herd
+### No saved calf is lost on its way to the herd
 
 Proved:
 
-- A yes writes over a stored calf that has walked only after saving a herd that has it as its newest member. Each joining adds that one member, under the next number, and no number is used twice.
+- A yes to "New calf" writes over a saved calf that has walked only after saving a herd that has it as its newest member. Each joining adds that one member, under the next number, and no number is used twice.
 - The herd never has more than 12. A member leaves only a full herd, only as its lowest ranked, and only if the question named it.
-- A yes about one calf never replaces another that's saved or has walked. Every newborn has a later birth than the calf that it replaces, so that goes for twins too. If nothing has changed since the question, the rules don't turn a yes down.
+- A yes about one calf never replaces another that's saved or has walked. That goes for twins too. If nothing has changed since the question, the rules don't turn a yes down.
 - A twin starts as a newborn of its member's seed, with an empty diary.
 
-Only tested: the question's words, that a calf joins just once when two tabs say yes, and that a yes that can't be saved changes nothing, whichever of its writes are refused. It's also only tested that a twin that's handled the same way lives the same hour.
+Only tested:
+
+- The calf is still in the herd once the yes is over. The herd is saved a second time after the newborn, and no proof covers that save.
+- A yes goes by the question that you saw, and by the latest saves. A calf joins just once when two tabs say yes.
+- A yes that can't be saved changes nothing.
+- A twin that's handled the same way lives the same hour.
+
+A calf that was never saved can be lost: if another tab has saved a different one, a yes shows that one, and yours doesn't join.
 
 ### A member's results are real, and never change
 
@@ -111,27 +123,27 @@ Proved:
 
 - A member's four results are what its trial gait does with no sling, on each ground.
 - The trial gait is the calf's own until 60:00, counting a walk that ends just then. Nothing that ends later changes it.
-- No method of the herd changes a member.
+- A member never changes, whoever joins or leaves.
 - The ranking has each member once: by more arrivals, then the greater total distance, then the smaller total time, and then the lower number.
 
-Only tested: adding up those totals, a member's title and chart, and what the table shows.
+Only tested: adding up those totals, and a member's title and chart.
 
 ### A race is a "Let go"
 
 Proved:
 
-- A race's scene is a walk alone for your calf, so all that's proved of those holds. Only its own gait's walk is counted, and a member's walk earns it nothing. The compiler checks that giving the result can't write to storage.
-- The member walks in its trial gait with no sling, however you move yours. The scene doesn't end by itself, or give a result, until both walks have ended.
+- For your calf, a race is a "Let go", so all that's proved of those holds. Only its own gait's walk is counted, and a member's walk earns it nothing. The compiler checks that giving the result can't write to storage.
+- The member walks in its trial gait with no sling, however you move yours. The race doesn't end by itself, or give a result, until both walks have ended.
 - Given the two walks, the better score wins, equal scores tie, and nobody wins if your calf's didn't count.
 
-Only tested: when "Race" is allowed, that the page hands the right two walks to that rule, the caption and the picture.
+Only tested: when "Race" is allowed, and that the page hands the right two walks to that rule.
 
 ### The rest is only tested
 
 - The physics, including when the calf has fallen and how far it has gone, which the proofs take as given.
 - The lesson that comes out of it. Ten calves that practice in a high sling all fall without it, and ten that get no help learn nothing. Of twenty whose keeper follows the page's advice, at least 14 run within the hour, so a run isn't certain.
 - What "First steps" and "On its feet" need besides being unaided, the rest of the advice, the energy and the rest of the report.
-- The controls, reading a save back, the notices of one that can't be read, and the figures and trails that the page shows. Tests read back a few pixels of the drawing and the place of a member's name at the left edge, and the rest of it has only been looked at.
+- The controls, reading a save back, and the notices of one that can't be read. Tests read back a few pixels of the drawing and the place of a member's name at the left edge, and the rest of it has only been looked at.
 
 ## What the brief left open
 
