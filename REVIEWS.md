@@ -48,3 +48,55 @@ I didn't try a killed browser, two saves at the same moment, or any browser but 
 - It's also said of a calf that has lost its run, as `advised(100, 3600)` has. The advice doesn't mention that the run can be brought back.
 
 **4. A nap in another tab outranks learning that couldn't be saved.** README.md says that the copy with the later clock joins. With storage full, case 1's Jua gets its run back. Storage is freed, and a second tab naps. The first tab lets go in 4.88 s, and says yes to "New calf". Jua 1 takes 5.15 s on grass. The page had said that it couldn't save, but not that another copy would join.
+
+## 2027-01-09, second review, at cc0a3d5
+
+Three small bugs, and three things for the owner to decide. SPEC.md's three rules held in all that I tried. The code hasn't changed since the review above, so its findings stand.
+
+"Jua" is that of the ticket's case 1, at 55:00, which the tests' `muddied()` makes. The herd of nine is `nine()`.
+
+### What I tried
+
+I used the page that `stet release` builds, in Chromium, and went where the review above hadn't.
+
+- A killed browser, two windows that save at the same moment, storage that's off or nearly full, and Back to a page whose calf had been replaced.
+- Saves that are damaged but are still JSON, and diaries of up to 2,000 trails, which opened in 8 seconds.
+- A twin's whole hour by the controls, which gave just its elder's record. A sling that's flicked on and off within one frame, in a "Let go" and in a race.
+- The keys behind each dialog, and a double tap that lands on "Start again". Neither did anything.
+- "Watch its best walk" on seven screens, dark mode, and forced colors.
+- In tests: the advice at every height of the sling for 1,200 calves, which always had a way forward, and calves left waiting for ten minutes.
+
+I didn't try any other browser, a real phone or a real screen reader.
+
+### Bugs
+
+**1. A herd with one damaged letter is erased, with no notice and no copy.** It takes damage to the name of a field, so it's rare.
+
+- Input: with Jua and the herd of nine, change `"members"` to `"memberz"` in the stored `herd`, and reload. Say yes to "New calf".
+- Right: the notice comes, and the old text is kept as `herd.unread`. README.md says so of a herd that can't be read, and that's what one that's cut short gets.
+- Seen: the page says "Nobody is here yet", with no notice. After the yes, the herd is Jua 10 alone, and none of the nine is left under any key. Changing `"herd"` to `"herx"` loses them too.
+- The calf's save has the same fault. With `"diary"` changed to `"diarx"`, Jua opens at 55:00 with no trail, milestone or notice. A yes leaves no copy of its 58 trails, and Jua 1 falls at 0.00 m on every ground, though its gait takes 5.15 s on grass. A "Let go" in place of that yes keeps the old text, as `hour.replaced`.
+
+**2. On a phone, "Watch its best walk" can play out of sight.**
+
+- Input: at 375 by 553, Jua naps and is let go, which makes 58:15. Scroll just far enough to reach "Nap", and press it. When the report comes, press "Watch its best walk".
+- Right: the picture is brought into view, as it is for a trail that's chosen on the strip, and for a race. README.md says that this button "chooses that trail too".
+- Seen: the page stays where it was, and the replay plays with only the bottom 13 of the picture's 229 pixels on the screen. None of it shows at 740 by 360, or at 390 by 700 if practice ends the hour while you're looking at the hoofprints.
+
+**3. In forced colors, the chosen ground has no name.**
+
+- Input: open Jua with Chromium emulating `forced-colors: active` in a light theme, as for Windows' high contrast.
+- Right: all four grounds can be read.
+- Seen: the buttons read "Straw", "Grass", a blank and "Stones". "Mud", which is chosen, can't be seen on its white button.
+
+### For the owner to decide
+
+**1. Two saves at the same moment can put one calf in the herd twice.** README.md gives this limit as "one change can be lost". But half of a yes can be lost, against the herd's rule that a calf joins exactly once.
+
+- Two windows have Jua and the herd of nine. One practices at 10×, and the other says yes to "New calf" just as a try ends.
+- Jua 10 joins, but the newborn is gone and Jua is still the calf, even after a reload. Nothing says why. A second yes adds Jua 11.
+- It happened in none of 100 yeses at full speed, and in 1 of 60 with the practicing window's processor slowed four times. A nap that was timed to meet the yes did it in 4 of 40.
+
+**2. A killed browser goes back without a word.** This is the limit that README.md gives. Three kills during practice at 10× lost 9:15, 24:15 and 15:30 of the calf's clock. A kill two seconds after a yes undid the whole yes, so the calf was back and the herd was as before. No save was left damaged or half done.
+
+**3. Nothing tells a screen reader how a walk went.** The caption isn't a live region, as the advice and the toasts are. So the result of a "Let go", a race or a gait that's brought back isn't announced, unless it earns a milestone. Should those three be?
