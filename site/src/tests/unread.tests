@@ -1,10 +1,11 @@
 // What the page says of a save that it can't read.
 import json
 import test_tabs { BrowserTab, css, wait }
-import ../rules/herd { Herd, fallen }
-import ../rules/hour { Hour }
+import ../rules/herd { Herd, fallen, nine }
+import ../rules/hour { Hour, muddied }
 import ./helpers {
-  doing, herd_text, members, open_slowly, open_with, open_with_herd, saved, say_yes, text,
+  doing, herd_text, members, open_slowly, open_with, open_with_herd, saved, saved_herd, say_yes,
+  text,
 }
 
 with test_tabs
@@ -143,4 +144,33 @@ test "a tab that's open when the herd's save is spoiled keeps its herd, and save
   expect not tab.is_visible(css(herd_notice))
   say_yes(tab)
   expect members(tab) == ["Tamu 1", "Kito 2"] and tab.stored(:local, "herd.unread") == "junk"
+}
+
+test "a herd with a damaged name has the notice, and a yes keeps it aside to the letter" {
+  set_time_limit(120s)
+  (name, misspelled) = each((`"members"`, `"memberz"`), (`"herd"`, `"herx"`))
+  damaged = herd_text(nine()).replace(name, misspelled)
+  tab = open_with(muddied())
+  tab.store(:local, "herd", damaged)
+  tab.reload()
+  expect tab.is_visible(css(herd_notice)) and not tab.is_visible(css(notice))
+  expect text(tab, "#clock") == "55:00 of 60:00" and tab.count(css(".trail")) == 58
+
+  say_yes(tab)
+  expect members(tab) == ["Jua 1"] and tab.stored(:local, "herd.unread") == damaged
+}
+
+test "a calf with a damaged name has the notice, and a yes or a walk keeps it aside to the letter" {
+  set_time_limit(120s)
+  (name, misspelled) = each((`"diary"`, `"diarx"`), (`"naps"`, `"napz"`))
+  (damaged, herd) = (json.encode(muddied()).replace(name, misspelled), nine())
+  tab = open_with_herd(Hour(2), herd)
+  tab.store(:local, "hour", damaged)
+  tab.reload()
+  expect tab.is_visible(css(notice)) and not tab.is_visible(css(herd_notice))
+  expect text(tab, "#clock") == "0:00 of 60:00"
+
+  if each(true, false) { say_yes(tab) } else { tab.click("Let go") }
+  wait(1s)
+  expect saved_herd(tab) == herd and tab.stored(:local, "hour.unread") == damaged
 }
