@@ -1,5 +1,6 @@
 import page
 import ./rules/herd { fallen }
+import ./rules/hour { hold, train_hour }
 
 // A storage that refuses some of its writes. The first write has the lowest bit of `refusals`.
 type Unreliable { refusals: Int, texts: Map<Text, Text> }
@@ -42,4 +43,62 @@ test "whichever writes are refused, a calf has either joined and been replaced, 
     expect stored_hour() == (if is_saved { newborn } else { calf })
     expect stored_herd() == (if is_saved { after } else { herd })
   }
+}
+
+// A twin that has a trail, a nap and a hunch, so its save has every name that a calf's can.
+fn sample_hour() -> Hour {
+  var hour = Hour(2, birth: 3, twin_of: 1)
+  while hour.diary.is_empty() { train_hour(edit hour, 60, 1) }
+
+  hour.nap()
+  hour
+}
+
+// The same for a herd. Its newest member has never shown what it can do, which takes one more name.
+fn sample_herd() -> HerdSave {
+  var herd = Herd()
+  herd.join(sample_hour())
+  var after = copy herd
+  untested = hold(Hour(105), 45, :grass)
+  after.join(untested)
+  HerdSave { herd, joining: Joining { calf: untested.calf_id(), herd: after } }
+}
+
+// Each way to change, drop or double one byte of a save.
+fn slips(sound: Str) -> List<Text> {
+  var damaged = List<Text>()
+  for at in 0..sound.size {
+    (head, byte, tail) = (sound.bytes[..at], sound.bytes[at..at + 1], sound.bytes[at + 1..])
+    for middle in [concat(["z"]), concat([]), concat([byte, byte])] {
+      damaged.push(concat([head, middle, tail]).utf8_lossy())
+    }
+  }
+
+  damaged
+}
+
+fn expect_no_slip_erased<T: Json + Owned>(key: Str, sample: T) {
+  for damaged in slips(json.encode(sample)) {
+    with Storage = page.FakeStorage.new() {
+      expect Storage.set(:local, key, damaged) and store(key, sample)
+      is_whole =
+        json.try_decode<T>(damaged) is some(value) and json.equals(json.encode(value), damaged)
+      expect Storage.get(:local, "{key}.unread") == (if is_whole { none } else { some(damaged) })
+    }
+  }
+}
+
+test "wherever a calf's save is damaged, it's kept aside unless all of it can still be read" {
+  set_time_limit(120s)
+  expect ["hunch", "twin_of", "sling_percent"].all(
+    name => json.encode(sample_hour()).contains(name)
+  )
+  expect_no_slip_erased(hour_key, sample_hour())
+}
+
+test "wherever a herd's save is damaged, it's kept aside unless all of it can still be read" {
+  set_time_limit(120s)
+  sample = sample_herd()
+  expect ["untested", "twin_of", "support"].all(name => json.encode(sample).contains(name))
+  expect_no_slip_erased(herd_key, sample)
 }
