@@ -163,6 +163,7 @@ Only tested: when "Race" is allowed, and that the page hands the right two walks
 - "Watch its best walk" chooses that trail too. The offer belongs to one tab, and isn't saved, so a reload drops it. It outlasts a nap in any tab, and ends with a walk that counts in any tab. A walk that was begun on an offer that has since ended doesn't count.
 - On a short screen, the report scrolls behind its buttons, which stay in sight.
 - A twin's row names its elder even after that has left the herd.
+- A save can't be read if any name in it is damaged or repeated, at any depth.
 - A save that can't be read gives a newborn, and a notice that stays until you dismiss it or a calf is saved. Saving the newborn moves the old text to the key `hour.unread`. Until then, a reload brings the notice back. A tab that's already open keeps its calf, and has no notice.
 - The herd is saved apart from the calf, so damage to one spares the other. One that can't be read gives an empty herd and a notice in the same way, and moves to `herd.unread` when the next calf joins.
 
@@ -175,7 +176,12 @@ The hour is one value in the browser's local storage, the herd is another, and t
 - If a tab fails to save, and another tab then saves, the first keeps its own calf but can't save it again, and says so. A reload loses what it learned since.
 - After a herd that can't be read, numbers start again from 1, since the last one was in that herd.
 - Thousands of trails make the page slow to open. The 200 or so that an hour can hold take a second or two, but 2,000 take over 30 seconds.
-- A save that's edited by hand is checked for the ranges of its gaits, supports, distances, ticks and energy, and a herd for its size and its numbers, but neither for its truth. A count that's set to the largest number allowed stops the picture at the next try, or stops a yes.
+- A save is checked for its names, and for the ranges of its gaits, supports, distances, ticks and energy, and a herd for its size and its numbers. Neither is checked for its truth, so this damage goes unnoticed, and the next save keeps no copy of it:
+  - A value that's changed to another that's allowed, such as a wrong digit or another ground.
+  - A whole trail, nap or member that's taken out, or a trail or a nap that's repeated or moved.
+  - A field that's gone altogether, name and value, if it has a default. Without `diary` a calf has no trails, and without `members` a herd is empty. A save that's gone looks like a first visit.
+  - A name that's changed to just that of a field that was left out and takes the same values, as `birth` to `twin_of`.
+- A count that's set to the largest number allowed stops the picture at the next try, or stops a yes.
 
 ## The code
 

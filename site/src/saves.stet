@@ -8,12 +8,18 @@ import ./rules/parting { HerdSave, Joining }
 pub const hour_key = "hour"
 pub const herd_key = "herd"
 
+// Every save is read by this. It's strict, since a field whose name is damaged would otherwise be
+// skipped, and erased by the next save.
+pub fn decode<T: Json + Owned>(text: Str) -> T? {
+  json.decode_strict<T>(text) catch _ { none }
+}
+
 // Once a save has failed, the slot keeps this tab's hour, whatever other tabs have stored since.
-pub fn stored_hour() -> Hour? { json.try_decode<Hour>(try Storage.get(:local, hour_key)) }
+pub fn stored_hour() -> Hour? { decode<Hour>(try Storage.get(:local, hour_key)) }
 
 // Text that can't be read is kept aside first, under the key that a slot would give it.
-fn store<T: Json>(key: Str, value: T) -> Bool {
-  if Storage.get(:local, key) is some(text) and json.try_decode<T>(text) is none {
+fn store<T: Json + Owned>(key: Str, value: T) -> Bool {
+  if Storage.get(:local, key) is some(text) and decode<T>(text) is none {
     if not Storage.set(:local, "{key}.unread", text) { return false }
   }
 

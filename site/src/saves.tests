@@ -102,3 +102,13 @@ test "wherever a herd's save is damaged, it's kept aside unless all of it can st
   expect ["untested", "twin_of", "support"].all(name => json.encode(sample).contains(name))
   expect_no_slip_erased(herd_key, sample)
 }
+
+test "whatever the page saves, it reads back" (hour: Hour, save: HerdSave) {
+  expect decode<Hour>(json.encode(hour)) == hour and decode<HerdSave>(json.encode(save)) == save
+}
+
+test "a save from before the herd still opens, and so does one in the middle of a joining" {
+  (hour, save) = (hold(Hour(2), 60, :grass, until: 900), sample_herd())
+  expect decode<Hour>(json.encode(hour).replace(`,"birth":0`, "")) == hour
+  expect decode<HerdSave>(json.encode(save)) == save
+}
