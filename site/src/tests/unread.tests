@@ -174,3 +174,37 @@ test "a calf with a damaged name has the notice, and a yes or a walk keeps it as
   wait(1s)
   expect saved_herd(tab) == herd and tab.stored(:local, "hour.unread") == damaged
 }
+
+test "each damaged herd is kept aside under a key of its own" {
+  set_time_limit(120s)
+  tab = open_slowly()
+  for damaged in ["first", "second", "third"] {
+    tab.store(:local, "herd", damaged)
+    tab.reload()
+    tab.click("Let go")
+    wait(1s)
+    say_yes(tab)
+  }
+
+  expect tab.stored(:local, "herd.unread") == "first"
+  expect tab.stored(:local, "herd.unread.2") == "second"
+  expect tab.stored(:local, "herd.unread.3") == "third"
+}
+
+test "a yes and a walk each keep a damaged calf aside after those that are there" {
+  set_time_limit(120s)
+  cut_short = json.encode(muddied()).first_bytes(9000)
+  tab = open_slowly()
+  tab.store(:local, "hour.unread", cut_short)
+  tab.store(:local, "hour", "second")
+  tab.reload()
+  say_yes(tab)
+
+  tab.store(:local, "hour", "third")
+  tab.reload()
+  tab.click("Let go")
+  wait(1s)
+  expect tab.stored(:local, "hour.unread") == cut_short
+  expect tab.stored(:local, "hour.unread.2") == "second"
+  expect tab.stored(:local, "hour.unread.3") == "third"
+}
