@@ -17,8 +17,28 @@ pub fn decode<T: Json + Owned>(text: Str) -> T? {
 // Once a save has failed, the slot keeps this tab's hour, whatever other tabs have stored since.
 pub fn stored_hour() -> Hour? { decode<Hour>(try Storage.get(:local, hour_key)) }
 
+// Whether `text` has been found under another key, or been stored there.
+spec fn has_copy(key: Str, text: Str) -> Bool {
+  (any Storage.get(_, other) returned kept { other != key and kept == text })
+    or (any Storage.set(_, other, kept) returned true { other != key and kept == text })
+}
+
+// Apart from the two saves, only a key that was found empty may be written or removed.
+spec fn may_write(key: Str) -> Bool {
+  key == hour_key or key == herd_key or Storage.get(:local, key) returned none
+}
+
 // Text that can't be read is kept aside first, under the key that a slot would give it.
 fn store<T: Json + Owned>(key: Str, value: T) -> Bool {
+  // A save is written over only if it can be read, or has a copy.
+  claim before Storage.set(_, written, _) {
+    written != key
+      or any Storage.get(_, looked_at) returned found {
+        looked_at == key
+          and if found is some(text) { decode<T>(text) is not none or has_copy(key, text) }
+      }
+  }
+
   if Storage.get(:local, key) is some(text) and decode<T>(text) is none {
     if not Storage.set(:local, "{key}.unread", text) { return false }
   }
@@ -26,13 +46,19 @@ fn store<T: Json + Owned>(key: Str, value: T) -> Bool {
   Storage.set(:local, key, json.encode(value))
 }
 
-pub fn store_hour(hour: Hour) -> Bool { store(hour_key, hour) }
+pub fn store_hour(hour: Hour) -> Bool {
+  claim before Storage.set(_, key, _) { may_write(key) }
+
+  store(hour_key, hour)
+}
 
 pub fn store_herd(save: HerdSave) -> Bool { store(herd_key, save) }
 
 // Returns false if nothing has changed. Wherever this stops, the calf that's leaving is either in
 // the herd or still the keeper's, and never both.
 pub fn store_joining(herd: Herd, joining: Joining, newborn: Hour) -> Bool {
+  claim before Storage.set(_, key, _) { may_write(key) }
+
   before = Storage.get(:local, herd_key)
   if not store_herd(HerdSave { herd, joining }) { return false }
 

@@ -45,6 +45,48 @@ test "whichever writes are refused, a calf has either joined and been replaced, 
   }
 }
 
+// The key itself, and then those under which its first `count` damaged saves are kept.
+fn keys_for(key: Str, count: Size) -> List<Text> {
+  List.filled_by(count + 1, i => match i {
+    0 => "{key}"
+    1 => "{key}.unread"
+    else => "{key}.unread.{i}"
+  })
+}
+
+test "whichever writes are refused, no damaged save is lost, however many are kept aside"
+    with Storage = page.FakeStorage.new() {
+  var texts = Map<Text, Text>(), after = Herd()
+  after.join(fallen(100))
+  (earlier, refusals) = (each(0, 1, 2, 11), each(0..128))
+  for key in keys_for(hour_key, earlier) + keys_for(herd_key, earlier) {
+    texts[key] = "junk in {key}"
+  }
+
+  with Storage = Unreliable { refusals, texts } {
+    is_saved = store_joining(Herd(), Joining { calf: fallen(100).calf_id(), herd: after }, Hour(2))
+    expect is_saved == (refusals % 16 == 0)
+    for key in [hour_key, herd_key] {
+      now = keys_for(key, earlier + 1).map(name => Storage.get(:local, name))
+      before = keys_for(key, earlier + 1).map(name => copy texts.get(name))
+      expect now[1..=earlier] == before[1..=earlier]
+      expect now[earlier + 1] == before[0] or (now[0] == before[0] and not is_saved)
+
+      // Unless undoing it is refused too, a yes that fails leaves nothing behind.
+      if refusals is 1 | 2 | 4 | 8 { expect now == before }
+    }
+  }
+}
+
+test "a damaged save that's already kept aside takes no more room"
+    with Storage = page.FakeStorage.new() {
+  for key in ["hour", "hour.unread.2"] { expect Storage.set(:local, key, "second") }
+
+  expect Storage.set(:local, "hour.unread", "first") and store_hour(Hour(2))
+  expect Storage.keys(:local) == keys_for(hour_key, 2)
+    and Storage.get(:local, "hour.unread") == "first"
+}
+
 // A twin that has a trail, a nap and a hunch, so its save has every name that a calf's can.
 fn sample_hour() -> Hour {
   var hour = Hour(2, birth: 3, twin_of: 1)
