@@ -117,6 +117,19 @@ Only tested:
 
 A calf that was never saved can be lost: if another tab has saved a different one, a yes shows that one, and yours doesn't join.
 
+### A save that can't be read is never written over without a copy
+
+Proved, of a yes to "New calf":
+
+- It saves a calf or a herd over text that can't be read only once it has stored that text under another key, or found it there.
+- Besides `hour` and `herd`, it changes only keys that it found empty. So it never touches what was kept aside before, however much of that there is.
+
+Only tested:
+
+- Which saves can't be read. The tests change, drop and double each byte of a calf's save and a herd's.
+- A yes that fails puts the old text back, and only then removes the copy that it made.
+- A walk or a nap keeps a save aside in the same way. Stet's storage does that.
+
 ### A member's results are real, and never change
 
 Proved:
@@ -166,6 +179,7 @@ Only tested: when "Race" is allowed, and that the page hands the right two walks
 - A save can't be read if any name in it is damaged or repeated, at any depth.
 - A save that can't be read gives a newborn, and a notice that stays until you dismiss it or a calf is saved. Saving the newborn moves the old text to the key `hour.unread`. Until then, a reload brings the notice back. A tab that's already open keeps its calf, and has no notice.
 - The herd is saved apart from the calf, so damage to one spares the other. One that can't be read gives an empty herd and a notice in the same way, and moves to `herd.unread` when the next calf joins.
+- Later saves that can't be read go under `hour.unread.2` or `herd.unread.2`, and so on, unless just the same text is there already. If there's no room for that, a yes changes nothing. The page never clears these keys.
 
 ## Limits
 

@@ -28,7 +28,24 @@ spec fn may_write(key: Str) -> Bool {
   key == hour_key or key == herd_key or Storage.get(:local, key) returned none
 }
 
-// Text that can't be read is kept aside first, under the key that a slot would give it.
+// Where to keep a save that can't be read, which is the key that a slot would give it. That's none
+// if it can be read, or is kept already.
+fn key_for_copy<T: Json + Owned>(key: Str, stored: Str?) -> Text? {
+  text = try stored
+  if decode<T>(text) is not none { return none }
+  var aside = "{key}.unread", number = 1
+  while Storage.get(:local, aside) is some(kept) {
+    invariant aside != key
+
+    if kept == text { return none }
+    number += 1
+    aside = "{key}.unread.{number}"
+  }
+
+  aside
+}
+
+// Returns false if nothing has changed.
 fn store<T: Json + Owned>(key: Str, value: T) -> Bool {
   // A save is written over only if it can be read, or has a copy.
   claim before Storage.set(_, written, _) {
@@ -39,11 +56,12 @@ fn store<T: Json + Owned>(key: Str, value: T) -> Bool {
       }
   }
 
-  if Storage.get(:local, key) is some(text) and decode<T>(text) is none {
-    if not Storage.set(:local, "{key}.unread", text) { return false }
-  }
-
-  Storage.set(:local, key, json.encode(value))
+  before = Storage.get(:local, key)
+  aside = key_for_copy<T>(key, before) else return Storage.set(:local, key, json.encode(value))
+  if not Storage.set(:local, aside, before) { return false }
+  is_saved = Storage.set(:local, key, json.encode(value))
+  if not is_saved { _ = Storage.set(:local, aside, none) }
+  is_saved
 }
 
 pub fn store_hour(hour: Hour) -> Bool {
@@ -60,11 +78,13 @@ pub fn store_joining(herd: Herd, joining: Joining, newborn: Hour) -> Bool {
   claim before Storage.set(_, key, _) { may_write(key) }
 
   before = Storage.get(:local, herd_key)
+  aside = key_for_copy<HerdSave>(herd_key, before)
   if not store_herd(HerdSave { herd, joining }) { return false }
 
   // The writes after this one only tidy up, so it doesn't matter if they fail.
   if not store_hour(newborn) {
-    _ = Storage.set(:local, herd_key, before)
+    is_restored = Storage.set(:local, herd_key, before)
+    if is_restored and aside is some(key) { _ = Storage.set(:local, key, none) }
     return false
   }
 

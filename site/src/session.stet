@@ -33,7 +33,10 @@ type OtherGait {}
 
 // This is the calf that a first visit gets.
 var newborn = Hour(random_seed())
-live saved = storage.slot(hour_key, @newborn, from_text: saves.decode<Hour>, on.outside_change: take_up_hour())
+
+live saved =
+  storage.slot(hour_key, @newborn, from_text: saves.decode<Hour>, on.outside_change: take_up_hour())
+
 live saved_herd = storage.slot(herd_key, HerdSave {}, from_text: saves.decode<HerdSave>)
 
 pub var conditions = last_conditions(@saved.value)
