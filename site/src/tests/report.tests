@@ -1,7 +1,7 @@
 import json
-import test_tabs { css, wait }
+import test_tabs { BrowserTab, becomes_true, css, wait }
 import ../rules/advice { accomplished, advised, spoiled }
-import ../rules/hour { Hour, carried_off }
+import ../rules/hour { Hour, carried_off, muddied }
 import ../rules/milestone { Milestone }
 import ../words
 import ./helpers { doing, members, news, open_with, saved, text }
@@ -250,4 +250,47 @@ test "a short screen shows the report's title and lesson, and each button as it 
   wait(1s)
   last = tab.bounding_box(css(".report li:last-child"))
   expect last.y >= report.y and last.y + last.height <= tab.bounding_box(css(".report footer")).y
+}
+
+// Presses "Watch its best walk", which for Jua is that of 40:15, and looks on while it plays.
+fn expect_best_walk_in_sight(tab: BrowserTab, height: Int) {
+  tab.click("Watch its best walk")
+  for _ in 0..4 {
+    wait(1s)
+    picture = tab.bounding_box(css("#paddock"))
+    expect doing(tab).starts_with("Replay. At 40:15 ")
+    expect picture.y > -1.0 and picture.y + picture.height < F64(height) + 1.0
+  }
+}
+
+// Jua at 58:15, when one more nap would end its hour.
+fn nearly_grown() -> Hour {
+  var hour = muddied()
+  hour.nap()
+  _ = hour.walk_alone(:mud)
+  hour
+}
+
+test "on a phone, the best walk plays in sight after the nap that ends the hour" {
+  set_time_limit(120s)
+  (width, height) = each((375, 553), (740, 360))
+  tab = open_with(nearly_grown())
+  tab.resize(width, height)
+  expect text(tab, "#clock") == "58:15 of 60:00"
+  tab.click("Nap")
+  wait(5s)
+  expect tab.bounding_box(css("#paddock")).y < -100.0
+  expect_best_walk_in_sight(tab, height)
+}
+
+test "the best walk plays in sight if practice ends the hour while the hoofprints are on the screen" {
+  set_time_limit(120s)
+  tab = open_with(nearly_grown())
+  tab.resize(390, 700)
+  tab.click("10×")
+  tab.click("Practice")
+  tab.hover(css(".ruler"))
+  expect becomes_true(20s, () => tab.count(css(".report")) == 1)
+  expect tab.bounding_box(css("#paddock")).y < -100.0
+  expect_best_walk_in_sight(tab, 700)
 }
