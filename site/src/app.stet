@@ -89,6 +89,9 @@ claim before Hour.walk_alone(hour, ground) {
   }
 }
 
+// A replay is started only by the code that brings the picture into view.
+claim never uses session.replay except [paddock.watch]
+
 live advice = advise(session.hour, session.conditions, is_practicing: session.is_practicing)
 
 view Page() {

@@ -58,6 +58,12 @@ pub fn bring_into_view() {
   document.element("figure#stage").scroll_into_view(block: :nearest)
 }
 
+// On a small screen, the calf may have been scrolled out of sight.
+pub fn watch(index: Size) {
+  session.replay(index)
+  document.element("canvas#paddock").scroll_into_view(block: :nearest)
+}
+
 pub view Paddock() {
   <figure id="stage">
     <div id="picture">

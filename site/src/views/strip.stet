@@ -6,6 +6,7 @@ import ../rules/hour { Entry }
 import ../rules/walk
 import ../session
 import ../words
+import ./paddock
 
 pub view Strip() {
   <section aria-labelledby="strip-title">
@@ -45,12 +46,6 @@ pub view Strip() {
   </section>
 }
 
-// On a small screen, the calf may have been scrolled out of sight.
-fn watch(index: Size) {
-  session.replay(index)
-  document.element("canvas#paddock").scroll_into_view(block: :nearest)
-}
-
 view Trail(index: Size, entry: Entry) {
   <button
     class="plain trail"
@@ -58,7 +53,7 @@ view Trail(index: Size, entry: Entry) {
     aria-label={words.story(entry)}
     data-tip={words.story(entry)}
     aria-pressed={session.act == :replay(index)}
-    on.click={watch(index)}
+    on.click={paddock.watch(index)}
   >
     <span class="result">{words.briefly(entry.outcome)}</span>
     <canvas
