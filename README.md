@@ -173,7 +173,7 @@ Only tested: when "Race" is allowed, and that the page hands the right two walks
 - Bringing a gait back is a try, so the brief's rule holds for it: the gait comes back only if it scores better than the present one, in the trail's sling and on its ground. If it ties or does worse, the walk still takes its time and energy and counts as a try, but the calf's gait stays, and there's no new trail. The caption gives both walks. Either way, the calf loses any hunch to repeat the variation that it last kept, as after a dropped try.
 - That walk stops practice, plays at 1×, and has the present gait beside it as the pale calf. The sling and the ground stay as the trail had them, even if it's interrupted.
 - The offer takes its room from the picture, so the controls and the strip don't move. B is its key, since it can be many trails away by Tab.
-- "Watch its best walk" chooses that trail too. The offer belongs to one tab, and isn't saved, so a reload drops it. It outlasts a nap in any tab, and ends with a walk that counts in any tab. A walk that was begun on an offer that has since ended doesn't count.
+- "Watch its best walk" chooses that trail too, and either way the picture comes into view. The offer belongs to one tab, and isn't saved, so a reload drops it. It outlasts a nap in any tab, and ends with a walk that counts in any tab. A walk that was begun on an offer that has since ended doesn't count.
 - On a short screen, the report scrolls behind its buttons, which stay in sight.
 - A twin's row names its elder even after that has left the herd.
 - A save can't be read if any name in it is damaged or repeated, at any depth.

@@ -294,3 +294,15 @@ test "the best walk plays in sight if practice ends the hour while the hoofprint
   expect tab.bounding_box(css("#paddock")).y < -100.0
   expect_best_walk_in_sight(tab, 700)
 }
+
+test "the best walk plays in sight, wherever the closing report gives the focus back" {
+  set_time_limit(120s)
+  tab = open_with(nearly_grown())
+  tab.resize(740, 360)
+  control = each(css("button", text: "How it works"), css("li:last-child > .trail"))
+  tab.press_in(control, "n")
+  wait(5s)
+  expect_best_walk_in_sight(tab, 360)
+  offer = tab.bounding_box("Bring this gait back")
+  expect tab.is_focused(control) and offer.y + offer.height <= 360.0
+}

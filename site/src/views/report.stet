@@ -4,6 +4,7 @@ import ../rules/summary { best_alone, summarize }
 import ../session
 import ../words
 import ./milestones { Milestones }
+import ./paddock
 import ./question
 
 pub view Report() {
@@ -41,7 +42,7 @@ pub view Report() {
         <button
           on.click={
             session.close_report()
-            session.replay(index)
+            paddock.watch(index)
           }
         >
           "Watch its best walk"
