@@ -36,7 +36,7 @@ pub fn hold(take hour: Hour, support: Support, ground: Ground, until: Int = hour
 }
 
 // Held at 30 until 40:00, and then let go on grass.
-fn let_go_at_forty(seed: u32) -> Hour {
+pub fn let_go_at_forty(seed: u32) -> Hour {
   var hour = hold(Hour(seed), 30, :grass, until: 40 * 60)
   _ = hour.walk_alone(:grass)
   hour

@@ -1,0 +1,52 @@
+// What the advice says of a calf that can get to the bottle alone, or once could.
+import test_tabs { BrowserTab }
+import ../rules/hour { carried_off, held, let_go_at_forty, muddied }
+import ./helpers { news, open_with, text, wait_for_end }
+
+with test_tabs
+
+fn advice(tab: BrowserTab) -> Text { text(tab, "#advice") }
+
+test "a carried calf that could get there alone is told what practice can cost it" {
+  set_time_limit(120s)
+  tab = open_with(held(104, 85, :mud))
+  expect tab.value("Sling height") == "85" and tab.attribute("Mud", "aria-pressed") == "true"
+  expect advice(tab)
+    == "It can get to the bottle without you, but here the sling is doing the work, and practice "
+      + "can cost it that. Lower the sling."
+
+  tab.click("Grass")
+  tab.click("Let go")
+  wait_for_end(tab)
+  expect news(tab) == "On its own: reached the bottle in 6.70 s."
+}
+
+test "a carried calf that has lost the knack is warned about its legs" {
+  set_time_limit(120s)
+  tab = open_with(carried_off())
+  expect tab.value("Sling height") == "95"
+  expect advice(tab)
+    == "The sling is doing the work, so loose legs win, and they won’t hold it up alone. "
+      + "Lower the sling."
+}
+
+test "a runner that has Mudlark is sent only over stones" {
+  set_time_limit(120s)
+  tab = open_with(muddied())
+  expect advice(tab) == "It has run! Now see whether it can reach the bottle alone over stones."
+}
+
+test "a runner is sent to both grounds, and only through mud once it's Sure-footed" {
+  set_time_limit(120s)
+  tab = open_with(let_go_at_forty(105))
+  tab.type("Sling height", "0")
+  expect advice(tab)
+    == "It has run! Now see whether it can reach the bottle alone over stones, and through mud."
+
+  tab.click("Stones")
+  tab.click("Let go")
+  wait_for_end(tab)
+  expect news(tab) == "On its own: reached the bottle in 4.85 s."
+  expect text(tab, ".met b").contains("Sure-footed")
+  expect advice(tab) == "It has run! Now see whether it can reach the bottle alone through mud."
+}
