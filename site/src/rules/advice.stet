@@ -2,6 +2,7 @@
 // the calf walks under the conditions that it has now.
 import ./calf { drowsy_energy, hour_seconds }
 import ./hour { Hour }
+import ./milestone { Milestone }
 import ./walk { Conditions, arrives_alone, outcome_of, unaided_needs_no_sling }
 
 pub table Advice | text: Str {
@@ -21,10 +22,27 @@ pub table Advice | text: Str {
   done           | "There’s nothing left for you to teach. It’s ready for the herd."
 }
 
+// Whether the advice tells the keeper to try for that milestone.
+spec fn sends_after(advice: Advice, goal: Milestone) -> Bool {
+  match advice {
+    :own_legs => goal == :run
+    :other_ground => goal is :stones | :mud
+    else => false
+  }
+}
+
 pub fn advise(hour: Hour, conditions: Conditions, is_practicing: Bool = false) -> Advice {
   // It never treats a calf as weaned if it can't get to the bottle without the sling.
   claim if result is :own_legs | :other_ground | :done_early | :done {
     arrives_alone(hour.calf.gait)
+  }
+
+  // Nor does it say that a calf's legs won't hold it up, if they'd take it to the bottle alone.
+  claim if result == :leaning { not arrives_alone(hour.calf.gait) }
+
+  // It never sends a calf after a milestone that it has.
+  claim every goal: Milestone {
+    if sends_after(result, goal) { not hour.has_met(goal) }
   }
 
   // It offers a better trial just while there's time for one.
