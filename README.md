@@ -99,6 +99,15 @@ Proved: the ending and the ground are chosen just so. No ending says that the ca
 
 Only tested: when the "Report" button is there. The compiler checks that opening the report can't write to storage, and it's tested that a walk that it cuts short doesn't count.
 
+### The advice fits the calf
+
+Proved:
+
+- It says that a calf's legs "won't hold it up alone" only if its present gait can't reach the bottle with no sling on any ground. It says that it "can get to the bottle without you" only if it can.
+- It never sends a calf after a run, over stones or through mud once it has that milestone. It names just one of those grounds only if the other's is earned.
+
+Only tested: that each piece of advice is given when it should be.
+
 ### No saved calf is lost on its way to the herd
 
 Proved:

@@ -1,5 +1,4 @@
 import ./calf { hour_seconds, on_grass }
-import ./ground { Ground }
 import ./hour { train_hour, well_taught }
 
 // Plays until `seconds`, as a keeper who looks at the advice after every five tries and obeys it.
@@ -8,7 +7,7 @@ pub fn advised(seed: u32, seconds: Int) -> Hour {
   while hour.calf.seconds < seconds {
     advice = advise(hour, conditions)
     if advice is :nap_now | :nap_soon { hour.nap() }
-    if hour.calf.tries % 5 == 0 { follow(advice, hour, edit conditions) }
+    if hour.calf.tries % 5 == 0 { follow(advice, edit conditions) }
     _ = hour.practice(conditions)
   }
 
@@ -30,16 +29,13 @@ pub fn spoiled(seconds: Int) -> Hour {
   hour
 }
 
-fn follow(advice: Advice, hour: Hour, edit conditions: Conditions) {
+fn follow(advice: Advice, edit conditions: Conditions) {
   match advice {
     :raise => conditions.support = min(100, conditions.support + 10)
-    :leaning | :lower => conditions.support = max(0, conditions.support - 5)
+    :leaning | :skill_at_risk | :lower => conditions.support = max(0, conditions.support - 5)
     :take_off => conditions.support = 0
-    :other_ground => conditions.ground = if hour.has_met(:stones) {
-      Ground.mud
-    } else {
-      Ground.stones
-    }
+    :both_grounds | :over_stones => conditions.ground = :stones
+    :through_mud => conditions.ground = :mud
     else => {}
   }
 }
