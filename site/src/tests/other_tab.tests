@@ -1,7 +1,9 @@
 // What another tab's doings do to this one's sling and ground.
+import json
 import test_tabs { BrowserTab, css, wait }
+import ../rules/herd { Herd, fallen }
 import ../rules/hour { Hour, hold, muddied }
-import ./helpers { doing, open_slowly, open_with, text }
+import ./helpers { doing, open_slowly, open_with, open_with_herd, saved, text }
 
 with test_tabs
 
@@ -28,4 +30,82 @@ test "a nap in another tab leaves the sling and the ground of a calf that's wait
   first.type("Sling height", "100")
   second.click("Nap")
   expect sling_and_ground(first) == "100 Stones" and text(first, "#clock") == "58:00 of 60:00"
+}
+
+// Its first trail was left at 60 on grass, and its last at 70 on straw.
+fn beginner(birth: Size = 0) -> Hour {
+  hold(hold(Hour(2, birth: birth), 60, :grass, until: 30), 70, :straw, until: 150)
+}
+
+fn open_on_stones() -> BrowserTab {
+  var herd = Herd()
+  herd.join(fallen(100))
+  tab = open_with_herd(beginner(), herd)
+  tab.click("10×")
+  tab.click("Stones")
+  tab.type("Sling height", "100")
+  tab
+}
+
+type Activity = waiting | practicing | after_a_try | alone | racing | replaying | bringing_back
+
+fn begin(tab: BrowserTab, activity: Activity) {
+  match activity {
+    :waiting => {}
+    :practicing | :after_a_try => tab.click("Practice")
+    :alone => tab.click("Let go")
+    :racing => tab.click("Race Tamu 1")
+    :replaying | :bringing_back => tab.click(css("li:first-child > .trail"))
+  }
+
+  if activity == :bringing_back { tab.press("b") }
+  while activity == :after_a_try and saved(tab) == beginner() { wait(250ms) }
+
+  if activity == :after_a_try { tab.click("Mud") }
+}
+
+test "whatever this tab is doing, and whenever it learns of a nap, its sling and ground stay" {
+  set_time_limit(120s)
+  tab = open_on_stones()
+  begin(tab, each(Activity.all))
+  chosen = sling_and_ground(tab)
+  var hour = saved(tab) else panic("nothing is saved")
+  hour.nap()
+  tab.store(:local, "hour", json.encode(hour), is_heard: each(true, false))
+  wait(9s)
+  expect sling_and_ground(tab) == chosen
+
+  // A tab that missed the nap finds out when it next saves.
+  tab.press("l")
+  wait(4s)
+  expect sling_and_ground(tab) == chosen and tab.count(css(".nap")) == 1
+}
+
+test "after another tab's walk or new calf, they're as a reload would have them, nap or no nap" {
+  set_time_limit(120s)
+  var let_go = beginner()
+  _ = let_go.walk_alone(:mud)
+  (hour, expected) = each(
+    (hold(beginner(), 80, :mud, until: 240), "80 Mud"),
+    (let_go, "70 Straw"),
+    (Hour(2, birth: 1), "60 Grass"),
+    (beginner(birth: 1), "70 Straw"),
+  )
+
+  var other = copy hour
+  if each(false, true) { other.nap() }
+  tab = open_on_stones()
+  tab.store(:local, "hour", json.encode(other))
+  expect sling_and_ground(tab) == expected
+}
+
+test "a nap that follows another tab's walk leaves what was chosen in between" {
+  set_time_limit(120s)
+  (first, second) = (open_on_stones(), open_slowly())
+  second.click("Let go")
+  wait(4s)
+  expect sling_and_ground(first) == "70 Straw"
+  first.click("Mud")
+  second.click("Nap")
+  expect sling_and_ground(first) == "70 Mud" and first.count(css(".nap")) == 1
 }
