@@ -71,6 +71,12 @@ Proved:
 
 What those four write is only tested, so a slip that saved another calf in place of yours would pass the proofs.
 
+### Another tab's nap never moves your sling or ground
+
+Proved: a nap never changes the answer to whether there has been a walk or a new calf.
+
+Only tested: that the page moves them just when there has been one in another tab.
+
 ### A walk is unaided just when the sling bore no weight
 
 Proved:
@@ -176,6 +182,7 @@ Only tested: when "Race" is allowed, and that the page hands the right two walks
 - A milestone stays earned, though later practice can cost the calf the skill. The report then says that it has slowed, or has lost the knack.
 - A walk takes 15 seconds of the hour, and a nap 3 minutes. The clock stands still otherwise. A report comes by itself at 60 minutes, and at the last milestone. Practice waits for it, and you can go on after it.
 - The hour is saved in the browser, and its tabs share one calf from its first walk on. Until then, each visit gets a newborn of its own. After a reload, the sling and the ground are those of the last try that left a trail.
+- Another tab's nap stops your walk, at no cost, but never moves your sling or ground. Its walk or new calf stops yours too, and sets the sling and the ground as a reload would.
 - A yes to "New calf" replaces only the calf that it named. If another tab has saved a different one, that stays just as it was, and this tab shows it, says so, and can save again.
 - If the calf has walked in another tab since the question said that it wouldn't join, it joins, and the page says so. If a member that the question didn't name would have to leave, nobody joins or leaves, and the page says who. Where a tab's calf and its save differ, the one with the later clock joins.
 - In a race, the picture follows your calf, and then the member if that's still walking. A race in which the sling moved plays on to its end. Anything else that would stop a "Let go" stops the race, and nobody wins, though your calf's walk still counts if it had ended.

@@ -44,6 +44,9 @@ pub var scene = Scene.waiting(@saved.value.calf.gait, @conditions)
 pub var news: News? = none
 pub var speed = 1
 
+// The hour as this tab last walked it or took it up, which tells another tab's walk from its nap.
+var seen = @saved.value
+
 // The trail that was last chosen. Its offer may have ended since.
 var choice: Choice? = none
 
@@ -152,7 +155,8 @@ pub fn follow(stored: Hour) {
 
 // What was on the screen belonged to an hour that has been replaced, here or in another tab.
 fn take_up_hour() {
-  @conditions = last_conditions(@hour)
+  if @hour.has_moved_on_from(@seen) { @conditions = last_conditions(@hour) }
+  @seen = @hour
   @news = none
   @is_report_due = false
   pause()
@@ -248,6 +252,7 @@ fn finish_walk() {
     return take_up_hour()
   }
 
+  @seen = @hour
   watch_clock(started)
 
   // One walk may reach several milestones, and the last is the hardest.

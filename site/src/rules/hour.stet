@@ -193,6 +193,11 @@ pub fn Hour.practice(edit self, conditions: Conditions) -> Verdict? {
 // Every walk that counts is a try, or else a walk alone, which always leaves a trail.
 fn Hour.walks(self) -> Int { @calf.tries + @diary.count(entry => entry.kind == :alone) }
 
+// Whether there has been a walk or a new calf since `earlier`. Naps don't count.
+pub fn Hour.has_moved_on_from(self, earlier: Hour) -> Bool {
+  @calf_id() != earlier.calf_id() or @walks() > earlier.walks()
+}
+
 pub fn Hour.choose(self, index: Size) -> Choice? {
   // Any trail can be brought back, unless the calf has that gait already.
   claim (result is none) == (index >= @diary.size)
@@ -290,6 +295,9 @@ pub fn Hour.walk_alone(edit self, ground: Ground) -> Outcome? {
 pub fn Hour.nap(edit self) {
   // Neither the gait nor any milestone is lost.
   claim is_after_nap(old @calf, @calf) and identical(@diary, old @diary)
+
+  // No tab takes a nap for a walk or a new calf, whichever hour it saw last.
+  claim every seen: Hour { @has_moved_on_from(seen) == (old self).has_moved_on_from(seen) }
 
   if not @calf.can_nap() { return }
   @naps.push(@calf.seconds)
