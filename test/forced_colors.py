@@ -6,6 +6,7 @@ import json
 import os
 import shutil
 import signal
+import statistics
 import subprocess
 import tempfile
 import threading
@@ -22,15 +23,14 @@ LUMINANCES = """async png => {
     0.2126 * linear[4 * i] + 0.7152 * linear[4 * i + 1] + 0.0722 * linear[4 * i + 2])
 }"""
 
-# Each matching button's name, its box, and the box of just its words.
+# Each matching button's name, its box, and the box of just its first words.
 BUTTONS = """selector => [...document.querySelectorAll(selector)].map(button => {
-  const words = new Range()
-  words.selectNode([...button.childNodes].find(node => node instanceof Text && node.data.trim()))
-  const [box, wordBox] = [button, words].map(part => part.getBoundingClientRect().toJSON())
-  return {name: button.textContent, box, words: wordBox}
+  const range = new Range()
+  range.selectNode(document.createTreeWalker(button, NodeFilter.SHOW_TEXT, node =>
+    node.data.trim() ? NodeFilter.FILTER_ACCEPT : NodeFilter.FILTER_SKIP).nextNode())
+  const [box, words] = [button, range].map(part => part.getBoundingClientRect().toJSON())
+  return {name: button.textContent, box, words}
 })"""
-
-CLICK = """name => [...document.querySelectorAll("button")].find(b => b.textContent == name).click()"""
 
 
 class Tab:
@@ -58,31 +58,64 @@ class Tab:
         return reply["result"].get("value")
 
     def luminances(self, box):
+        # A button fades from one color to the next.
+        self.run("() => document.getAnimations().forEach(fade => fade.finish())", None)
         clip = {side: box[side] for side in ["x", "y", "width", "height"]}
         return self.run(LUMINANCES, self.call("Page.captureScreenshot", clip={**clip, "scale": 1})["data"])
+
+    def fill(self, button):
+        return statistics.mode(self.luminances(button["box"]))
+
+    def click(self, button):
+        for step in ["mouseMoved", "mousePressed", "mouseReleased"]:
+            self.call("Input.dispatchMouseEvent", type=step, button="left", clickCount=1,
+                      x=button["words"]["x"] + 2, y=button["words"]["y"] + 2)
+
+    def wait_for_buttons(self, selector):
+        while not (buttons := self.run(BUTTONS, selector)):
+            time.sleep(0.1)
+        return buttons
 
 
 def contrast(luminances):
     return (max(luminances) + 0.05) / (min(luminances) + 0.05)
 
 
-def faults_of(tab):
-    for button in tab.run(BUTTONS, ".grounds button"):
+def unreadable(tab, selector):
+    for button in tab.wait_for_buttons(selector):
         if contrast(tab.luminances(button["words"])) < 4.5:
             yield f"{button['name']} can't be read"
 
 
+def faults_of(tab):
+    """Every button can be read, and whichever of a group is chosen stands out from the rest."""
+    yield from unreadable(tab, "button:enabled")
+    for group in [".grounds button", ".segmented button", ".trail"]:
+        for index in range(len(tab.wait_for_buttons(group))):
+            tab.click(tab.wait_for_buttons(group)[index])
+            yield from unreadable(tab, group)
+            tab.call("Input.dispatchMouseEvent", type="mouseMoved", x=0, y=0)
+            yield from unreadable(tab, group)
+
+            others = tab.wait_for_buttons(group)
+            chosen = others.pop(index)
+            if any(contrast([tab.fill(chosen), tab.fill(other)]) < 3 for other in others):
+                yield f"{chosen['name']} doesn't stand out when it's chosen"
+
+
 def check(tab, address):
-    tab.call("Emulation.setDeviceMetricsOverride", width=1280, height=800, deviceScaleFactor=1, mobile=False)
+    tab.call("Emulation.setDeviceMetricsOverride", width=1280, height=1200, deviceScaleFactor=1, mobile=False)
     tab.call("Page.navigate", url=address)
-    while not tab.run(BUTTONS, ".grounds button"):
-        time.sleep(0.1)
+
+    # This leaves a trail to choose.
+    tab.click(next(button for button in tab.wait_for_buttons("button") if button["name"] == "Let go"))
+    tab.wait_for_buttons(".trail")
 
     faults = []
     for theme in ["light", "dark"]:
         media = {"forced-colors": "active", "prefers-color-scheme": theme, "prefers-reduced-motion": "reduce"}
         tab.call("Emulation.setEmulatedMedia", features=[{"name": k, "value": v} for k, v in media.items()])
-        faults += [f"In {theme} forced colors, {fault}." for fault in faults_of(tab)]
+        faults += [f"In {theme} forced colors, {fault}." for fault in sorted(set(faults_of(tab)))]
     assert not faults, "\n".join(faults)
 
 
