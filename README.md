@@ -8,6 +8,7 @@ It's a web page written in Stet, whose pages are experimental. It has been tried
 
     stet run --watch    # serves it at http://127.0.0.1:8080, and needs Node 22.15 or later
     stet test           # the page's tests need Chromium
+    stet test --scripts # also checks forced colors, which needs Python 3.10 or later
     stet prove
     stet release        # writes the site to site/dist
 
@@ -172,6 +173,8 @@ Only tested: when "Race" is allowed, and that the page hands the right two walks
 - The lesson that comes out of it. Ten calves that practice in a high sling all fall without it, and ten that get no help learn nothing. Of twenty whose keeper follows the page's advice, at least 14 run within the hour, so a run isn't certain.
 - What "First steps" and "On its feet" need besides being unaided, the rest of the advice, the energy and the rest of the report.
 - The controls, reading a save back, and the notices of one that can't be read. Tests read back a few pixels of the drawing and the place of a member's name at the left edge, and the rest of it has only been looked at.
+- That a replay plays in sight, though the compiler checks that only the function that scrolls to the picture starts one.
+- Forced colors. test/forced_colors.py checks by the built page's pixels that the first screen's buttons can be read, and that the chosen ground and speed stand out.
 
 ## What the brief left open
 

@@ -88,3 +88,12 @@ input[type="range"] {
   box-shadow: 0 0 0 1.5px var(--primary);
   font-weight: 700;
 }
+
+/* In forced colors, the look writes a chosen button's name in a color that's made for this one. */
+@media (forced-colors: active) {
+  .grounds button[aria-pressed="true"] {
+    border-color: Highlight;
+    background: Highlight;
+    box-shadow: none;
+  }
+}
