@@ -206,6 +206,7 @@ The hour is one value in the browser's local storage, the herd is another, and t
 
 - A browser that's killed can lose a minute of saves, which at 10× is much of the hour.
 - If two tabs save within a few milliseconds of each other, one change can be lost.
+- A yes that meets another window's save can leave the calf both in the herd and still yours, so that it can join twice.
 - If a tab fails to save, and another tab then saves, the first keeps its own calf but can't save it again, and says so. A reload loses what it learned since.
 - After a herd that can't be read, numbers start again from 1, since the last one was in that herd.
 - Thousands of trails make the page slow to open. The 200 or so that an hour can hold take a second or two, but 2,000 take over 30 seconds.
@@ -215,6 +216,7 @@ The hour is one value in the browser's local storage, the herd is another, and t
   - A field that's gone altogether, name and value, if it has a default. Without `diary` a calf has no trails, and without `members` a herd is empty. A save that's gone looks like a first visit.
   - A name that's changed to just that of a field that was left out and takes the same values, as `birth` to `twin_of`.
 - A count that's set to the largest number allowed stops the picture at the next try, or stops a yes.
+- A screen reader isn't told how a walk went.
 
 ## The code
 
