@@ -297,7 +297,9 @@ pub fn Hour.nap(edit self) {
   claim is_after_nap(old @calf, @calf) and identical(@diary, old @diary)
 
   // No tab takes a nap for a walk or a new calf, whichever hour it saw last.
-  claim every seen: Hour { @has_moved_on_from(seen) == (old self).has_moved_on_from(seen) }
+  claim every seen: Hour {
+    @has_moved_on_from(seen) == (old self).has_moved_on_from(seen)
+  }
 
   if not @calf.can_nap() { return }
   @naps.push(@calf.seconds)
