@@ -137,13 +137,13 @@ A calf that was never saved can be lost: if another tab has saved a different on
 
 Proved, of a yes to "New calf":
 
-- It saves a calf or a herd over text that can't be read only once it has stored that text under another key, or found it there.
+- The function that saves its calf and its herd writes over text that can't be read only once it has stored that text under another key, or found it there.
 - Besides `hour` and `herd`, it changes only keys that it found empty. So it never touches what was kept aside before, however much of that there is.
 
 Only tested:
 
 - Which saves can't be read. The tests change, drop and double each byte of a calf's save and a herd's.
-- A yes that fails puts the old text back, and only then removes the copy that it made.
+- The copy is still there once the yes is over. If the yes fails, it puts the old text back, and only then removes the copy.
 - A walk or a nap keeps a save aside in the same way. Stet's storage does that.
 
 ### A member's results are real, and never change
@@ -185,7 +185,7 @@ Only tested: when "Race" is allowed, and that the page hands the right two walks
 - A milestone stays earned, though later practice can cost the calf the skill. The report then says that it has slowed, or has lost the knack.
 - A walk takes 15 seconds of the hour, and a nap 3 minutes. The clock stands still otherwise. A report comes by itself at 60 minutes, and at the last milestone. Practice waits for it, and you can go on after it.
 - The hour is saved in the browser, and its tabs share one calf from its first walk on. Until then, each visit gets a newborn of its own. After a reload, the sling and the ground are those of the last try that left a trail.
-- Another tab's nap stops your walk, at no cost, but never moves your sling or ground. Its walk or new calf stops yours too, and sets the sling and the ground as a reload would.
+- Another tab's nap may stop your walk, at no cost, but never moves your sling or ground. Another tab's walk or new calf sets the sling and the ground as a reload would.
 - A yes to "New calf" replaces only the calf that it named. If another tab has saved a different one, that stays just as it was, and this tab shows it, says so, and can save again.
 - If the calf has walked in another tab since the question said that it wouldn't join, it joins, and the page says so. If a member that the question didn't name would have to leave, nobody joins or leaves, and the page says who. Where a tab's calf and its save differ, the one with the later clock joins.
 - In a race, the picture follows your calf, and then the member if that's still walking. A race in which the sling moved plays on to its end. Anything else that would stop a "Let go" stops the race, and nobody wins, though your calf's walk still counts if it had ended.
@@ -226,7 +226,7 @@ The hour is one value in the browser's local storage, the herd is another, and t
 | stage/ | Scenes, which play a walk out a tick at a time |
 | art/ | The drawing on the canvas |
 | session.stet | The page's state, and all that a person can do to it |
-| saves.stet | The writes that replace a calf, and put it in the herd |
+| saves.stet | Reading a save, and the writes that replace a calf, put it in the herd and keep a damaged save aside |
 | views/, app.stet, words.stet | The markup and the wording. app.stet also has the claims about the whole page |
 | tests/, app.tests | Tests that use the page in a browser |
 
