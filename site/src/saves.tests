@@ -1,6 +1,5 @@
 import page
-import ./rules/herd { fallen }
-import ./rules/hour { hold, train_hour }
+import ./tests/calves { fallen, held, herd_of, herd_of_tamu, hold, train }
 
 // A storage that refuses some of its writes. The first write has the lowest bit of `refusals`.
 type Unreliable { refusals: Int, texts: Map<Text, Text> }
@@ -56,15 +55,15 @@ fn keys_for(key: Str, count: Size) -> List<Text> {
 
 test "whichever writes are refused, no damaged save is lost, however many are kept aside"
     with Storage = page.FakeStorage.new() {
-  var texts = Map<Text, Text>(), after = Herd()
-  after.join(fallen(100))
+  var texts = Map<Text, Text>()
+  joining = Joining { calf: fallen(100).calf_id(), herd: herd_of_tamu() }
   (earlier, refusals) = (each(0, 1, 2, 11), each(0..128))
   for key in keys_for(hour_key, earlier) + keys_for(herd_key, earlier) {
     texts[key] = "junk in {key}"
   }
 
   with Storage = Unreliable { refusals, texts } {
-    is_saved = store_joining(Herd(), Joining { calf: fallen(100).calf_id(), herd: after }, Hour(2))
+    is_saved = store_joining(Herd(), joining, Hour(2))
     expect is_saved == (refusals % 16 == 0)
     for key in [hour_key, herd_key] {
       now = keys_for(key, earlier + 1).map(name => Storage.get(:local, name))
@@ -90,7 +89,7 @@ test "a damaged save that's already kept aside takes no more room"
 // A twin that has a trail, a nap and a hunch, so its save has every name that a calf's can.
 fn sample_hour() -> Hour {
   var hour = Hour(2, birth: 3, twin_of: 1)
-  while hour.diary.is_empty() { train_hour(edit hour, 60, 1) }
+  while hour.diary.is_empty() { _ = train(edit hour, 60, 1) }
 
   hour.nap()
   hour
@@ -98,11 +97,8 @@ fn sample_hour() -> Hour {
 
 // The same for a herd. Its newest member has never shown what it can do, which takes one more name.
 fn sample_herd() -> HerdSave {
-  var herd = Herd()
-  herd.join(sample_hour())
-  var after = copy herd
-  untested = hold(Hour(105), 45, :grass)
-  after.join(untested)
+  (elder, untested) = (sample_hour(), held(105, 45, :grass))
+  (herd, after) = (herd_of([elder]), herd_of([elder, untested]))
   HerdSave { herd, joining: Joining { calf: untested.calf_id(), herd: after } }
 }
 

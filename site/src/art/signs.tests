@@ -1,5 +1,5 @@
 import ../rules/ground { Ground }
-import ../rules/hour { held }
+import ../tests/calves { held }
 import ./pose { Pose }
 
 // How far the middle of a member's face is from the tag of a long name, such as "← Bahati 12".

@@ -1,23 +1,8 @@
 import json
-import ./sling { Support }
+import ../tests/calves { on_grass, trained }
 import ./walk { trot }
 
-pub fn on_grass(support: Support) -> Conditions { Conditions { support, ground: :grass } }
-
-// Practices on grass, with a nap whenever the calf gets drowsy.
-pub fn train(edit calf: Calf, support: Support, tries: Int) {
-  for _ in 0..tries {
-    if calf.energy < drowsy_energy { calf.nap() }
-    _ = calf.practice(on_grass(support))
-  }
-}
-
-pub fn weaned(seed: u32) -> Calf {
-  var calf = Calf(seed)
-  for support in [55, 48, 42, 36, 30, 20, 0] { train(edit calf, support, 20) }
-
-  calf
-}
+fn weaned(seed: u32) -> Calf { trained(seed, [55, 48, 42, 36, 30, 20, 0], 20).calf }
 
 fn alone(calf: Calf) -> Outcome { outcome_of(calf.gait, on_grass(0)) }
 
@@ -30,15 +15,13 @@ test "a newborn falls at the start by itself, but gets somewhere in the sling" (
 }
 
 test "a high sling teaches a quick gait that collapses without it" {
-  var calf = Calf(seeds[each(0..seeds.size)])
-  train(edit calf, 95, 60)
+  calf = trained(seeds[each(0..seeds.size)], [95], 60).calf
   expect outcome_of(calf.gait, on_grass(95)).ending == :reached_bottle
   expect alone(calf).ending == :fell
 }
 
 test "with no help at all, a newborn learns nothing" {
-  var calf = Calf(seeds[each(0..seeds.size)])
-  train(edit calf, 0, 40)
+  calf = trained(seeds[each(0..seeds.size)], [0], 40).calf
   expect calf.gait == Calf(calf.seed).gait
 }
 
@@ -47,8 +30,7 @@ test "nine calves in ten reach the bottle by themselves, if the sling comes down
 }
 
 test "a score from a high sling doesn't stop it from learning in a lower one" {
-  var calf = Calf(1)
-  train(edit calf, 80, 40)
+  var calf = trained(1, [80], 40).calf
   best_carried = outcome_of(calf.gait, on_grass(80)).score()
   calf.nap()
 
@@ -93,7 +75,6 @@ test "a calf grows timid as it tires, and then won't walk until it has napped" {
 }
 
 test "a calf reads back from JSON as it was" {
-  var calf = Calf(3)
-  train(edit calf, 50, 12)
+  calf = trained(3, [50], 12).calf
   expect json.try_decode<Calf>(json.encode(calf)) == calf
 }

@@ -1,52 +1,6 @@
 import json
-import ./calf { drowsy_energy, hour_seconds, on_grass }
-import ./sling { Support }
+import ../tests/calves { fallen, muddied, on_grass, train, trained, well_taught }
 import ../words
-
-pub fn train_hour(edit hour: Hour, support: Support, tries: Int) {
-  for _ in 0..tries {
-    if hour.calf.energy < drowsy_energy { hour.nap() }
-    _ = hour.practice(on_grass(support))
-  }
-}
-
-// An hour whose calf has come down to a low sling, and can reach the bottle without it.
-pub fn well_taught() -> Hour {
-  var hour = Hour(2)
-  for support in [55, 48, 42, 36] { train_hour(edit hour, support, 20) }
-
-  hour
-}
-
-// A newborn that spends its whole hour in one sling on one ground, and naps when it's drowsy.
-pub fn held(seed: u32, support: Support, ground: Ground) -> Hour {
-  hold(Hour(seed), support, ground)
-}
-
-pub fn hold(take hour: Hour, support: Support, ground: Ground, until: Int = hour_seconds) -> Hour {
-  while hour.calf.seconds < until {
-    if hour.calf.energy < drowsy_energy {
-      hour.nap()
-    } else {
-      _ = hour.practice(Conditions { support, ground })
-    }
-  }
-
-  hour
-}
-
-// Held at 30 until 40:00, and then let go on grass.
-pub fn let_go_at_forty(seed: u32) -> Hour {
-  var hour = hold(Hour(seed), 30, :grass, until: 40 * 60)
-  _ = hour.walk_alone(:grass)
-  hour
-}
-
-// Jua runs at 40:15, and has lost that to the mud by 55:00.
-pub fn muddied() -> Hour { hold(let_go_at_forty(105), 0, :mud, until: 55 * 60) }
-
-// Bahati runs at 40:15, and can only lean by 60:00.
-pub fn carried_off() -> Hour { hold(let_go_at_forty(103), 95, :grass) }
 
 pub fn trail_at(hour: Hour, time: Str) -> Choice {
   index = hour.diary.find_where(entry => words.clock(entry.seconds) == time)
@@ -83,7 +37,7 @@ test "a milestone counts even if the variation that reached it is dropped" {
   while hour.calf.tries < 150
       and outcome_of(hour.calf.next_gait(), on_grass(0)).score()
         > outcome_of(hour.calf.gait, on_grass(0)).score() {
-    train_hour(edit hour, 36, 1)
+    _ = train(edit hour, 36, 1)
   }
 
   expect hour.practice(on_grass(0))?.is_kept == false
@@ -145,9 +99,7 @@ test "an hour reads back from JSON as it was" {
 }
 
 test "a dropped try leaves no trail if it falls at the start, or has done as well before" {
-  var newborn = Hour(2)
-  train_hour(edit newborn, 0, 5)
-  expect newborn.diary == []
+  expect trained(2, [0], 5).diary == []
 
   var hour = well_taught()
   _ = hour.walk_alone(:grass)
@@ -185,8 +137,7 @@ test "a gait that's no better under its trail's conditions costs a try, and does
 }
 
 test "a trail's gait that only ties doesn't come back" {
-  var hour = Hour(2)
-  _ = hour.walk_alone(:grass)
+  var hour = fallen(2)
   while hour.practice(on_grass(60))?.is_kept == false {}
 
   learned = hour.calf.gait
@@ -195,8 +146,7 @@ test "a trail's gait that only ties doesn't come back" {
 }
 
 test "an offer outlasts a nap, but no walk that counts" {
-  var hour = Hour(2)
-  train_hour(edit hour, 60, 10)
+  var hour = trained(2, [60], 10)
   choice = hour.choose(0) else panic("no trail")
   hour.nap()
   expect hour.offers(choice)
@@ -216,8 +166,8 @@ test "an offer outlasts a nap, but no walk that counts" {
 
 test "a calf isn't offered its present gait, a made-up trail, or its twin's, however alike" {
   var hour = Hour(2), twin = Hour(2, birth: 1, twin_of: 1)
-  train_hour(edit hour, 60, 10)
-  train_hour(edit twin, 60, 10)
+  _ = train(edit hour, 60, 10)
+  _ = train(edit twin, 60, 10)
   first = hour.choose(0) else panic("no trail")
   expect hour.offers(first) and twin.diary == hour.diary and hour.choose(hour.diary.size) is none
 

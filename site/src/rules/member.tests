@@ -1,14 +1,5 @@
-import ./calf { on_grass }
-import ./hour { held, train_hour }
+import ../tests/calves { fallen, held, leaner_after_its_trial, on_grass }
 import ../words
-
-// Case 2's calf, which walks well at 60:00 and then learns to lean.
-pub fn lapsed() -> Hour {
-  var hour = held(106, 30, :grass)
-  _ = hour.walk_alone(:grass)
-  train_hour(edit hour, 95, 60)
-  hour
-}
 
 fn trial(member: Member) -> List<Text> {
   Ground.all.map(ground => words.how_far(member.result_on(ground)))
@@ -41,7 +32,7 @@ test "a walk that ends at exactly 60:00 gives the trial its gait" {
 }
 
 test "practice after 60:00 changes a member's title, but not its trial or its chart" {
-  hour = lapsed()
+  hour = leaner_after_its_trial()
   expect words.how_far(alone(hour.calf.gait, :grass)) == "fell at 0.29 m"
   member = Member(hour, 1)
   expect member.summary == :lapsed and times(member) == [540, 454, 750, 454]
@@ -49,8 +40,7 @@ test "practice after 60:00 changes a member's title, but not its trial or its ch
 }
 
 test "a calf that joins sooner is tried in its last gait, which may be the one it was born with" {
-  var hour = Hour(2)
-  _ = hour.walk_alone(:grass)
+  var hour = fallen(2)
   expect Member(hour, 1).gait == Calf(2).gait and Member(hour, 1).lifts == []
   for _ in 0..6 {
     _ = hour.practice(on_grass(60))

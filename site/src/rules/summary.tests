@@ -1,13 +1,12 @@
-import ./advice { accomplished, advised, spoiled }
-import ./calf { drowsy_energy, on_grass }
-import ./hour { held, train_hour, well_taught }
+import ../tests/calves {
+  accomplished, advised, after_letting_go, held, leaner_with_every_milestone, train, trained,
+  well_taught,
+}
 
 test "the summary goes by what the calf has done alone" {
   expect summarize(Hour(2)) == :beginner
 
-  var carried = Hour(2)
-  train_hour(edit carried, 95, 60)
-  _ = carried.walk_alone(:grass)
+  carried = after_letting_go(trained(2, [95], 60), :grass)
   expect summarize(carried) == :leaner and best_alone(carried) is none
 
   var taught = well_taught()
@@ -28,16 +27,16 @@ test "the best walk alone is the quickest, and not the latest or one that had he
 test "a runner that slows down in mud, or comes to lean, is told so" {
   muddy = advised(30, 3600)
   expect muddy.has_met(:run) and summarize(muddy) == :slowed
-  expect summarize(accomplished()) == :runner and summarize(spoiled(3600)) == :lapsed
+  expect summarize(accomplished()) == :runner
+    and summarize(leaner_with_every_milestone(3600)) == :lapsed
 }
 
 test "the best walk alone may be a try that was dropped" {
   // In this slack sling, a try can be unaided and still lose to an old gait that gets a touch.
   var hour = Hour(1), quickest = 800
   for support in [55, 48, 42, 36, 30, 25, 20] {
-    for _ in 0..25 {
-      if hour.calf.energy < drowsy_energy { hour.nap() }
-      tried = hour.practice(on_grass(support))?.tried else panic("it's worn out")
+    for verdict in train(edit hour, support, 25) {
+      tried = verdict.tried
       if tried.is_unaided() and tried.ending == :reached_bottle {
         quickest = min(quickest, tried.hundredths())
       }

@@ -1,3 +1,5 @@
+import ../tests/calves { on_grass }
+
 pub const trot = Gait {
   tempo: 100,
   contact: 4,
@@ -7,8 +9,6 @@ pub const trot = Gait {
 }
 
 pub const floppy = Gait { ..trot, fore_stiffness: 5, hind_stiffness: 5 }
-
-fn on_grass(support: Support) -> Conditions { Conditions { support, ground: :grass } }
 
 test "a firm trot reaches the bottle by itself, and leaves four prints to a stride" {
   walk = finished(trot, on_grass(0))

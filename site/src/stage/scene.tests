@@ -1,6 +1,5 @@
-import ../rules/calf { on_grass }
-import ../rules/hour { held }
 import ../rules/walk { trot }
+import ../tests/calves { held, on_grass }
 
 // The cues that a scene gives, up to its end or for 20 seconds.
 fn play(edit scene: Scene) -> List<Cue> {

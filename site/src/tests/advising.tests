@@ -1,6 +1,6 @@
 // What the advice says of a calf that can get to the bottle alone, or once could.
 import test_tabs { BrowserTab }
-import ../rules/hour { carried_off, held, let_go_at_forty, muddied }
+import ./calves { held, leaner_before_its_trial, let_go_at_forty, muddied }
 import ./helpers { news, open_with, text, wait_for_end }
 
 with test_tabs
@@ -23,7 +23,7 @@ test "a carried calf that could get there alone is told what practice can cost i
 
 test "a carried calf that has lost the knack is warned about its legs" {
   set_time_limit(120s)
-  tab = open_with(carried_off())
+  tab = open_with(leaner_before_its_trial())
   expect tab.value("Sling height") == "95"
   expect advice(tab)
     == "The sling is doing the work, so loose legs win, and they won’t hold it up alone. "

@@ -1,9 +1,11 @@
 import json
 import test_tabs { BrowserTab, css, wait }
-import ../rules/calf { on_grass }
-import ../rules/herd { Herd, fallen }
-import ../rules/hour { Hour, carried_off, hold, muddied, trail_at, well_taught }
+import ../rules/hour { Hour, trail_at }
 import ../words
+import ./calves {
+  carried_and_never_let_go, herd_of_tamu, hold, leaner_before_its_trial, muddied, on_grass,
+  well_taught, worn_out,
+}
 import ./helpers {
   doing, news, open_slowly, open_with, open_with_herd, row, saved, say_yes, text, toast,
   wait_for_end,
@@ -61,7 +63,7 @@ test "a run that was lost in the mud comes back, with its sling and its ground" 
 
 test "a gait that comes back in the sling earns nothing until the calf is let go" {
   set_time_limit(120s)
-  tab = open_with(hold(hold(Hour(104), 30, :grass, until: 2400), 95, :grass, until: 3300))
+  tab = open_with(carried_and_never_let_go())
   expect text(tab, "#energy") == "54%" and tab.value("Sling height") == "95"
   bring_back(tab, "33:15")
   expect news(tab)
@@ -77,7 +79,7 @@ test "a gait that comes back in the sling earns nothing until the calf is let go
 
 test "a gait that comes back after 60:00 changes the report, but not the trial" {
   set_time_limit(120s)
-  tab = open_with(carried_off())
+  tab = open_with(leaner_before_its_trial())
   tab.click("Report")
   expect text(tab, "#report-title") == "Bahati has lost the knack"
   expect text(tab, ".report dd").starts_with("155|63|")
@@ -155,10 +157,7 @@ test "a walk that's interrupted costs nothing, and leaves the offer" {
 
 test "a gait can't be brought back while the calf is worn out, napping or on its own" {
   set_time_limit(120s)
-  var hour = muddied()
-  while not hour.calf.is_worn_out() { _ = hour.walk_alone(:mud) }
-
-  tab = open_with(hour)
+  tab = open_with(worn_out(muddied(), :mud))
   choose(tab, "40:15")
   wait(9s)
   for (key, state) in [("w", "Jua is worn out."), ("n", "Jua is napping"), ("l", "No sling.")] {
@@ -238,7 +237,7 @@ test "a tab that missed a walk, or the birth of a twin with the same trails, cou
 
 test "the report's best walk can be brought back" {
   set_time_limit(120s)
-  tab = open_with(carried_off())
+  tab = open_with(leaner_before_its_trial())
   tab.click("Report")
   tab.click("Watch its best walk")
   expect offer(tab) == "Trail of 40:15"
@@ -286,9 +285,8 @@ test "on any screen, the offer is in sight under the picture, and moves nothing 
 
 test "a gait that came back while nothing could be saved runs the next race, and is saved with it" {
   set_time_limit(120s)
-  var hour = muddied(), herd = Herd()
-  herd.join(fallen(100))
-  tab = open_with_herd(hour, herd)
+  var hour = muddied()
+  tab = open_with_herd(hour, herd_of_tamu())
   tab.set_storage_full(true)
   bring_back(tab, "40:15")
   expect saved(tab) == hour

@@ -1,6 +1,5 @@
 import test_tabs { css, open_blank_tab, wait }
-import ../rules/herd { Herd, fallen }
-import ../rules/hour { well_taught }
+import ./calves { fallen, herd_of, well_taught }
 import ./helpers { doing, news, open_slowly, open_with, open_with_herd, saved_herd, text }
 
 with test_tabs
@@ -97,9 +96,7 @@ test "no run of random clicks breaks the page" {
 
 test "no run of random clicks breaks the herd" {
   set_time_limit(120s)
-  var herd = Herd()
-  for seed in 0..12 { herd.join(fallen(u32(seed))) }
-
+  herd = herd_of(List.filled_by(12, seed => fallen(u32(seed))))
   tab = open_with_herd(fallen(100), herd)
   tab.run_random_steps(60)
   after = saved_herd(tab)

@@ -1,10 +1,10 @@
 // What a yes to "New calf" does to the herd.
 import json
 import test_tabs { BrowserTab, css, wait }
-import ../rules/herd { Herd, fallen, twelve }
-import ../rules/hour { Hour, held, train_hour }
+import ../rules/hour { Hour }
 import ../rules/member { Member }
 import ../rules/parting { HerdSave, Joining }
+import ./calves { fallen, full_herd, held, herd_of_tamu, train }
 import ./helpers {
   herd_text, members, open_slowly, open_with, open_with_herd, saved, saved_herd, say_yes, text,
   toast,
@@ -36,7 +36,7 @@ test "a calf that has walked joins once, and a newborn doesn't join" {
 
 test "the question names the member that leaves a full herd, and only a yes sends it away" {
   set_time_limit(120s)
-  herd = twelve()
+  herd = full_herd()
   tab = open_with_herd(fallen(100), herd)
   before = storage_of(tab)
   tab.click("New calf")
@@ -57,10 +57,10 @@ test "the question names the member that leaves a full herd, and only a yes send
 
 test "nobody leaves unnamed when the calf walks, or the herd changes, behind the question" {
   set_time_limit(120s)
-  var changed = twelve()
+  var changed = full_herd()
   changed.join(fallen(0))
-  (hour, herd, leaver) = each((Hour(100), twelve(), "Tamu 2"), (fallen(100), changed, "Pili 13"))
-  tab = open_with_herd(hour, twelve())
+  (hour, herd, leaver) = each((Hour(100), full_herd(), "Tamu 2"), (fallen(100), changed, "Pili 13"))
+  tab = open_with_herd(hour, full_herd())
   tab.click("New calf")
   is_heard = each(true, false)
   tab.store(:local, "hour", json.encode(fallen(100)), is_heard: is_heard)
@@ -126,7 +126,7 @@ test "what a calf learned while nothing could be saved outlasts a failed yes, an
   expect text(tab, "#clock") == "1:00 of 60:00" and saved(tab) == Hour(2)
   tab.set_storage_full(false)
   say_yes(tab)
-  train_hour(edit hour, 60, 4)
+  _ = train(edit hour, 60, 4)
   expect saved_herd(tab).members == [Member(hour, 1)] and hour.calf.gait != Hour(2).calf.gait
 
   tab.click("Let go")
@@ -136,11 +136,9 @@ test "what a calf learned while nothing could be saved outlasts a failed yes, an
 
 test "a yes that was cut off between its writes has happened altogether or not at all" {
   set_time_limit(120s)
-  var herd = Herd()
-  herd.join(fallen(100))
   tab = open_with(each(fallen(100), Hour(0)))
   tab.store(:local, "herd", json.encode(HerdSave {
-    joining: Joining { calf: fallen(100).calf_id(), herd },
+    joining: Joining { calf: fallen(100).calf_id(), herd: herd_of_tamu() },
   }))
 
   tab.reload()

@@ -1,6 +1,7 @@
 // What the report tells the keeper of a calf that has never reached the bottle unaided.
 import test_tabs { wait }
-import ../rules/hour { Hour, held }
+import ../rules/hour { Hour }
+import ./calves { held }
 import ./helpers { news, open_with, text }
 
 with test_tabs

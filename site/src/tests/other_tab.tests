@@ -1,8 +1,8 @@
 // What another tab's doings do to this one's sling and ground.
 import json
 import test_tabs { BrowserTab, css, wait }
-import ../rules/herd { Herd, fallen }
-import ../rules/hour { Hour, hold, muddied }
+import ../rules/hour { Hour }
+import ./calves { after_letting_go, carried_and_never_let_go, herd_of_tamu, hold, muddied }
 import ./helpers { doing, open_slowly, open_with, open_with_herd, saved, text }
 
 with test_tabs
@@ -13,7 +13,7 @@ fn sling_and_ground(tab: BrowserTab) -> Text {
 
 test "a nap in another tab stops a gait on its way back, and leaves the trail's sling and offer" {
   set_time_limit(120s)
-  first = open_with(hold(hold(Hour(104), 30, :grass, until: 2400), 95, :grass, until: 3300))
+  first = open_with(carried_and_never_let_go())
   second = open_slowly()
   first.click(css(".trail[aria-label^='At 33:15 ']"))
   first.click("Bring this gait back")
@@ -38,9 +38,7 @@ fn beginner(birth: Size = 0) -> Hour {
 }
 
 fn open_on_stones() -> BrowserTab {
-  var herd = Herd()
-  herd.join(fallen(100))
-  tab = open_with_herd(beginner(), herd)
+  tab = open_with_herd(beginner(), herd_of_tamu())
   tab.click("10×")
   tab.click("Stones")
   tab.type("Sling height", "100")
@@ -83,11 +81,9 @@ test "whatever this tab is doing, and whenever it learns of a nap, its sling and
 
 test "after another tab's walk or new calf, they're as a reload would have them, nap or no nap" {
   set_time_limit(120s)
-  var let_go = beginner()
-  _ = let_go.walk_alone(:mud)
   (hour, expected) = each(
     (hold(beginner(), 80, :mud, until: 240), "80 Mud"),
-    (let_go, "70 Straw"),
+    (after_letting_go(beginner(), :mud), "70 Straw"),
     (Hour(2, birth: 1), "60 Grass"),
     (beginner(birth: 1), "70 Straw"),
   )

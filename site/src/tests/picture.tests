@@ -1,9 +1,8 @@
 import test_tabs { BrowserTab, css, wait }
-import ../rules/calf { on_grass }
-import ../rules/herd { Herd }
-import ../rules/hour { Hour, held, well_taught }
+import ../rules/hour { Hour }
 import ../rules/walk { outcome_of }
 import ../words
+import ./calves { herd_of_neema, on_grass, well_taught }
 import ./helpers { doing, open_with, open_with_herd }
 
 with test_tabs
@@ -72,9 +71,7 @@ fn is_seen(tab: BrowserTab, wanted: (Int, Int, Int), ahead: F64) -> Bool {
 
 test "a race begins side by side, and the picture follows a member that outlasts the calf" {
   set_time_limit(120s)
-  var herd = Herd()
-  herd.join(held(104, 30, :grass))
-  tab = open_with_herd(Hour(100), herd)
+  tab = open_with_herd(Hour(100), herd_of_neema())
   expect not is_seen(tab, member_fur, -0.2)
   tab.click("Race Neema 1")
   wait(500ms)

@@ -1,9 +1,8 @@
 import test_tabs { css, wait }
-import ../rules/calf { on_grass }
-import ../rules/hour { Hour, held, well_taught }
 import ../rules/sling { Support }
 import ../rules/walk { outcome_of }
 import ../words
+import ./calves { held, on_grass, well_taught }
 import ./helpers { news, open_with, text }
 
 with test_tabs

@@ -1,7 +1,7 @@
 import json
 import test_tabs { css, wait }
-import ../rules/herd { Herd, nine }
-import ../rules/hour { Hour, held }
+import ../rules/hour { Hour }
+import ./calves { held, herd_of_neema, herd_of_nine, worn_out }
 import ./helpers { doing, news, open_with_herd, saved, saved_herd, text, wait_for_end }
 
 with test_tabs
@@ -9,7 +9,7 @@ with test_tabs
 test "a race is a walk alone that has a winner, unless the sling moves" {
   set_time_limit(120s)
   var hour = held(103, 30, :grass)
-  herd = nine()
+  herd = herd_of_nine()
   tab = open_with_herd(hour, herd)
   tab.click("Race Neema 8")
   expect doing(tab) == "No sling. Bahati is racing Neema 8." and tab.is_disabled("Race Tamu 2")
@@ -40,7 +40,7 @@ test "a race is a walk alone that has a winner, unless the sling moves" {
 test "a member goes on after a newborn has fallen, and earns it nothing" {
   set_time_limit(120s)
   var hour = Hour(100)
-  tab = open_with_herd(hour, nine())
+  tab = open_with_herd(hour, herd_of_nine())
   tab.click("Race Neema 8")
   wait(4s)
   expect news(tab) == "On its own: fell at the start." and doing(tab).contains("is racing")
@@ -55,18 +55,9 @@ test "a member goes on after a newborn has fallen, and earns it nothing" {
   expect news(tab) == "It’s a tie: Tamu fell at the start, and Neema 1 fell at the start."
 }
 
-fn herd_of_neema() -> Herd {
-  var herd = Herd()
-  herd.join(held(104, 30, :grass))
-  herd
-}
-
 test "a calf can't race when it's worn out or napping" {
   set_time_limit(120s)
-  var hour = Hour(100)
-  while not hour.calf.is_worn_out() { _ = hour.walk_alone(:grass) }
-
-  tab = open_with_herd(hour, herd_of_neema())
+  tab = open_with_herd(worn_out(Hour(100), :grass), herd_of_neema())
   tab.press_in("Race Neema 1", "enter")
   expect tab.is_disabled("Race Neema 1") and doing(tab) == "Tamu is worn out."
   tab.click("Nap")
@@ -92,11 +83,9 @@ test "nobody wins a race that's cut short, and it costs nothing" {
 
 test "nobody wins if another tab has worn the calf out meanwhile" {
   set_time_limit(120s)
-  var hour = Hour(100)
-  tab = open_with_herd(hour, herd_of_neema())
+  tab = open_with_herd(Hour(100), herd_of_neema())
   tab.click("Race Neema 1")
-  while not hour.calf.is_worn_out() { _ = hour.walk_alone(:grass) }
-
+  hour = worn_out(Hour(100), :grass)
   tab.store(:local, "hour", json.encode(hour), is_heard: false)
   wait(6s)
   expect not news(tab).contains("Neema 1 wins") and saved(tab) == hour

@@ -1,9 +1,11 @@
 import json
 import test_tabs { BrowserTab, becomes_true, css, wait }
-import ../rules/advice { accomplished, advised, spoiled }
-import ../rules/hour { Hour, carried_off, muddied }
+import ../rules/hour { Hour }
 import ../rules/milestone { Milestone }
 import ../words
+import ./calves {
+  accomplished, advised, leaner_before_its_trial, leaner_with_every_milestone, muddied,
+}
 import ./helpers { doing, members, news, open_with, saved, text }
 
 with test_tabs
@@ -98,7 +100,7 @@ test "the last milestone brings the report early" {
 
 test "a calf that ran, and then learned to lean, isn't said to run" {
   set_time_limit(120s)
-  var hour = spoiled(3400)
+  var hour = leaner_with_every_milestone(3400)
   while hour.calf.seconds < 3585 { _ = hour.walk_alone(:straw) }
 
   tab = open_with(hour)
@@ -145,7 +147,7 @@ test "however an hour comes to the page, it has a Report button just if it's ove
     (advised(0, 1770), "29:30", 5, false),
     (accomplished(), "29:45", 6, true),
     (Hour(0), "0:00", 0, false),
-    (spoiled(1800), "30:00", 6, true),
+    (leaner_with_every_milestone(1800), "30:00", 6, true),
   ] {
     tab.store(:local, "hour", json.encode(hour))
     expect words.clock(hour.calf.seconds) == clock and tab.count(css(".met")) == milestones
@@ -228,7 +230,7 @@ test "the report offers a new calf, and stays open unless one comes" {
 test "a short screen shows the report's title and lesson, and each button as it gets the focus" {
   set_time_limit(120s)
   (width, height) = each((390, 700), (320, 480), (740, 360))
-  tab = open_with(carried_off())
+  tab = open_with(leaner_before_its_trial())
   tab.resize(width, height)
   tab.click("Report")
   wait(1s)

@@ -1,11 +1,11 @@
 import json
 import test_tabs { BrowserTab, css, wait }
-import ./helpers { doing, members, news, open_slowly, open_with, saved, text, toast }
-import ../rules/calf { on_grass }
 import ../rules/ground { Ground }
-import ../rules/hour { Hour, train_hour, well_taught }
+import ../rules/hour { Hour }
 import ../rules/walk { Conditions }
 import ../words
+import ./calves { after_letting_go, fallen, on_grass, trained, well_taught }
+import ./helpers { doing, members, news, open_slowly, open_with, saved, text, toast }
 
 with test_tabs
 
@@ -144,9 +144,7 @@ test "catching the calf with the sling spoils its walk alone" {
 }
 
 test "after a reload, the sling is where the calf last learned something" {
-  var hour = well_taught()
-  _ = hour.walk_alone(:mud)
-  tab = open_with(hour)
+  tab = open_with(after_letting_go(well_taught(), :mud))
   expect tab.value("Sling height") == "36" and tab.attribute("Grass", "aria-pressed") == "true"
 }
 
@@ -183,8 +181,7 @@ test "whatever is saved while the question is open, a yes replaces just the calf
   set_time_limit(120s)
 
   // The calves of seeds 2 and 13 are both called Kito.
-  var meanwhile = Hour(each(u32(2), u32(13), u32(0)))
-  _ = meanwhile.walk_alone(:grass)
+  meanwhile = fallen(each(u32(2), u32(13), u32(0)))
   tab = open_with(Hour(2))
   tab.click("New calf")
   tab.store(:local, "hour", json.encode(meanwhile), is_heard: each(true, false))
@@ -212,8 +209,7 @@ test "parting with a calf that couldn't be saved brings up the one that another 
   wait(1s)
   tab.set_storage_full(false)
 
-  var pili = Hour(0)
-  train_hour(edit pili, 70, 4)
+  var pili = trained(0, [70], 4)
   tab.store(:local, "hour", json.encode(pili))
   tab.click("New calf")
   expect tab.is_visible("Stay with Kito")

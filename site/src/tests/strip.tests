@@ -1,7 +1,7 @@
 import test_tabs { BrowserTab, css, wait }
-import ../rules/calf { on_grass }
-import ../rules/hour { Hour, train_hour, well_taught }
+import ../rules/hour { Hour }
 import ../words
+import ./calves { after_letting_go, on_grass, train, well_taught }
 import ./helpers { doing, open_slowly, open_with, saved, text }
 
 with test_tabs
@@ -35,8 +35,7 @@ fn inks(tab: BrowserTab, trail: Str, from_meters: F64) -> (Int, Int) {
 }
 
 test "a trail is as long as its walk, and has the sling's color only if the sling helped" {
-  var hour = well_taught()
-  _ = hour.walk_alone(:grass)
+  hour = after_letting_go(well_taught(), :grass)
   expect 200 < hour.diary[0].outcome.distance < 700 and hour.diary.last()?.outcome.distance == 1000
 
   tab = open_with(hour)
@@ -53,7 +52,7 @@ test "a trail isn't marked as unaided if the sling so much as touched the calf" 
   set_time_limit(120s)
   var hour = well_taught()
   while hour.calf.tries < 150 and hour.diary.last()?.outcome.sling_percent != 1 {
-    train_hour(edit hour, 22, 1)
+    _ = train(edit hour, 22, 1)
   }
 
   touched = hour.diary.last() else panic("it has no trails")
@@ -82,8 +81,7 @@ test "a replay shows its own ground, changes nothing, and leaves the keeper's ch
 }
 
 test "a replay owns up if the sling is moved, and still changes nothing" {
-  var hour = Hour(2)
-  _ = hour.walk_alone(:mud)
+  hour = after_letting_go(Hour(2), :mud)
   tab = open_with(hour)
   tab.click(css(".trail"))
   tab.type("Sling height", "90")

@@ -1,9 +1,7 @@
 // What the herd's table shows.
 import test_tabs { BrowserTab, css }
-import ../rules/advice { advised }
-import ../rules/herd { Herd, fallen, nine, twelve }
-import ../rules/hour { Hour, held }
-import ../rules/member { lapsed }
+import ../rules/hour { Hour }
+import ./calves { advised, fallen, full_herd, held, herd_of, herd_of_nine, leaner_after_its_trial }
 import ./helpers { open_slowly, open_with, open_with_herd, row, say_yes, text }
 
 with test_tabs
@@ -21,7 +19,7 @@ test "an empty herd says how to fill it, and every tab then sees who has joined"
 
 test "the rows are in order of rank, with each result to the hundredth and its fall marked" {
   set_time_limit(120s)
-  tab = open_with_herd(Hour(2), nine())
+  tab = open_with_herd(Hour(2), herd_of_nine())
   expect text(tab, ".member")
     == "Bahati 9|Neema 8|Nyota 6|Tamu 5|Nyota 7|Tamu 4|Kito 3|Neema 1|Tamu 2"
   expect text(tab, "#herd th").starts_with("Calf|Straw|Grass|Mud|Stones|")
@@ -33,7 +31,7 @@ test "the rows are in order of rank, with each result to the hundredth and its f
 
 test "a calf that lost the knack after 60:00 has that title, and the trial and chart of its hour" {
   set_time_limit(120s)
-  tab = open_with(lapsed())
+  tab = open_with(leaner_after_its_trial())
   say_yes(tab)
   tab.reload()
   expect row(tab, 1, ".title") == "has lost the knack"
@@ -55,10 +53,7 @@ fn plotted(tab: BrowserTab, rank: Int) -> List<(Int, Int)> {
 test "every chart has the whole hour across and the whole sling up, however soon its calf joined" {
   set_time_limit(120s)
   hours = [advised(0, 1770), held(100, 85, :grass)]
-  var herd = Herd()
-  for hour in hours { herd.join(hour) }
-
-  tab = open_with_herd(Hour(2), herd)
+  tab = open_with_herd(Hour(2), herd_of(hours))
   for i, hour in hours {
     kept = hour.diary.filter(entry => entry.kind == :kept)
     expect plotted(tab, i + 1)
@@ -70,7 +65,7 @@ test "every chart has the whole hour across and the whole sling up, however soon
 
 test "a full herd fits any screen, with nothing to scroll sideways" {
   set_time_limit(120s)
-  tab = open_with_herd(Hour(2), twelve())
+  tab = open_with_herd(Hour(2), full_herd())
   expect tab.count(css(".member")) == 12
   for width in [320, 390, 768, 769, 900, 1121] {
     tab.resize(width, 700)

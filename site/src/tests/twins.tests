@@ -1,7 +1,7 @@
 import json
 import test_tabs { BrowserTab, css, wait }
-import ../rules/herd { Herd, fallen, twelve }
-import ../rules/hour { Hour, held, hold }
+import ../rules/hour { Hour }
+import ./calves { fallen, full_herd, held, herd_of_tamu, hold }
 import ./helpers {
   members, open_slowly, open_with, open_with_herd, row, saved, say_yes, text, toast,
 }
@@ -55,9 +55,7 @@ test "a yes about a calf doesn't apply to the twin that another tab has raised s
 
 test "a yes about one twin doesn't apply to another of the same member" {
   set_time_limit(120s)
-  var herd = Herd()
-  herd.join(fallen(100))
-  (first, second) = (open_with_herd(Hour(2), herd), open_slowly())
+  (first, second) = (open_with_herd(Hour(2), herd_of_tamu()), open_slowly())
   raise_twin(first, "Tamu 1")
   first.click("New calf")
   raise_twin(second, "Tamu 1")
@@ -78,7 +76,7 @@ test "a calf's walk isn't counted for its twin, even by a tab that missed the bi
 
 test "the member that leaves can have a twin, whose row still names it" {
   set_time_limit(120s)
-  tab = open_with_herd(fallen(0), twelve())
+  tab = open_with_herd(fallen(0), full_herd())
   tab.press_in("Raise a twin of Tamu 2", "enter")
   expect text(tab, "dialog.confirm p").contains("so Tamu 2 will leave it.")
   tab.press_in("Start again", "enter")

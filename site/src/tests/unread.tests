@@ -1,8 +1,8 @@
 // What the page says of a save that it can't read.
 import json
 import test_tabs { BrowserTab, css, wait }
-import ../rules/herd { Herd, fallen, nine }
-import ../rules/hour { Hour, muddied }
+import ../rules/hour { Hour }
+import ./calves { fallen, herd_of_nine, herd_of_tamu, muddied }
 import ./helpers {
   doing, herd_text, members, open_slowly, open_with, open_with_herd, saved, saved_herd, say_yes,
   text,
@@ -34,8 +34,7 @@ test "a save that can't be read has a notice until the newborn is saved, and is 
 
 test "whatever is wrong with a save, the notice comes just when a newborn takes its place" {
   set_time_limit(120s)
-  var hour = Hour(2)
-  _ = hour.walk_alone(:grass)
+  hour = fallen(2)
   sound = json.encode(hour)
   tab = open_with(hour)
   for damaged in [
@@ -100,12 +99,6 @@ test "a tab that keeps its own unsaved calf doesn't call it a newborn" {
 
 const herd_notice = "#unread-herd"
 
-fn herd_of_tamu() -> Herd {
-  var herd = Herd()
-  herd.join(fallen(100))
-  herd
-}
-
 test "a herd that can't be read has a notice until one is saved, is kept aside, and spares the calf" {
   set_time_limit(120s)
   damaged = each("junk", "[]", herd_text(herd_of_tamu()).replace(`"joined":1`, `"joined":0`))
@@ -149,7 +142,7 @@ test "a tab that's open when the herd's save is spoiled keeps its herd, and save
 test "a herd with a damaged name has the notice, and a yes keeps it aside to the letter" {
   set_time_limit(120s)
   (name, misspelled) = each((`"members"`, `"memberz"`), (`"herd"`, `"herx"`))
-  damaged = herd_text(nine()).replace(name, misspelled)
+  damaged = herd_text(herd_of_nine()).replace(name, misspelled)
   tab = open_with(muddied())
   tab.store(:local, "herd", damaged)
   tab.reload()
@@ -163,7 +156,7 @@ test "a herd with a damaged name has the notice, and a yes keeps it aside to the
 test "a calf with a damaged name has the notice, and a yes or a walk keeps it aside to the letter" {
   set_time_limit(120s)
   (name, misspelled) = each((`"diary"`, `"diarx"`), (`"naps"`, `"napz"`))
-  (damaged, herd) = (json.encode(muddied()).replace(name, misspelled), nine())
+  (damaged, herd) = (json.encode(muddied()).replace(name, misspelled), herd_of_nine())
   tab = open_with_herd(Hour(2), herd)
   tab.store(:local, "hour", damaged)
   tab.reload()
