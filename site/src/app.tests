@@ -1,5 +1,5 @@
 import test_tabs { css, open_tab, wait }
-import ./tests/helpers { doing, news, open_slowly, text }
+import ./tests/helpers { doing, let_fall, news, open_slowly, practice_quickly, text }
 
 with test_tabs
 
@@ -69,8 +69,7 @@ test "a newborn that's let go falls, and then waits in its sling again" {
 
 test "a calf that's picked up after a walk alone isn't said to have no sling" {
   tab = open_slowly()
-  tab.click("Let go")
-  wait(1s)
+  let_fall(tab)
   expect doing(tab).starts_with("No sling.")
   tab.type("Sling height", "90")
   expect doing(tab).ends_with("is back in the sling.")
@@ -81,8 +80,7 @@ test "a worn-out calf does nothing until it has napped, and then goes back to pr
   tab = open_slowly()
   expect tab.is_disabled("Nap")
   tab.type("Sling height", "0")
-  tab.click("10×")
-  tab.click("Practice")
+  practice_quickly(tab)
   wait(6s)
 
   // Each fall on grass takes 6% of its energy.

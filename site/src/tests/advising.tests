@@ -1,7 +1,7 @@
 // What the advice says of a calf that can get to the bottle alone, or once could.
 import test_tabs { BrowserTab }
 import ./calves { held, leaner_before_its_trial, let_go_at_forty, muddied }
-import ./helpers { news, open_with, text, wait_for_end }
+import ./helpers { let_go, news, open_with, text }
 
 with test_tabs
 
@@ -16,8 +16,7 @@ test "a carried calf that could get there alone is told what practice can cost i
       + "can cost it that. Lower the sling."
 
   tab.click("Grass")
-  tab.click("Let go")
-  wait_for_end(tab)
+  let_go(tab)
   expect news(tab) == "On its own: reached the bottle in 6.70 s."
 }
 
@@ -44,8 +43,7 @@ test "a runner is sent to both grounds, and only through mud once it's Sure-foot
     == "It has run! Now see whether it can reach the bottle alone over stones, and through mud."
 
   tab.click("Stones")
-  tab.click("Let go")
-  wait_for_end(tab)
+  let_go(tab)
   expect news(tab) == "On its own: reached the bottle in 4.85 s."
   expect text(tab, ".met b").contains("Sure-footed")
   expect advice(tab) == "It has run! Now see whether it can reach the bottle alone through mud."

@@ -1,4 +1,3 @@
-import json
 import test_tabs { BrowserTab, css, wait }
 import ../rules/hour { Hour, trail_at }
 import ../words
@@ -7,29 +6,19 @@ import ./calves {
   well_taught, worn_out,
 }
 import ./helpers {
-  doing, news, open_slowly, open_with, open_with_herd, row, saved, say_yes, text, toast,
-  wait_for_end,
+  choose_trail, doing, let_go, news, offer, open_slowly, open_with, open_with_herd, raise_twin, row,
+  saved, say_yes, store_hour, text, toast, wait_for_end,
 }
 
 with test_tabs
 
 const bring = "Bring this gait back"
 
-fn choose(tab: BrowserTab, time: Str) { tab.click(css(".trail[aria-label^='At {time} ']")) }
-
 fn bring_back(tab: BrowserTab, time: Str) {
-  choose(tab, time)
+  choose_trail(tab, time)
   tab.click(bring)
   while doing(tab).starts_with("Trying") { wait(1s) }
 }
-
-fn let_go(tab: BrowserTab) {
-  tab.click("Let go")
-  wait_for_end(tab)
-}
-
-// Which trail is on offer, or "" if none is.
-fn offer(tab: BrowserTab) -> Text { text(tab, "#offer-trail") }
 
 fn chart_size(tab: BrowserTab) -> Int { tab.count(css(".lifts circle")) }
 
@@ -38,7 +27,7 @@ test "a run that was lost in the mud comes back, with its sling and its ground" 
   tab = open_with(muddied())
   expect text(tab, "#energy") == "80%" and tab.count(css(".trail")) == 58 and offer(tab) == ""
   expect tab.attribute("Mud", "aria-pressed") == "true"
-  choose(tab, "40:15")
+  choose_trail(tab, "40:15")
   wait(9s)
   expect doing(tab) == "Jua is waiting." and offer(tab) == "Trail of 40:15"
 
@@ -129,7 +118,7 @@ test "the offer follows the trail that's chosen, and there's none for the presen
   set_time_limit(120s)
   tab = open_with(muddied())
   for (time, offered) in [("40:15", "Trail of 40:15"), ("54:45", ""), ("47:15", "Trail of 47:15")] {
-    choose(tab, time)
+    choose_trail(tab, time)
     expect offer(tab) == offered and tab.is_visible(bring) == (offered != "")
   }
 }
@@ -138,7 +127,7 @@ test "a walk that's interrupted costs nothing, and leaves the offer" {
   set_time_limit(120s)
   hour = muddied()
   tab = open_with(hour)
-  choose(tab, "40:15")
+  choose_trail(tab, "40:15")
   for keys in [["w"], ["p", "p"], ["l", "w"]] {
     tab.click(bring)
     wait(1s)
@@ -158,7 +147,7 @@ test "a walk that's interrupted costs nothing, and leaves the offer" {
 test "a gait can't be brought back while the calf is worn out, napping or on its own" {
   set_time_limit(120s)
   tab = open_with(worn_out(muddied(), :mud))
-  choose(tab, "40:15")
+  choose_trail(tab, "40:15")
   wait(9s)
   for (key, state) in [("w", "Jua is worn out."), ("n", "Jua is napping"), ("l", "No sling.")] {
     tab.press(key)
@@ -179,7 +168,7 @@ test "bringing a gait back stops practice, and counts once however often it's pr
   set_time_limit(120s)
   var hour = muddied()
   tab = open_with(hour)
-  choose(tab, "40:15")
+  choose_trail(tab, "40:15")
   tab.click("Practice")
   tab.double_click(bring)
   wait(16s)
@@ -190,13 +179,12 @@ test "bringing a gait back stops practice, and counts once however often it's pr
 test "a twin that's raised in another tab gets nothing from its elder's trail" {
   set_time_limit(120s)
   (first, second) = (open_with(muddied()), open_slowly())
-  choose(first, "40:15")
-  choose(second, "40:15")
+  choose_trail(first, "40:15")
+  choose_trail(second, "40:15")
   first.click(bring)
   wait(1s)
   say_yes(second)
-  second.click("Raise a twin of Jua 1")
-  second.click("Start again")
+  raise_twin(second, "Jua 1")
   wait(9s)
   for tab in [first, second] {
     expect saved(tab) == Hour(105, birth: 2, twin_of: 1) and text(tab, "#clock") == "0:00 of 60:00"
@@ -209,9 +197,9 @@ test "an offer outlasts another tab's nap, and two tabs that both take it count 
   set_time_limit(120s)
   var hour = muddied()
   (first, second) = (open_with(hour), open_slowly())
-  choose(first, "40:15")
+  choose_trail(first, "40:15")
   second.click("Nap")
-  choose(second, "40:15")
+  choose_trail(second, "40:15")
   for tab in [first, second] { tab.click(bring) }
 
   wait(9s)
@@ -227,9 +215,9 @@ test "a tab that missed a walk, or the birth of a twin with the same trails, cou
   if not is_twin { _ = other.practice(on_grass(0)) }
 
   tab = open_with(hour)
-  choose(tab, words.clock(hour.diary[0].seconds))
+  choose_trail(tab, words.clock(hour.diary[0].seconds))
   tab.click(bring)
-  tab.store(:local, "hour", json.encode(other), is_heard: false)
+  store_hour(tab, other, is_heard: false)
   wait(9s)
   expect other.diary == hour.diary and saved(tab) == other
   expect offer(tab) == "" and news(tab) == "" and doing(tab) == "Kito is waiting."
@@ -259,7 +247,7 @@ test "a key takes the offer from the strip, if there is one, and keeps the keepe
 test "the offer comes just before the controls, and Tab goes on from there once it has gone" {
   set_time_limit(120s)
   tab = open_with(muddied())
-  choose(tab, "40:15")
+  choose_trail(tab, "40:15")
   tab.press_in("Practice", "shift+tab")
   expect tab.is_focused(bring)
   tab.press("enter")
@@ -274,7 +262,7 @@ test "on any screen, the offer is in sight under the picture, and moves nothing 
   tab = open_with(muddied())
   tab.resize(width, height)
   stage_height = tab.bounding_box(css("#stage")).height
-  choose(tab, "40:15")
+  choose_trail(tab, "40:15")
   wait(1s)
   (picture, button) = (tab.bounding_box(css("#paddock")), tab.bounding_box(bring))
   expect picture.y > -1.0 and picture.y + picture.height <= button.y

@@ -1,6 +1,6 @@
 import test_tabs { css, open_blank_tab, wait }
 import ./calves { fallen, herd_of, well_taught }
-import ./helpers { doing, news, open_slowly, open_with, open_with_herd, saved_herd, text }
+import ./helpers { doing, let_fall, news, open_slowly, open_with, open_with_herd, saved_herd, text }
 
 with test_tabs
 
@@ -82,8 +82,7 @@ test "the help opens at its top on a phone" {
 test "the page fits a phone" {
   tab = open_slowly()
   tab.resize(320, 700)
-  tab.click("Let go")
-  wait(1s)
+  let_fall(tab)
   expect not tab.overflows_horizontally(css("html"))
 }
 

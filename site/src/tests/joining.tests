@@ -6,13 +6,11 @@ import ../rules/member { Member }
 import ../rules/parting { HerdSave, Joining }
 import ./calves { fallen, full_herd, held, herd_of_tamu, train }
 import ./helpers {
-  herd_text, members, open_slowly, open_with, open_with_herd, saved, saved_herd, say_yes, text,
-  toast,
+  let_fall, members, open_slowly, open_with, open_with_herd, practice_quickly, question,
+  reload_with, saved, saved_herd, say_yes, store_herd, store_hour, text, toast,
 }
 
 with test_tabs
-
-fn question(tab: BrowserTab) -> Text { text(tab, "dialog.confirm p") }
 
 fn storage_of(tab: BrowserTab) -> List<(Text, Text?)> {
   tab.stored_keys(:local).map(key => (key, tab.stored(:local, key)))
@@ -63,8 +61,8 @@ test "nobody leaves unnamed when the calf walks, or the herd changes, behind the
   tab = open_with_herd(hour, full_herd())
   tab.click("New calf")
   is_heard = each(true, false)
-  tab.store(:local, "hour", json.encode(fallen(100)), is_heard: is_heard)
-  tab.store(:local, "herd", herd_text(herd), is_heard: is_heard)
+  store_hour(tab, fallen(100), is_heard: is_heard)
+  store_herd(tab, herd, is_heard: is_heard)
   tab.click("Start again")
   expect saved(tab) == fallen(100) and saved_herd(tab) == herd
   expect toast(tab) == "Nobody has joined the herd, since {leaver} would now have to leave it."
@@ -93,8 +91,7 @@ test "a yes that can't be saved changes nothing, says why, and can be given agai
   tab = open_slowly()
 
   // This is how the page saved an hour before it had a herd.
-  tab.store(:local, "hour", json.encode(hour).replace(`,"birth":0`, ""))
-  tab.reload()
+  reload_with(tab, "hour", json.encode(hour).replace(`,"birth":0`, ""))
   expect saved(tab) == hour and tab.count(css(".trail")) == hour.diary.size
   (before, clock) = (storage_of(tab), text(tab, "#clock"))
   tab.set_storage_full(true)
@@ -118,8 +115,7 @@ test "what a calf learned while nothing could be saved outlasts a failed yes, an
   var hour = Hour(2)
   tab = open_with(hour)
   tab.set_storage_full(true)
-  tab.click("10×")
-  tab.click("Practice")
+  practice_quickly(tab)
   while text(tab, "#clock") != "1:00 of 60:00" { wait(250ms) }
 
   say_yes(tab)
@@ -129,8 +125,7 @@ test "what a calf learned while nothing could be saved outlasts a failed yes, an
   _ = train(edit hour, 60, 4)
   expect saved_herd(tab).members == [Member(hour, 1)] and hour.calf.gait != Hour(2).calf.gait
 
-  tab.click("Let go")
-  wait(1s)
+  let_fall(tab)
   expect saved(tab)?.calf.seconds == 15
 }
 
@@ -143,8 +138,7 @@ test "a yes that was cut off between its writes has happened altogether or not a
 
   tab.reload()
   say_yes(tab)
-  tab.click("Let go")
-  wait(1s)
+  let_fall(tab)
   name = text(tab, "#name")
   say_yes(tab)
   expect members(tab) == ["Tamu 1", "{name} 2"]

@@ -1,26 +1,24 @@
 // What another tab's doings do to this one's sling and ground.
-import json
 import test_tabs { BrowserTab, css, wait }
 import ../rules/hour { Hour }
 import ./calves { after_letting_go, carried_and_never_let_go, herd_of_tamu, hold, muddied }
-import ./helpers { doing, open_slowly, open_with, open_with_herd, saved, text }
+import ./helpers {
+  choose_trail, doing, offer, open_slowly, open_with, open_with_herd, saved, sling_and_ground,
+  store_hour, text,
+}
 
 with test_tabs
-
-fn sling_and_ground(tab: BrowserTab) -> Text {
-  "{tab.value("Sling height")} {text(tab, ".grounds [aria-pressed=true]")}"
-}
 
 test "a nap in another tab stops a gait on its way back, and leaves the trail's sling and offer" {
   set_time_limit(120s)
   first = open_with(carried_and_never_let_go())
   second = open_slowly()
-  first.click(css(".trail[aria-label^='At 33:15 ']"))
+  choose_trail(first, "33:15")
   first.click("Bring this gait back")
   wait(1s)
   second.click("Nap")
   expect sling_and_ground(first) == "30 Grass" and text(first, "#clock") == "58:00 of 60:00"
-  expect text(first, "#offer-trail") == "Trail of 33:15" and doing(first) == "Neema is waiting."
+  expect offer(first) == "Trail of 33:15" and doing(first) == "Neema is waiting."
 }
 
 test "a nap in another tab leaves the sling and the ground of a calf that's waiting" {
@@ -69,7 +67,7 @@ test "whatever this tab is doing, and whenever it learns of a nap, its sling and
   chosen = sling_and_ground(tab)
   var hour = saved(tab) else panic("nothing is saved")
   hour.nap()
-  tab.store(:local, "hour", json.encode(hour), is_heard: each(true, false))
+  store_hour(tab, hour, is_heard: each(true, false))
   wait(9s)
   expect sling_and_ground(tab) == chosen
 
@@ -91,7 +89,7 @@ test "after another tab's walk or new calf, they're as a reload would have them,
   var other = copy hour
   if each(false, true) { other.nap() }
   tab = open_on_stones()
-  tab.store(:local, "hour", json.encode(other))
+  store_hour(tab, other)
   expect sling_and_ground(tab) == expected
 }
 

@@ -3,7 +3,7 @@ import ../rules/sling { Support }
 import ../rules/walk { outcome_of }
 import ../words
 import ./calves { held, on_grass, well_taught }
-import ./helpers { news, open_with, text }
+import ./helpers { news, open_with, practice_quickly, text, wait_for_try }
 
 with test_tabs
 
@@ -36,10 +36,8 @@ test "a try in a slack sling earns milestones, but a point higher, where it touc
   (support, help, earned) = each((slack, "unaided", 3), (slack + 1, "with 1% on the sling", 0))
   tab = open_with(hour)
   tab.type("Sling height", "{support}")
-  tab.click("10×")
-  tab.click("Practice")
-  while not news(tab).starts_with("Try ") { wait(250ms) }
-
+  practice_quickly(tab)
+  wait_for_try(tab, hour.calf.tries + 1)
   expect news(tab).contains(" s, {help}. The old gait ")
   expect tab.count(css(".milestones .met")) == earned
   expect tab.count(css(".toast")) == min(earned, 1)

@@ -1,8 +1,7 @@
-import json
 import test_tabs { css, wait }
 import ../rules/hour { Hour }
 import ./calves { held, herd_of_neema, herd_of_nine, worn_out }
-import ./helpers { doing, news, open_with_herd, saved, saved_herd, text, wait_for_end }
+import ./helpers { doing, news, open_with_herd, saved, saved_herd, store_hour, text, wait_for_end }
 
 with test_tabs
 
@@ -86,7 +85,7 @@ test "nobody wins if another tab has worn the calf out meanwhile" {
   tab = open_with_herd(Hour(100), herd_of_neema())
   tab.click("Race Neema 1")
   hour = worn_out(Hour(100), :grass)
-  tab.store(:local, "hour", json.encode(hour), is_heard: false)
+  store_hour(tab, hour, is_heard: false)
   wait(6s)
   expect not news(tab).contains("Neema 1 wins") and saved(tab) == hour
 }

@@ -1,4 +1,3 @@
-import json
 import test_tabs { BrowserTab, becomes_true, css, wait }
 import ../rules/hour { Hour }
 import ../rules/milestone { Milestone }
@@ -6,7 +5,7 @@ import ../words
 import ./calves {
   accomplished, advised, leaner_before_its_trial, leaner_with_every_milestone, muddied,
 }
-import ./helpers { doing, members, news, open_with, saved, text }
+import ./helpers { doing, members, news, open_with, practice_quickly, saved, store_hour, text }
 
 with test_tabs
 
@@ -27,8 +26,7 @@ test "practice stops for the report when the hour is up, and can go on afterward
   tab = open_with(idle_hour(17))
   expect text(tab, "#clock") == "59:30 of 60:00"
   tab.type("Sling height", "0")
-  tab.click("10×")
-  tab.click("Practice")
+  practice_quickly(tab)
   wait(2s)
   expect text(tab, "#report-title") == "Kito is still finding its legs"
   expect text(tab, ".report dd") == "2|0|17|None" and not tab.is_visible("Watch its best walk")
@@ -149,7 +147,7 @@ test "however an hour comes to the page, it has a Report button just if it's ove
     (Hour(0), "0:00", 0, false),
     (leaner_with_every_milestone(1800), "30:00", 6, true),
   ] {
-    tab.store(:local, "hour", json.encode(hour))
+    store_hour(tab, hour)
     expect words.clock(hour.calf.seconds) == clock and tab.count(css(".met")) == milestones
     expect tab.is_visible("Report") == has_button
     tab.reload()
@@ -289,8 +287,7 @@ test "the best walk plays in sight if practice ends the hour while the hoofprint
   set_time_limit(120s)
   tab = open_with(nearly_grown())
   tab.resize(390, 700)
-  tab.click("10×")
-  tab.click("Practice")
+  practice_quickly(tab)
   tab.hover(css(".ruler"))
   expect becomes_true(20s, () => tab.count(css(".report")) == 1)
   expect tab.bounding_box(css("#paddock")).y < -100.0

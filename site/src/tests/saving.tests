@@ -5,7 +5,10 @@ import ../rules/hour { Hour }
 import ../rules/walk { Conditions }
 import ../words
 import ./calves { after_letting_go, fallen, on_grass, trained, well_taught }
-import ./helpers { doing, members, news, open_slowly, open_with, saved, text, toast }
+import ./helpers {
+  doing, let_fall, let_fall_unsaved, members, news, open_slowly, open_with, practice_quickly,
+  reload_with, saved, say_yes, store_hour, text, toast, wait_for_try,
+}
 
 with test_tabs
 
@@ -18,8 +21,7 @@ test "the page learns, says and saves just what the rules give, at any speed" {
   tab.click(each("3×", "10×"))
   tab.click("Practice")
   for number in 1..=5 {
-    while not news(tab).starts_with("Try {number} ") { wait(250ms) }
-
+    wait_for_try(tab, number)
     verdict = hour.practice(Conditions { support: 75, ground: :mud }) else panic("it's worn out")
     word = if verdict.tried.score() > verdict.usual.score() { "kept" } else { "dropped" }
     tried = "{words.how_far(verdict.tried)}, with {verdict.tried.sling_percent}% on the sling"
@@ -37,10 +39,8 @@ test "a try is judged on the ground and in the sling that were chosen" {
   tab = open_with(hour)
   tab.click(ground.label)
   tab.type("Sling height", "{support}")
-  tab.click("10×")
-  tab.click("Practice")
-  while not news(tab).starts_with("Try ") { wait(250ms) }
-
+  practice_quickly(tab)
+  wait_for_try(tab, 1)
   verdict = hour.practice(Conditions { support, ground }) else panic("it's worn out")
   expect news(tab).contains("{words.how_far(verdict.tried)}, {words.how_helped(verdict.tried)}.")
   expect saved(tab) == hour
@@ -77,10 +77,8 @@ test "at any age, a nap, a try and a walk alone each save just what the rules gi
   hour.nap()
   expect saved(tab) == hour
 
-  tab.click("10×")
-  tab.click("Practice")
-  while not news(tab).starts_with("Try ") { wait(250ms) }
-
+  practice_quickly(tab)
+  wait_for_try(tab, hour.calf.tries + 1)
   _ = hour.practice(on_grass(36))
   expect saved(tab) == hour
 
@@ -98,10 +96,8 @@ test "a nap keeps what was learned while nothing could be saved, and saves it on
   var hour = Hour(2)
   tab = open_with(hour)
   tab.set_storage_full(true)
-  tab.click("10×")
-  tab.click("Practice")
-  while not news(tab).starts_with("Try 4 ") { wait(250ms) }
-
+  practice_quickly(tab)
+  wait_for_try(tab, 4)
   tab.click("Pause")
   for _ in 0..4 { _ = hour.practice(on_grass(60)) }
 
@@ -116,10 +112,8 @@ test "a nap in one tab keeps what the calf learned in another" {
   set_time_limit(120s)
   var hour = Hour(2)
   (first, second) = (open_with(hour), open_slowly())
-  first.click("10×")
-  first.click("Practice")
-  while not news(first).starts_with("Try 4 ") { wait(250ms) }
-
+  practice_quickly(first)
+  wait_for_try(first, 4)
   second.click("Nap")
   wait(2s)
   for _ in 0..4 { _ = hour.practice(on_grass(60)) }
@@ -157,8 +151,7 @@ test "a new calf comes only once that's confirmed" {
   tab.click("Stay with Kito")
   expect saved(tab) == hour
 
-  tab.click("New calf")
-  tab.click("Start again")
+  say_yes(tab)
   expect text(tab, "#clock") == "0:00 of 60:00" and tab.value("Sling height") == "60"
   expect saved(tab)?.diary == [] and doing(tab).contains("is waiting")
 }
@@ -166,10 +159,8 @@ test "a new calf comes only once that's confirmed" {
 test "saying goodbye to one calf doesn't erase the one that another tab has brought since" {
   (first, second) = (open_with(Hour(2)), open_slowly())
   first.click("New calf")
-  second.click("New calf")
-  second.click("Start again")
-  second.click("Let go")
-  wait(1s)
+  say_yes(second)
+  let_fall(second)
   newcomer = saved(second) else panic("nothing is saved")
   expect newcomer.diary.size == 1 and first.is_visible("Stay with Kito")
 
@@ -184,7 +175,7 @@ test "whatever is saved while the question is open, a yes replaces just the calf
   meanwhile = fallen(each(u32(2), u32(13), u32(0)))
   tab = open_with(Hour(2))
   tab.click("New calf")
-  tab.store(:local, "hour", json.encode(meanwhile), is_heard: each(true, false))
+  store_hour(tab, meanwhile, is_heard: each(true, false))
   tab.click("Start again")
 
   now = saved(tab) else panic("nothing is saved")
@@ -204,13 +195,10 @@ test "whatever is saved while the question is open, a yes replaces just the calf
 test "parting with a calf that couldn't be saved brings up the one that another tab saved" {
   set_time_limit(120s)
   tab = open_with(Hour(2))
-  tab.set_storage_full(true)
-  tab.click("Let go")
-  wait(1s)
-  tab.set_storage_full(false)
+  let_fall_unsaved(tab)
 
   var pili = trained(0, [70], 4)
-  tab.store(:local, "hour", json.encode(pili))
+  store_hour(tab, pili)
   tab.click("New calf")
   expect tab.is_visible("Stay with Kito")
   tab.set_storage_full(each(false, true))
@@ -236,13 +224,7 @@ table Mixup         | has_failed: Bool | is_while_asking: Bool | is_heard: Bool 
 
 fn part_with_kito(mixup: Mixup, stored: Str?) -> BrowserTab {
   tab = open_with(Hour(2))
-  if mixup.has_failed {
-    tab.set_storage_full(true)
-    tab.click("Let go")
-    wait(1s)
-    tab.set_storage_full(false)
-  }
-
+  if mixup.has_failed { let_fall_unsaved(tab) }
   if mixup.is_while_asking { tab.click("New calf") }
   tab.store(:local, "hour", stored, is_heard: mixup.is_heard)
   if not mixup.is_while_asking { tab.click("New calf") }
@@ -301,7 +283,7 @@ test "a walk isn't counted for a calf that another tab has changed, even if this
   tab = open_with(Hour(2))
   tab.click("10×")
   tab.click(each("Let go", "Practice"))
-  tab.store(:local, "hour", json.encode(taught), is_heard: false)
+  store_hour(tab, taught, is_heard: false)
   wait(2s)
   expect saved(tab) == taught and tab.count(css(".toast")) == 0
   expect doing(tab).contains("is waiting") and text(tab, "#clock") == words.age(taught.calf.seconds)
@@ -309,18 +291,15 @@ test "a walk isn't counted for a calf that another tab has changed, even if this
 
 test "a save that can't be read gives a newborn" {
   tab = open_slowly()
-  tab.store(:local, "hour", `{"calf":{"seed":1,"gait":{"tempo":900}}}`)
-  tab.reload()
-  tab.click("Let go")
-  wait(1s)
+  reload_with(tab, "hour", `{"calf":{"seed":1,"gait":{"tempo":900}}}`)
+  let_fall(tab)
   expect news(tab) == "On its own: fell at the start."
 }
 
 test "the calf goes on learning when nothing can be saved" {
   tab = open_slowly()
   tab.set_storage_full(true)
-  tab.click("10×")
-  tab.click("Practice")
+  practice_quickly(tab)
   wait(3s)
   expect news(tab).starts_with("Try 3 ") and saved(tab) is none
 }

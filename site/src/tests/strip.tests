@@ -2,20 +2,18 @@ import test_tabs { BrowserTab, css, wait }
 import ../rules/hour { Hour }
 import ../words
 import ./calves { after_letting_go, on_grass, train, well_taught }
-import ./helpers { doing, open_slowly, open_with, saved, text }
+import ./helpers { doing, let_fall, open_slowly, open_with, saved, text }
 
 with test_tabs
 
 test "the strip is empty until a walk leaves a trail, and a nap shows between two trails" {
   tab = open_slowly()
   expect text(tab, ".blank").starts_with("No prints yet.") and tab.count(css(".trail")) == 0
-  tab.click("Let go")
-  wait(1s)
+  let_fall(tab)
   tab.click("Nap")
   wait(5s)
   tab.click("Straw")
-  tab.click("Let go")
-  wait(1s)
+  let_fall(tab)
 
   expect text(tab, ".time") == "0:15|3:30" and text(tab, ".result") == "0.0 m|0.0 m"
   expect tab.count(css("li:nth-child(2).slept")) == 1 and tab.count(css(".blank")) == 0
@@ -93,8 +91,7 @@ test "a replay owns up if the sling is moved, and still changes nothing" {
 test "choosing a trail on a phone brings the calf back into view" {
   tab = open_slowly()
   tab.resize(390, 600)
-  tab.click("Let go")
-  wait(1s)
+  let_fall(tab)
   tab.focus(css(".trail"))
   expect tab.bounding_box(css("#paddock")).y < -100.0
   tab.press("enter")

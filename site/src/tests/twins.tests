@@ -1,17 +1,12 @@
-import json
-import test_tabs { BrowserTab, css, wait }
+import test_tabs { css, wait }
 import ../rules/hour { Hour }
 import ./calves { fallen, full_herd, held, herd_of_tamu, hold }
 import ./helpers {
-  members, open_slowly, open_with, open_with_herd, row, saved, say_yes, text, toast,
+  let_fall, members, open_slowly, open_with, open_with_herd, question, raise_twin, row, saved,
+  say_yes, store_hour, text, toast,
 }
 
 with test_tabs
-
-fn raise_twin(tab: BrowserTab, member: Str) {
-  tab.click("Raise a twin of {member}")
-  tab.click("Start again")
-}
 
 test "a twin that's handled another way lives the hour that its seed would, and outranks its elder" {
   set_time_limit(120s)
@@ -22,7 +17,7 @@ test "a twin that's handled another way lives the hour that its seed would, and 
 
   name = text(tab, "#name")
   tab.click("Raise a twin of Tamu 1")
-  expect text(tab, "dialog.confirm p")
+  expect question(tab)
     == "{name} hasn’t walked yet, so it won’t join the herd. The newborn will be a twin of Tamu 1."
   tab.click("Start again")
   expect text(tab, "#name") == "Tamu" and members(tab) == ["Tamu 1"]
@@ -30,7 +25,7 @@ test "a twin that's handled another way lives the hour that its seed would, and 
 
   twin = hold(saved(tab) else panic("nothing is saved"), 30, :grass)
   expect twin.diary == held(100, 30, :grass).diary
-  tab.store(:local, "hour", json.encode(twin))
+  store_hour(tab, twin)
   say_yes(tab)
   expect text(tab, ".member") == "Tamu 2|Tamu 1" and text(tab, ".twin") == "twin of Tamu 1"
   expect row(tab, 1, ".twin") != "" and row(tab, 1, ".trial") == "6.40 s|6.76 s|8.83 m|5.10 s"
@@ -42,8 +37,7 @@ test "a yes about a calf doesn't apply to the twin that another tab has raised s
   first.click("New calf")
   say_yes(second)
   raise_twin(second, "Tamu 1")
-  second.click("Let go")
-  wait(1s)
+  let_fall(second)
   first.click("Start again")
   for tab in [first, second] {
     expect text(tab, "#name") == "Tamu" and text(tab, "#clock") == "0:15 of 60:00"
@@ -69,7 +63,7 @@ test "a calf's walk isn't counted for its twin, even by a tab that missed the bi
   tab = open_with(Hour(100))
   tab.click("10×")
   tab.click(each("Let go", "Practice"))
-  tab.store(:local, "hour", json.encode(twin), is_heard: false)
+  store_hour(tab, twin, is_heard: false)
   wait(2s)
   expect saved(tab) == twin
 }
@@ -78,7 +72,7 @@ test "the member that leaves can have a twin, whose row still names it" {
   set_time_limit(120s)
   tab = open_with_herd(fallen(0), full_herd())
   tab.press_in("Raise a twin of Tamu 2", "enter")
-  expect text(tab, "dialog.confirm p").contains("so Tamu 2 will leave it.")
+  expect question(tab).contains("so Tamu 2 will leave it.")
   tab.press_in("Start again", "enter")
   tab.press("l")
   wait(1s)

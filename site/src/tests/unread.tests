@@ -4,8 +4,8 @@ import test_tabs { BrowserTab, css, wait }
 import ../rules/hour { Hour }
 import ./calves { fallen, herd_of_nine, herd_of_tamu, muddied }
 import ./helpers {
-  doing, herd_text, members, open_slowly, open_with, open_with_herd, saved, saved_herd, say_yes,
-  text,
+  doing, herd_text, let_fall, let_fall_unsaved, members, open_slowly, open_with, open_with_herd,
+  reload_with, saved, saved_herd, say_yes, text,
 }
 
 with test_tabs
@@ -17,15 +17,13 @@ test "a save that can't be read has a notice until the newborn is saved, and is 
   set_time_limit(120s)
   tab = open_slowly()
   expect not tab.is_visible(css(notice))
-  tab.store(:local, "hour", broken)
-  tab.reload()
+  reload_with(tab, "hour", broken)
   wait(30s)
   expect text(tab, "{notice} p")
     == "The saved calf couldn’t be read, so this is a newborn. The old save is being kept aside."
   expect text(tab, "#clock") == "0:00 of 60:00" and tab.stored(:local, "hour") == broken
 
-  tab.click("Let go")
-  wait(1s)
+  let_fall(tab)
   expect saved(tab)?.diary.size == 1 and tab.stored(:local, "hour.unread") == broken
   expect not tab.is_visible(css(notice))
   tab.reload()
@@ -58,8 +56,7 @@ test "whatever is wrong with a save, the notice comes just when a newborn takes 
 
 fn open_broken() -> BrowserTab {
   tab = open_slowly()
-  tab.store(:local, "hour", broken)
-  tab.reload()
+  reload_with(tab, "hour", broken)
   tab
 }
 
@@ -76,8 +73,7 @@ test "dismissing the notice leaves the old save alone, and the keys still work" 
 test "the notice stays while the newborn can't be saved" {
   tab = open_broken()
   tab.set_storage_full(true)
-  tab.click("Let go")
-  wait(1s)
+  let_fall(tab)
   expect tab.is_visible(css(notice)) and tab.stored(:local, "hour") == broken
 
   tab.set_storage_full(false)
@@ -87,10 +83,7 @@ test "the notice stays while the newborn can't be saved" {
 
 test "a tab that keeps its own unsaved calf doesn't call it a newborn" {
   tab = open_with(Hour(2))
-  tab.set_storage_full(true)
-  tab.click("Let go")
-  wait(1s)
-  tab.set_storage_full(false)
+  let_fall_unsaved(tab)
   tab.store(:local, "hour", broken)
   expect not tab.is_visible(css(notice))
   tab.click("Nap")
@@ -104,8 +97,7 @@ test "a herd that can't be read has a notice until one is saved, is kept aside, 
   damaged = each("junk", "[]", herd_text(herd_of_tamu()).replace(`"joined":1`, `"joined":0`))
   tab = open_with(fallen(2))
   expect not tab.is_visible(css(herd_notice))
-  tab.store(:local, "herd", damaged)
-  tab.reload()
+  reload_with(tab, "herd", damaged)
   expect text(tab, "{herd_notice} p")
     == "The saved herd couldn’t be read, so this one is empty. The old save is being kept aside."
   expect text(tab, "#clock") == "0:15 of 60:00" and not tab.is_visible(css(notice))
@@ -123,8 +115,7 @@ test "a herd that can't be read has a notice until one is saved, is kept aside, 
 
 test "a calf that can't be read costs the herd nobody" {
   tab = open_with_herd(Hour(2), herd_of_tamu())
-  tab.store(:local, "hour", broken)
-  tab.reload()
+  reload_with(tab, "hour", broken)
   expect tab.is_visible(css(notice)) and not tab.is_visible(css(herd_notice))
   say_yes(tab)
   expect members(tab) == ["Tamu 1"] and tab.stored(:local, "hour.unread") == broken
@@ -144,8 +135,7 @@ test "a herd with a damaged name has the notice, and a yes keeps it aside to the
   (name, misspelled) = each((`"members"`, `"memberz"`), (`"herd"`, `"herx"`))
   damaged = herd_text(herd_of_nine()).replace(name, misspelled)
   tab = open_with(muddied())
-  tab.store(:local, "herd", damaged)
-  tab.reload()
+  reload_with(tab, "herd", damaged)
   expect tab.is_visible(css(herd_notice)) and not tab.is_visible(css(notice))
   expect text(tab, "#clock") == "55:00 of 60:00" and tab.count(css(".trail")) == 58
 
@@ -158,8 +148,7 @@ test "a calf with a damaged name has the notice, and a yes or a walk keeps it as
   (name, misspelled) = each((`"diary"`, `"diarx"`), (`"naps"`, `"napz"`))
   (damaged, herd) = (json.encode(muddied()).replace(name, misspelled), herd_of_nine())
   tab = open_with_herd(Hour(2), herd)
-  tab.store(:local, "hour", damaged)
-  tab.reload()
+  reload_with(tab, "hour", damaged)
   expect tab.is_visible(css(notice)) and not tab.is_visible(css(herd_notice))
   expect text(tab, "#clock") == "0:00 of 60:00"
 
@@ -172,10 +161,8 @@ test "each damaged herd is kept aside under a key of its own" {
   set_time_limit(120s)
   tab = open_slowly()
   for damaged in ["first", "second", "third"] {
-    tab.store(:local, "herd", damaged)
-    tab.reload()
-    tab.click("Let go")
-    wait(1s)
+    reload_with(tab, "herd", damaged)
+    let_fall(tab)
     say_yes(tab)
   }
 
@@ -189,14 +176,11 @@ test "a yes and a walk each keep a damaged calf aside after those that are there
   cut_short = json.encode(muddied()).first_bytes(9000)
   tab = open_slowly()
   tab.store(:local, "hour.unread", cut_short)
-  tab.store(:local, "hour", "second")
-  tab.reload()
+  reload_with(tab, "hour", "second")
   say_yes(tab)
 
-  tab.store(:local, "hour", "third")
-  tab.reload()
-  tab.click("Let go")
-  wait(1s)
+  reload_with(tab, "hour", "third")
+  let_fall(tab)
   expect tab.stored(:local, "hour.unread") == cut_short
   expect tab.stored(:local, "hour.unread.2") == "second"
   expect tab.stored(:local, "hour.unread.3") == "third"
