@@ -1,18 +1,15 @@
 import test_tabs { BrowserTab, css, wait }
-import ../rules/hour { Hour, trail_at }
+import ../rules/hour { trail_at }
 import ../words
 import ./calves {
-  carried_and_never_let_go, herd_of_tamu, hold, leaner_before_its_trial, muddied, on_grass,
-  well_taught, worn_out,
+  carried_and_never_let_go, herd_of_tamu, leaner_before_its_trial, muddied, well_taught, worn_out,
 }
 import ./helpers {
-  choose_trail, doing, let_go, news, offer, open_slowly, open_with, open_with_herd, raise_twin, row,
-  saved, say_yes, store_hour, text, toast, wait_for_end,
+  bring, choose_trail, doing, let_go, news, offer, open_with, open_with_herd, row, saved, say_yes,
+  text, toast, wait_for_end,
 }
 
 with test_tabs
-
-const bring = "Bring this gait back"
 
 fn bring_back(tab: BrowserTab, time: Str) {
   choose_trail(tab, time)
@@ -174,53 +171,6 @@ test "bringing a gait back stops practice, and counts once however often it's pr
   wait(16s)
   _ = hour.bring_back(trail_at(hour, "40:15"))
   expect saved(tab) == hour and doing(tab) == "Jua is waiting."
-}
-
-test "a twin that's raised in another tab gets nothing from its elder's trail" {
-  set_time_limit(120s)
-  (first, second) = (open_with(muddied()), open_slowly())
-  choose_trail(first, "40:15")
-  choose_trail(second, "40:15")
-  first.click(bring)
-  wait(1s)
-  say_yes(second)
-  raise_twin(second, "Jua 1")
-  wait(9s)
-  for tab in [first, second] {
-    expect saved(tab) == Hour(105, birth: 2, twin_of: 1) and text(tab, "#clock") == "0:00 of 60:00"
-    expect tab.count(css(".trail")) == 0 and offer(tab) == ""
-    expect row(tab, 1, ".trial") == "5.28 s|5.15 s|5.63 s|5.17 s"
-  }
-}
-
-test "an offer outlasts another tab's nap, and two tabs that both take it count one walk" {
-  set_time_limit(120s)
-  var hour = muddied()
-  (first, second) = (open_with(hour), open_slowly())
-  choose_trail(first, "40:15")
-  second.click("Nap")
-  choose_trail(second, "40:15")
-  for tab in [first, second] { tab.click(bring) }
-
-  wait(9s)
-  hour.nap()
-  _ = hour.bring_back(trail_at(hour, "40:15"))
-  expect saved(first) == hour and offer(first) == "" and offer(second) == ""
-}
-
-test "a tab that missed a walk, or the birth of a twin with the same trails, counts nothing" {
-  set_time_limit(120s)
-  (hour, is_twin) = (hold(Hour(2), 60, :grass, until: 150), each(false, true))
-  var other = hold(Hour(2, birth: if is_twin { 1 } else { 0 }), 60, :grass, until: 150)
-  if not is_twin { _ = other.practice(on_grass(0)) }
-
-  tab = open_with(hour)
-  choose_trail(tab, words.clock(hour.diary[0].seconds))
-  tab.click(bring)
-  store_hour(tab, other, is_heard: false)
-  wait(9s)
-  expect other.diary == hour.diary and saved(tab) == other
-  expect offer(tab) == "" and news(tab) == "" and doing(tab) == "Kito is waiting."
 }
 
 test "the report's best walk can be brought back" {

@@ -83,6 +83,16 @@ pub fn after_letting_go(take hour: Hour, ground: Ground) -> Hour {
   hour
 }
 
+// That calf, once it has passed the time in naps and walks alone. It could do with another nap.
+pub fn aged(take hour: Hour, seconds: Int) -> Hour {
+  while hour.calf.seconds < seconds {
+    hour.nap()
+    _ = hour.walk_alone(:grass)
+  }
+
+  hour
+}
+
 // A newborn that has been let go once, and fell.
 pub fn fallen(seed: u32) -> Hour { after_letting_go(Hour(seed), :grass) }
 

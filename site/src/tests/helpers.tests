@@ -5,6 +5,9 @@ import ../rules/herd { Herd }
 import ../rules/hour { Hour }
 import ../rules/parting { HerdSave }
 
+// The label of the offer's button.
+pub const bring = "Bring this gait back"
+
 // A few frames a second are enough, since a walk is the same at any rate.
 pub fn open_slowly() -> BrowserTab {
   tab = open_tab("/")

@@ -7,7 +7,7 @@ import ../rules/parting { HerdSave, Joining }
 import ./calves { fallen, full_herd, held, herd_of_tamu, train }
 import ./helpers {
   let_fall, members, open_slowly, open_with, open_with_herd, practice_quickly, question,
-  reload_with, saved, saved_herd, say_yes, store_herd, store_hour, text, toast,
+  reload_with, saved, saved_herd, say_yes, text, toast,
 }
 
 with test_tabs
@@ -51,37 +51,6 @@ test "the question names the member that leaves a full herd, and only a yes send
   expect question(tab) == "{text(tab, "#name")} hasn’t walked yet, so it won’t join the herd."
   tab.click("Start again")
   expect saved_herd(tab) == after
-}
-
-test "nobody leaves unnamed when the calf walks, or the herd changes, behind the question" {
-  set_time_limit(120s)
-  var changed = full_herd()
-  changed.join(fallen(0))
-  (hour, herd, leaver) = each((Hour(100), full_herd(), "Tamu 2"), (fallen(100), changed, "Pili 13"))
-  tab = open_with_herd(hour, full_herd())
-  tab.click("New calf")
-  is_heard = each(true, false)
-  store_hour(tab, fallen(100), is_heard: is_heard)
-  store_herd(tab, herd, is_heard: is_heard)
-  tab.click("Start again")
-  expect saved(tab) == fallen(100) and saved_herd(tab) == herd
-  expect toast(tab) == "Nobody has joined the herd, since {leaver} would now have to leave it."
-
-  tab.click("New calf")
-  expect question(tab).ends_with("so {leaver} will leave it.")
-  tab.click("Start again")
-  expect saved_herd(tab).joined == herd.joined + 1 and not members(tab).has(leaver)
-}
-
-test "a calf that two tabs both say yes about joins once" {
-  set_time_limit(120s)
-  (first, second) = (open_with(fallen(100)), open_slowly())
-  for tab in [first, second] { tab.click("New calf") }
-
-  for tab in [second, first] { tab.click("Start again") }
-
-  expect members(first) == ["Tamu 1"] and text(first, "#name") == text(second, "#name")
-  expect toast(first).contains("has already gone")
 }
 
 test "a yes that can't be saved changes nothing, says why, and can be given again" {

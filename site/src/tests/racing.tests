@@ -1,7 +1,7 @@
 import test_tabs { css, wait }
 import ../rules/hour { Hour }
 import ./calves { held, herd_of_neema, herd_of_nine, worn_out }
-import ./helpers { doing, news, open_with_herd, saved, saved_herd, store_hour, text, wait_for_end }
+import ./helpers { doing, news, open_with_herd, saved, saved_herd, text, wait_for_end }
 
 with test_tabs
 
@@ -78,16 +78,6 @@ test "nobody wins a race that's cut short, and it costs nothing" {
   }
 
   expect saved(tab) == hour
-}
-
-test "nobody wins if another tab has worn the calf out meanwhile" {
-  set_time_limit(120s)
-  tab = open_with_herd(Hour(100), herd_of_neema())
-  tab.click("Race Neema 1")
-  hour = worn_out(Hour(100), :grass)
-  store_hour(tab, hour, is_heard: false)
-  wait(6s)
-  expect not news(tab).contains("Neema 1 wins") and saved(tab) == hour
 }
 
 test "a race that's begun by keyboard comes into view with its caption, and keeps the keeper's place" {

@@ -5,7 +5,9 @@ import ../words
 import ./calves {
   accomplished, advised, leaner_before_its_trial, leaner_with_every_milestone, muddied,
 }
-import ./helpers { doing, members, news, open_with, practice_quickly, saved, store_hour, text }
+import ./helpers {
+  bring, doing, members, news, open_with, practice_quickly, saved, store_hour, text,
+}
 
 with test_tabs
 
@@ -302,6 +304,6 @@ test "the best walk plays in sight, wherever the closing report gives the focus 
   tab.press_in(control, "n")
   wait(5s)
   expect_best_walk_in_sight(tab, 360)
-  offer = tab.bounding_box("Bring this gait back")
+  offer = tab.bounding_box(bring)
   expect tab.is_focused(control) and offer.y + offer.height <= 360.0
 }

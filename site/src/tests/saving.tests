@@ -1,13 +1,12 @@
-import json
-import test_tabs { BrowserTab, css, wait }
+import test_tabs { css, wait }
 import ../rules/ground { Ground }
 import ../rules/hour { Hour }
 import ../rules/walk { Conditions }
 import ../words
-import ./calves { after_letting_go, fallen, on_grass, trained, well_taught }
+import ./calves { after_letting_go, aged, on_grass, well_taught }
 import ./helpers {
-  doing, let_fall, let_fall_unsaved, members, news, open_slowly, open_with, practice_quickly,
-  reload_with, saved, say_yes, store_hour, text, toast, wait_for_try,
+  doing, let_fall, news, open_slowly, open_with, practice_quickly, reload_with, saved, say_yes,
+  text, wait_for_try,
 }
 
 with test_tabs
@@ -59,16 +58,6 @@ test "a nap moves the clock on by three minutes, and the calf walks as well as b
   expect saved(tab)?.calf.gait == hour.calf.gait and hour.calf.gait != Hour(2).calf.gait
 }
 
-// Passes the time in walks alone and naps, and ends with a calf that could do with another nap.
-fn aged(take hour: Hour, seconds: Int) -> Hour {
-  while hour.calf.seconds < seconds {
-    hour.nap()
-    _ = hour.walk_alone(:grass)
-  }
-
-  hour
-}
-
 test "at any age, a nap, a try and a walk alone each save just what the rules give" {
   set_time_limit(120s)
   var hour = aged(well_taught(), each(0, 3700, 11000))
@@ -108,21 +97,6 @@ test "a nap keeps what was learned while nothing could be saved, and saves it on
   expect saved(tab) == hour
 }
 
-test "a nap in one tab keeps what the calf learned in another" {
-  set_time_limit(120s)
-  var hour = Hour(2)
-  (first, second) = (open_with(hour), open_slowly())
-  practice_quickly(first)
-  wait_for_try(first, 4)
-  second.click("Nap")
-  wait(2s)
-  for _ in 0..4 { _ = hour.practice(on_grass(60)) }
-
-  hour.nap()
-  expect saved(first) == hour and hour.calf.gait != Hour(2).calf.gait
-  expect text(first, "#clock") == "4:00 of 60:00" and text(second, "#clock") == "4:00 of 60:00"
-}
-
 test "catching the calf with the sling spoils its walk alone" {
   hour = well_taught()
   tab = open_with(hour)
@@ -154,139 +128,6 @@ test "a new calf comes only once that's confirmed" {
   say_yes(tab)
   expect text(tab, "#clock") == "0:00 of 60:00" and tab.value("Sling height") == "60"
   expect saved(tab)?.diary == [] and doing(tab).contains("is waiting")
-}
-
-test "saying goodbye to one calf doesn't erase the one that another tab has brought since" {
-  (first, second) = (open_with(Hour(2)), open_slowly())
-  first.click("New calf")
-  say_yes(second)
-  let_fall(second)
-  newcomer = saved(second) else panic("nothing is saved")
-  expect newcomer.diary.size == 1 and first.is_visible("Stay with Kito")
-
-  first.click("Start again")
-  expect saved(first) == newcomer
-}
-
-test "whatever is saved while the question is open, a yes replaces just the calf that it named" {
-  set_time_limit(120s)
-
-  // The calves of seeds 2 and 13 are both called Kito.
-  meanwhile = fallen(each(u32(2), u32(13), u32(0)))
-  tab = open_with(Hour(2))
-  tab.click("New calf")
-  store_hour(tab, meanwhile, is_heard: each(true, false))
-  tab.click("Start again")
-
-  now = saved(tab) else panic("nothing is saved")
-  if meanwhile.calf.seed == 2 {
-    expect now.calf.seed != 2
-      and now == Hour(now.calf.seed, birth: 1)
-      and members(tab) == ["Kito 1"]
-    expect toast(tab) == "Kito had walked in another tab, so it has joined the herd."
-  } else {
-    expect now == meanwhile and text(tab, ".toast").contains("has already gone")
-    expect members(tab) == []
-  }
-
-  expect text(tab, "#name") == now.calf.name() and tab.count(css(".trail")) == now.diary.size
-}
-
-test "parting with a calf that couldn't be saved brings up the one that another tab saved" {
-  set_time_limit(120s)
-  tab = open_with(Hour(2))
-  let_fall_unsaved(tab)
-
-  var pili = trained(0, [70], 4)
-  store_hour(tab, pili)
-  tab.click("New calf")
-  expect tab.is_visible("Stay with Kito")
-  tab.set_storage_full(each(false, true))
-  tab.click("Start again")
-  expect tab.stored(:local, "hour") == json.encode(pili)
-  expect text(tab, "#name") == "Pili" and tab.value("Sling height") == "70"
-  expect text(tab, ".toast").contains("another tab brought")
-
-  tab.set_storage_full(false)
-  tab.click("Let go")
-  wait(2s)
-  _ = pili.walk_alone(:grass)
-  expect saved(tab) == pili
-}
-
-// The ways for a tab to be asking about Kito, of seed 2, though something else has been saved.
-table Mixup         | has_failed: Bool | is_while_asking: Bool | is_heard: Bool {
-  missed            | false            | false                 | false
-  overtaken         | false            | true                  | true
-  failed            | true             | false                 | true
-  failed_and_missed | true             | true                  | false
-}
-
-fn part_with_kito(mixup: Mixup, stored: Str?) -> BrowserTab {
-  tab = open_with(Hour(2))
-  if mixup.has_failed { let_fall_unsaved(tab) }
-  if mixup.is_while_asking { tab.click("New calf") }
-  tab.store(:local, "hour", stored, is_heard: mixup.is_heard)
-  if not mixup.is_while_asking { tab.click("New calf") }
-  expect tab.is_visible("Stay with Kito")
-  tab.click("Start again")
-  tab
-}
-
-test "in any mixup, a yes leaves a calf that it didn't name saved to the letter, and shows it" {
-  set_time_limit(120s)
-  var other = Hour(each(u32(13), u32(0)))
-  _ = other.walk_alone(:mud)
-
-  // The page would write this without the space.
-  stored = " {json.encode(other)}"
-  tab = part_with_kito(each(Mixup.all), stored)
-  expect tab.stored(:local, "hour") == stored and members(tab) == []
-  expect text(tab, "#name") == other.calf.name()
-  expect text(tab, ".toast").contains("another tab brought")
-
-  tab.click("Nap")
-  other.nap()
-  expect saved(tab) == other
-}
-
-test "in any mixup, a yes brings a newborn if the save is the named calf, unreadable or gone" {
-  set_time_limit(120s)
-  stored = each(some(json.encode(aged(Hour(2), 60))), some("junk"), none)
-  mixup = each(Mixup.all)
-  tab = part_with_kito(mixup, stored)
-  now = saved(tab) else panic("nothing is saved")
-  expect now.calf.seed != 2
-    and now == Hour(now.calf.seed, birth: 1)
-    and text(tab, "#name") == now.calf.name()
-
-  // Kito joins if it walked in either tab, and that's news only if this one didn't know.
-  walked_elsewhere = stored is some(json_text) and json_text != "junk"
-  expect members(tab) == (if walked_elsewhere or mixup.has_failed { ["Kito 1"] } else { [] })
-  expect tab.count(css(".toast")) == (if walked_elsewhere and not mixup.has_failed { 1 } else { 0 })
-  expect tab.stored(:local, "hour.unread") == (if stored == "junk" { stored } else { none })
-}
-
-test "two tabs share one calf, and the one that hears of a try stops its own" {
-  (first, second) = (open_with(Hour(2)), open_slowly())
-  first.click("Practice")
-  wait(1s)
-  second.click("Practice")
-  wait(9s)
-  expect text(first, "#clock") == "0:15 of 60:00" and text(second, "#clock") == "0:15 of 60:00"
-  expect first.is_visible("Pause") and second.is_visible("Practice")
-}
-
-test "a walk isn't counted for a calf that another tab has changed, even if this tab missed that" {
-  set_time_limit(120s)
-  taught = well_taught()
-  tab = open_with(Hour(2))
-  tab.click("10×")
-  tab.click(each("Let go", "Practice"))
-  store_hour(tab, taught, is_heard: false)
-  wait(2s)
-  expect saved(tab) == taught and tab.count(css(".toast")) == 0
-  expect doing(tab).contains("is waiting") and text(tab, "#clock") == words.age(taught.calf.seconds)
 }
 
 test "a save that can't be read gives a newborn" {

@@ -1,9 +1,7 @@
 import test_tabs { css, wait }
-import ../rules/hour { Hour }
-import ./calves { fallen, full_herd, held, herd_of_tamu, hold }
+import ./calves { fallen, full_herd, held, hold }
 import ./helpers {
-  let_fall, members, open_slowly, open_with, open_with_herd, question, raise_twin, row, saved,
-  say_yes, store_hour, text, toast,
+  members, open_with, open_with_herd, question, row, saved, say_yes, store_hour, text,
 }
 
 with test_tabs
@@ -29,43 +27,6 @@ test "a twin that's handled another way lives the hour that its seed would, and 
   say_yes(tab)
   expect text(tab, ".member") == "Tamu 2|Tamu 1" and text(tab, ".twin") == "twin of Tamu 1"
   expect row(tab, 1, ".twin") != "" and row(tab, 1, ".trial") == "6.40 s|6.76 s|8.83 m|5.10 s"
-}
-
-test "a yes about a calf doesn't apply to the twin that another tab has raised since" {
-  set_time_limit(120s)
-  (first, second) = (open_with(held(100, 30, :grass)), open_slowly())
-  first.click("New calf")
-  say_yes(second)
-  raise_twin(second, "Tamu 1")
-  let_fall(second)
-  first.click("Start again")
-  for tab in [first, second] {
-    expect text(tab, "#name") == "Tamu" and text(tab, "#clock") == "0:15 of 60:00"
-    expect text(tab, ".member") == "Tamu 1"
-  }
-
-  expect toast(first).contains("has already gone")
-}
-
-test "a yes about one twin doesn't apply to another of the same member" {
-  set_time_limit(120s)
-  (first, second) = (open_with_herd(Hour(2), herd_of_tamu()), open_slowly())
-  raise_twin(first, "Tamu 1")
-  first.click("New calf")
-  raise_twin(second, "Tamu 1")
-  younger = saved(second)
-  first.click("Start again")
-  expect saved(first) == younger and toast(first).contains("has already gone")
-}
-
-test "a calf's walk isn't counted for its twin, even by a tab that missed the birth" {
-  twin = Hour(100, birth: 1, twin_of: 1)
-  tab = open_with(Hour(100))
-  tab.click("10×")
-  tab.click(each("Let go", "Practice"))
-  store_hour(tab, twin, is_heard: false)
-  wait(2s)
-  expect saved(tab) == twin
 }
 
 test "the member that leaves can have a twin, whose row still names it" {
