@@ -1,3 +1,4 @@
+// The offer of a chosen trail's gait, and the try that brings it back.
 import test_tabs { BrowserTab, css, wait }
 import ../rules/hour { trail_at }
 import ../words

@@ -1,4 +1,5 @@
-import test_tabs { BrowserTab, css, wait }
+// What the canvas shows, going by its pixels.
+import test_tabs { BrowserTab, css, open_tab, wait }
 import ../rules/hour { Hour }
 import ../rules/walk { outcome_of }
 import ../words
@@ -27,6 +28,17 @@ fn is_marked_at(tab: BrowserTab, centimeters: Int) -> Bool {
   width = 2.1 * box.width / box.height
   still_to_go = 1.0 - F64(centimeters) / 1000.0
   color(tab, 0.58 * width - 0.2 - 0.3 * width * still_to_go, 1.59) == marker
+}
+
+test "the track is drawn in the ground that's chosen" {
+  tab = open_tab("/")
+  for (label, red) in [("Mud", 0x6a), ("Straw", 0xcf), ("Stones", 0x8f), ("Grass", 0x74)] {
+    tab.click(label)
+    wait(100ms)
+    bottom = tab.bounding_box(css("#paddock")).height - 3.0
+    expect [40.0, 90.0, 140.0].any(x => tab.color_at(css("#paddock"), x, bottom).r == red)
+    expect tab.attribute(label, "aria-pressed") == "true"
+  }
 }
 
 test "a newborn stands in its sling, and sinks to the ground when that's taken off" {

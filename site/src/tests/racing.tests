@@ -1,3 +1,4 @@
+// A race against a member of the herd.
 import test_tabs { css, wait }
 import ../rules/hour { Hour }
 import ./calves { held, herd_of_neema, herd_of_nine, worn_out }

@@ -1,3 +1,4 @@
+// When the report comes, and what it shows. Its lessons are in report_lesson.tests.
 import test_tabs { BrowserTab, becomes_true, css, wait }
 import ../rules/hour { Hour }
 import ../rules/milestone { Milestone }

@@ -1,3 +1,4 @@
+// The strip of hoofprints, and its replays.
 import test_tabs { BrowserTab, css, wait }
 import ../rules/hour { Hour }
 import ../words

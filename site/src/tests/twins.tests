@@ -1,3 +1,4 @@
+// Raising a twin of a member.
 import test_tabs { css, wait }
 import ./calves { fallen, full_herd, held, hold }
 import ./helpers {

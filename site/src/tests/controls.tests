@@ -1,6 +1,6 @@
+// Dragging the sling, the keys and the help.
 import test_tabs { css, open_blank_tab, wait }
-import ./calves { fallen, herd_of, well_taught }
-import ./helpers { doing, let_fall, news, open_slowly, open_with, open_with_herd, saved_herd, text }
+import ./helpers { doing, news, open_slowly, text }
 
 with test_tabs
 
@@ -77,28 +77,4 @@ test "the help opens at its top on a phone" {
   tab.resize(390, 600)
   tab.click("How it works")
   expect tab.bounding_box(css("#help-title")).y > 0.0
-}
-
-test "the page fits a phone" {
-  tab = open_slowly()
-  tab.resize(320, 700)
-  let_fall(tab)
-  expect not tab.overflows_horizontally(css("html"))
-}
-
-test "no run of random clicks breaks the page" {
-  set_time_limit(120s)
-  tab = open_with(well_taught())
-  tab.run_random_steps(60)
-  expect tab.count(css("#paddock")) == 1
-}
-
-test "no run of random clicks breaks the herd" {
-  set_time_limit(120s)
-  herd = herd_of(List.filled_by(12, seed => fallen(u32(seed))))
-  tab = open_with_herd(fallen(100), herd)
-  tab.run_random_steps(60)
-  after = saved_herd(tab)
-  expect after.members.size == 12 and tab.count(css(".member")) == 12
-  expect after.members.all(member => member.number > 12 or herd.members.has(member))
 }

@@ -1,12 +1,12 @@
-// What a yes to "New calf" does to the herd.
+// What "New calf" asks, and what a yes does to the calf and the herd.
 import json
 import test_tabs { BrowserTab, css, wait }
 import ../rules/hour { Hour }
 import ../rules/member { Member }
 import ../rules/parting { HerdSave, Joining }
-import ./calves { fallen, full_herd, held, herd_of_tamu, train }
+import ./calves { fallen, full_herd, held, herd_of_tamu, train, well_taught }
 import ./helpers {
-  let_fall, members, open_slowly, open_with, open_with_herd, practice_quickly, question,
+  doing, let_fall, members, open_slowly, open_with, open_with_herd, practice_quickly, question,
   reload_with, saved, saved_herd, say_yes, text, toast,
 }
 
@@ -17,6 +17,20 @@ fn storage_of(tab: BrowserTab) -> List<(Text, Text?)> {
 }
 
 const will_join = "Tamu will join the herd, and its hoofprints will be gone from this page."
+
+test "a new calf comes only once that's confirmed" {
+  hour = well_taught()
+  tab = open_with(hour)
+  tab.click("Practice")
+  tab.click("New calf")
+  wait(10s)
+  tab.click("Stay with Kito")
+  expect saved(tab) == hour
+
+  say_yes(tab)
+  expect text(tab, "#clock") == "0:00 of 60:00" and tab.value("Sling height") == "60"
+  expect saved(tab)?.diary == [] and doing(tab).contains("is waiting")
+}
 
 test "a calf that has walked joins once, and a newborn doesn't join" {
   tab = open_with(fallen(100))

@@ -1,17 +1,24 @@
-// What the page says of a save that it can't read.
+// What the page says and does when a save can't be read.
 import json
 import test_tabs { BrowserTab, css, wait }
 import ../rules/hour { Hour }
 import ./calves { fallen, herd_of_nine, herd_of_tamu, muddied }
 import ./helpers {
-  doing, herd_text, let_fall, let_fall_unsaved, members, open_slowly, open_with, open_with_herd,
-  reload_with, saved, saved_herd, say_yes, text,
+  doing, herd_text, let_fall, let_fall_unsaved, members, news, open_slowly, open_with,
+  open_with_herd, reload_with, saved, saved_herd, say_yes, text,
 }
 
 with test_tabs
 
 const notice = "#unread"
 const broken = `{"calf":{"seed":1,"gait":{"tempo":900}}}`
+
+test "a save that can't be read gives a newborn" {
+  tab = open_slowly()
+  reload_with(tab, "hour", broken)
+  let_fall(tab)
+  expect news(tab) == "On its own: fell at the start."
+}
 
 test "a save that can't be read has a notice until the newborn is saved, and is kept aside" {
   set_time_limit(120s)

@@ -1,11 +1,37 @@
-// What the advice says of a calf that can get to the bottle alone, or once could.
-import test_tabs { BrowserTab }
+// What the advice under the picture says.
+import test_tabs { BrowserTab, css, wait }
 import ./calves { held, leaner_before_its_trial, let_go_at_forty, muddied }
-import ./helpers { let_go, news, open_with, text }
+import ./helpers { let_go, news, open_slowly, open_with, text }
 
 with test_tabs
 
 fn advice(tab: BrowserTab) -> Text { text(tab, "#advice") }
+
+test "the advice follows the sling" {
+  tab = open_slowly()
+  expect advice(tab).starts_with("Press Practice.")
+  tab.type("Sling height", "0")
+  tab.click("Practice")
+  wait(1s)
+  expect advice(tab).contains("Raise the sling")
+  tab.type("Sling height", "100")
+  expect advice(tab).contains("Lower the sling")
+}
+
+test "the first try isn't asked for while it's on, and the pale calf is named only while it's there" {
+  tab = open_slowly()
+  expect advice(tab).starts_with("Press Practice.") and news(tab) == ""
+  caption = tab.bounding_box(css("figcaption"))
+
+  tab.click("Practice")
+  wait(1s)
+  expect advice(tab)
+    == "The calf tries small changes to its gait, and keeps those that get it farther."
+  expect news(tab).starts_with("The pale calf ") and tab.bounding_box(css("figcaption")) == caption
+
+  tab.click(each("Pause", "Let go"))
+  expect advice(tab).starts_with("Press Practice.") and news(tab) == ""
+}
 
 test "a carried calf that could get there alone is told what practice can cost it" {
   set_time_limit(120s)

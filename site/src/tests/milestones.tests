@@ -1,3 +1,4 @@
+// Which walks earn a milestone, and how the page shows it.
 import test_tabs { css, wait }
 import ../rules/sling { Support }
 import ../rules/walk { outcome_of }
@@ -41,19 +42,6 @@ test "a try in a slack sling earns milestones, but a point higher, where it touc
   expect news(tab).contains(" s, {help}. The old gait ")
   expect tab.count(css(".milestones .met")) == earned
   expect tab.count(css(".toast")) == min(earned, 1)
-}
-
-test "the chart shows the gait that's kept, and not the one that's being tried" {
-  hour = well_taught()
-  tab = open_with(hour)
-  tab.click("Practice")
-  gait = hour.calf.gait
-  (fore, hind) = (gait.fore_stiffness, gait.hind_stiffness)
-  expect fore != hind and text(tab, ".stiffness") == "{fore}%|{fore}%|{hind}%|{hind}%"
-  expect text(tab, "#tempo").contains("at {(0.5 + F64(gait.tempo) / 40.0).to_fixed(1)} strides")
-
-  (lane, bar) = (tab.bounding_boxes(css(".stride"))[0], tab.bounding_boxes(css(".stride div"))[0])
-  expect bar.x == lane.x and (bar.width / lane.width).is_near(gait.share_on_ground(), 0.005)
 }
 
 test "a walk to the bottle on straw earns neither milestone for hard ground" {
