@@ -6,17 +6,11 @@ import ./calves {
   carried_and_never_let_go, herd_of_tamu, leaner_before_its_trial, muddied, well_taught, worn_out,
 }
 import ./helpers {
-  bring, choose_trail, doing, let_go, news, offer, open_with, open_with_herd, row, saved, say_yes,
-  text, toast, wait_for_end,
+  bring, bring_back, choose_trail, doing, let_go, news, offer, open_with, open_with_herd, row,
+  saved, say_yes, text, toast, wait_for_end,
 }
 
 with test_tabs
-
-fn bring_back(tab: BrowserTab, time: Str) {
-  choose_trail(tab, time)
-  tab.click(bring)
-  while doing(tab).starts_with("Trying") { wait(1s) }
-}
 
 fn chart_size(tab: BrowserTab) -> Int { tab.count(css(".lifts circle")) }
 

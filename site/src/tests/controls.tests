@@ -1,6 +1,7 @@
-// Dragging the sling, the keys and the help.
+// The controls for the sling, the ground and the speed, with the keys and the help.
 import test_tabs { css, open_blank_tab, wait }
-import ./helpers { doing, news, open_slowly, text }
+import ./calves { muddied }
+import ./helpers { choose_trail, doing, news, open_slowly, open_with, text, wait_for_end }
 
 with test_tabs
 
@@ -77,4 +78,51 @@ test "the help opens at its top on a phone" {
   tab.resize(390, 600)
   tab.click("How it works")
   expect tab.bounding_box(css("#help-title")).y > 0.0
+}
+
+test "the keys stop the sling at its top and at its bottom" {
+  tab = open_slowly()
+  tab.type("Sling height", "98")
+  for _ in 0..2 {
+    tab.press("w")
+    expect text(tab, "#sling-setting") == "100"
+  }
+
+  tab.type("Sling height", "3")
+  tab.press("s")
+  expect text(tab, "#sling-setting") == "Off"
+  tab.press("w")
+  expect text(tab, "#sling-setting") == "5"
+}
+
+test "the words under the grounds are those of the one that's chosen" {
+  tab = open_slowly()
+  for (label, hint) in [
+    ("Straw", "Slow but steadying, and falls are soft."),
+    ("Grass", "Firm and fast. The place to run."),
+    ("Mud", "Slippery, and tiring to wade through."),
+    ("Stones", "Uneven. It takes good balance."),
+  ] {
+    tab.click(label)
+    expect text(tab, ".grounds + small") == hint
+  }
+}
+
+test "the speed hurries neither a walk alone nor a replay" {
+  set_time_limit(120s)
+  tab = open_with(muddied())
+  for control in ["10×", "Grass", "Let go"] { tab.click(control) }
+
+  wait(4s)
+  expect text(tab, "#clock") == "55:00 of 60:00"
+  wait(2s)
+  expect text(tab, "#clock") == "55:15 of 60:00"
+  expect news(tab) == "On its own: reached the bottle in 5.15 s."
+
+  wait_for_end(tab)
+  choose_trail(tab, "40:15")
+  wait(7s)
+  expect doing(tab).starts_with("Replay. At 40:15 ")
+  wait(2s)
+  expect doing(tab) == "Jua is waiting."
 }

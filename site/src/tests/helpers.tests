@@ -99,6 +99,13 @@ pub fn choose_trail(tab: BrowserTab, time: Str) {
   tab.click(css(".trail[aria-label^='At {time} ']"))
 }
 
+// Brings back the gait of that trail, and waits until that scene is over.
+pub fn bring_back(tab: BrowserTab, time: Str) {
+  choose_trail(tab, time)
+  tab.click(bring)
+  while doing(tab).starts_with("Trying") { wait(1s) }
+}
+
 pub fn say_yes(tab: BrowserTab) {
   tab.click("New calf")
   tab.click("Start again")

@@ -1,8 +1,10 @@
 // A race against a member of the herd.
 import test_tabs { css, wait }
 import ../rules/hour { Hour }
-import ./calves { held, herd_of_neema, herd_of_nine, worn_out }
-import ./helpers { doing, news, open_with_herd, saved, saved_herd, text, wait_for_end }
+import ./calves { held, herd_of_neema, herd_of_nine, muddied, worn_out }
+import ./helpers {
+  choose_trail, doing, news, offer, open_with_herd, saved, saved_herd, text, wait_for_end,
+}
 
 with test_tabs
 
@@ -95,4 +97,38 @@ test "a race that's begun by keyboard comes into view with its caption, and keep
   expect tab.is_focused("Race Neema 1")
   tab.press("tab")
   expect tab.is_focused("Raise a twin of Neema 1")
+}
+
+test "a race that's cut short after the calf has fallen still counts the calf's walk" {
+  set_time_limit(120s)
+  tab = open_with_herd(Hour(100), herd_of_neema())
+  tab.click("Race Neema 1")
+  wait(2s)
+  tab.click("Straw")
+  for pause in [0s, 8s] {
+    wait(pause)
+    expect doing(tab) == "Tamu is waiting." and news(tab) == "On its own: fell at the start."
+  }
+
+  expect text(tab, "#clock") == "0:15 of 60:00" and text(tab, "#energy") == "94%"
+  expect tab.count(css(".trail")) == 1
+}
+
+test "an offer outlasts a race that a nap cuts short, but not one that's run to its end" {
+  set_time_limit(120s)
+  tab = open_with_herd(muddied(), herd_of_neema())
+  choose_trail(tab, "40:15")
+  tab.click("Race Neema 1")
+  wait(2s)
+  tab.click("Nap")
+  expect news(tab) == "The race with Neema 1 was cut short, so nobody wins."
+  wait_for_end(tab)
+  expect text(tab, "#clock") == "58:00 of 60:00" and offer(tab) == "Trail of 40:15"
+
+  tab.click("Race Neema 1")
+  wait_for_end(tab)
+  expect news(tab)
+    == "Jua wins: Jua reached the bottle in 5.63 s, and Neema 1 reached the bottle in 7.17 s."
+  expect text(tab, "#clock") == "58:15 of 60:00" and text(tab, "#energy") == "96%"
+  expect offer(tab) == ""
 }

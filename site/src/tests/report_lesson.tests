@@ -1,7 +1,7 @@
-// What the report tells the keeper of a calf that has never reached the bottle unaided.
+// The report's title, and the lesson under it.
 import test_tabs { wait }
 import ../rules/hour { Hour }
-import ./calves { held }
+import ./calves { after_letting_go, held, hold, leaner_before_its_trial, let_go_at_forty }
 import ./helpers { news, open_with, text }
 
 with test_tabs
@@ -12,6 +12,35 @@ fn lesson(hour: Hour) -> (Text, Text) {
   tab.click("Report")
   title = text(tab, "#report-title").replace("{hour.calf.name()} ", "")
   (title, text(tab, ".report > p"))
+}
+
+test "a calf that has got to the bottle alone is judged by what its present gait can do" {
+  set_time_limit(120s)
+  (hour, title, moral) = each(
+    (
+      after_letting_go(held(103, 30, :grass), :grass),
+      "Bahati can run",
+      "You helped just enough, and then you got out of the way.",
+    ),
+    (
+      after_letting_go(held(100, 30, :grass), :grass),
+      "Tamu can walk to its bottle",
+      "A run isn’t far off. Calves that spend longer in a low sling grow firmer, quicker legs.",
+    ),
+    (
+      hold(let_go_at_forty(106), 0, :mud),
+      "Wimbo has had a run of its own",
+      "It still gets to the bottle without you, though the gait that it has now is too slow for a run.",
+    ),
+    (
+      leaner_before_its_trial(),
+      "Bahati has lost the knack",
+      "It once got to the bottle by itself, but the gait that it has now can’t get there without you.",
+    ),
+  )
+  tab = open_with(hour)
+  tab.click("Report")
+  expect text(tab, "#report-title") == title and text(tab, ".report > p") == moral
 }
 
 test "a calf that's carried all hour has learned to lean, though it never got to the bottle" {
