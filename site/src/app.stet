@@ -33,7 +33,7 @@ claim before saves.store_hour(_) {
 }
 
 // The slot is given only an hour that has been stored, so it's no way around that.
-claim before session.follow(hour) {
+claim before session.switch_to(hour) {
   saves.store_hour(hour) returned true or any saves.stored_hour() returned stored { stored == hour }
 }
 

@@ -28,14 +28,15 @@ pub type News =
   | racing(rival: Text)
   | raced(RaceResult)
 
-// Another tab has changed the calf, so the walk that was shown is no longer one that it would take.
-type OtherGait {}
+// The walk that was shown can't count, since another tab has replaced the calf, changed the gait
+// that it would take, or ended the offer.
+type StaleWalk {}
 
 // This is the calf that a first visit gets.
 var newborn = Hour(random_seed())
 
 live saved =
-  storage.slot(hour_key, @newborn, from_text: saves.decode<Hour>, on.outside_change: take_up_hour())
+  storage.slot(hour_key, @newborn, from_text: saves.decode<Hour>, on.outside_change: reset_screen())
 
 live saved_herd = storage.slot(herd_key, HerdSave {}, from_text: saves.decode<HerdSave>)
 
@@ -46,6 +47,9 @@ pub var speed = 1
 
 // The hour as this tab last walked it or took it up, which tells another tab's walk from its nap.
 var seen = @saved.value
+
+// The calf's walk in the race that's on, once that has counted.
+var counted_alone: Outcome? = none
 
 // The trail that was last chosen. Its offer may have ended since.
 var choice: Choice? = none
@@ -68,8 +72,10 @@ pub live calf = @hour.calf
 pub live act = @scene.act
 pub live is_practicing = @wants_practice and not @calf.is_worn_out()
 pub live shows_report = @is_report_due and @act == :waiting
-pub live can_let_go = not @calf.is_worn_out() and @act != :alone and @act != :nap
 pub live offer = if @choice is some(choice) and @hour.offers(choice) { some(choice) } else { none }
+
+// Whether the keeper can ask for a single walk: a "Let go", a race, or a gait to be brought back.
+pub live can_ask_for_walk = not @calf.is_worn_out() and @act != :alone and @act != :nap
 
 fn random_seed() -> u32 { u32(Random.below(1_000_000_000)) }
 
@@ -82,21 +88,21 @@ fn last_conditions(from: Hour) -> Conditions {
 // changes it only by one of the hour's methods, which can't lose what was learned. Keep it so.
 fn save_practice(walker: CalfId, shown: Gait, held: Conditions) -> Verdict? {
   @saved.change(it => {
-    if it.calf_id() != walker or it.calf.next_gait() != shown { fail OtherGait {} }
+    if it.calf_id() != walker or it.calf.next_gait() != shown { fail StaleWalk {} }
     it.practice(held)
   })
 }
 
 fn save_bring_back(shown: Choice) -> Verdict? {
   @saved.change(it => {
-    if not it.offers(shown) { fail OtherGait {} }
+    if not it.offers(shown) { fail StaleWalk {} }
     it.bring_back(shown)
   })
 }
 
 fn save_walk_alone(walker: CalfId, shown: Gait, ground: Ground) -> Outcome? {
   @saved.change(it => {
-    if it.calf_id() != walker or it.calf.gait != shown { fail OtherGait {} }
+    if it.calf_id() != walker or it.calf.gait != shown { fail StaleWalk {} }
     it.walk_alone(ground)
   })
 }
@@ -107,7 +113,7 @@ fn save_nap() { @saved.change(it => it.nap()) }
 // what's stored now.
 pub fn start_again(asked: Question, twin: Member?) {
   // It has no other way to write.
-  claim never uses Storage.set except [saves.store_hour, saves.store_joining, follow]
+  claim never uses Storage.set except [saves.store_hour, saves.store_joining, switch_to]
 
   stored = saves.stored_hour()
   present = present_hour(@hour, stored)
@@ -116,12 +122,12 @@ pub fn start_again(asked: Question, twin: Member?) {
   next = newborn_after(present, twin, random_seed())
   is_saved = match answer(asked, present, stored is not none, before) {
     :other_calf => {
-      toasts.show("That calf has already gone. This is the one that another tab brought.")
-      return catch_up(stored)
+      why = "That calf has already gone. This is the one that another tab brought."
+      return turn_down(why, present, stored)
     }
     :other_leaver(member) => {
-      toasts.show("Nobody has joined the herd, since {member.label()} would now have to leave it.")
-      return catch_up(stored)
+      why = "Nobody has joined the herd, since {member.label()} would now have to leave it."
+      return turn_down(why, present, stored)
     }
     :never_walked => saves.store_hour(next)
     :joins(after) => saves.store_joining(before, Joining { calf: asked.calf, herd: after }, next)
@@ -139,22 +145,24 @@ pub fn start_again(asked: Question, twin: Member?) {
     toasts.show("{present.calf.name()} had walked in another tab, so it has joined the herd.")
   }
 
-  follow(next)
+  switch_to(next)
 }
 
-// This tab's own hour is kept if it's ahead of the one that's stored.
-fn catch_up(stored: Hour?) {
-  if stored is some(hour) and present_hour(@hour, stored) == hour { follow(hour) }
+// Says why the yes came to nothing, and shows the stored calf, unless this tab's is ahead of it.
+fn turn_down(why: Str, present: Hour, stored: Hour?) {
+  toasts.show(why)
+  if stored is some(hour) and hour == present { switch_to(hour) }
 }
 
-// For an hour that's stored, this leaves the text as it is, and has the slot follow it again.
-pub fn follow(stored: Hour) {
+// Makes an hour that's already stored this tab's own. That leaves the stored text as it is, and
+// lets a slot that had failed to save hear other tabs again.
+pub fn switch_to(stored: Hour) {
   @saved.set(stored)
-  take_up_hour()
+  reset_screen()
 }
 
 // What was on the screen belonged to an hour that has been replaced, here or in another tab.
-fn take_up_hour() {
+fn reset_screen() {
   if @hour.has_moved_on_from(@seen) { @conditions = last_conditions(@hour) }
   @seen = @hour
   @news = none
@@ -189,16 +197,19 @@ pub fn toggle_practice() {
 }
 
 pub fn let_go() {
-  if not @can_let_go { return }
+  if not @can_ask_for_walk { return }
   @wants_practice = false
   @scene = Scene.walking(:alone, @calf.gait, Conditions { ..@conditions, support: 0 })
 }
 
-pub fn start_race(member: Member) {
-  if not @can_let_go { return }
+// Returns false if the calf can't race just now.
+pub fn start_race(member: Member) -> Bool {
+  if not @can_ask_for_walk { return false }
   @wants_practice = false
   @scene = Scene.race(@calf.gait, @conditions.ground, member)
   @news = :racing(member.label())
+  @counted_alone = none
+  true
 }
 
 // A replay is only for watching. It takes none of the hour, and teaches the calf nothing.
@@ -211,7 +222,7 @@ pub fn replay(index: Size) {
 
 pub fn bring_back() {
   offered = @offer else return
-  if not @can_let_go { return }
+  if not @can_ask_for_walk { return }
   @wants_practice = false
   @conditions = offered.trail.conditions
   @scene = Scene.bring_back(@calf, offered)
@@ -247,9 +258,9 @@ pub fn pass_time(seconds: F64) {
 fn finish_walk() {
   still_to_do = Milestone.all.filter(milestone => not @hour.has_met(milestone))
   started = @calf.seconds
-  count_walk() catch OtherGait(_) {
+  count_walk() catch StaleWalk(_) {
     @saved.read_again()
-    return take_up_hour()
+    return reset_screen()
   }
 
   @seen = @hour
@@ -272,6 +283,7 @@ fn count_walk() {
       @news = :tried_again(shown.trail.seconds, verdict)
     }
     :alone => if save_walk_alone(walker, gait, held.ground) is some(outcome) {
+      @counted_alone = outcome
       @news = :alone(outcome)
     }
     else => {}
@@ -285,12 +297,11 @@ fn finish_race() {
   racer = @scene.racer else panic("a race has a member")
   mine = @scene.actor.walk?.outcome() else panic("the calf has walked")
   theirs = racer.actor.walk?.outcome() else panic("the member has walked")
-  counted = if @news is some(:alone(outcome)) { some(outcome) } else { none }
   @news = :raced(RaceResult {
     rival: racer.label,
     calf: mine,
     member: theirs,
-    winner: judge(counted, theirs),
+    winner: judge(@counted_alone, theirs),
   })
 }
 

@@ -61,7 +61,7 @@ view SlingControl() {
     />
     <div class="pair">
       <small>"See what it can do with no sling at all."</small>
-      <button disabled={not session.can_let_go} on.click={session.let_go()}>
+      <button disabled={not session.can_ask_for_walk} on.click={session.let_go()}>
         <Icon name={icons.hand}/>"Let go"
       </button>
     </div>

@@ -65,20 +65,14 @@ view Name(member: Member, rank: Size) {
   </div>
 }
 
-fn race(member: Member) {
-  if not session.can_let_go { return }
-  session.start_race(member)
-  paddock.bring_into_view()
-}
-
 // A `disabled` button would lose the focus as its race began, and the keeper's place with it.
 view Choices(member: Member) {
   <div class="choices">
     <button
       class="small"
       aria-label="Race {member.label()}"
-      aria-disabled={not session.can_let_go}
-      on.click={race(member)}
+      aria-disabled={not session.can_ask_for_walk}
+      on.click={if session.start_race(member) { paddock.bring_into_view() }}
     >
       <Icon name={icons.flag}/>"Race"
     </button>

@@ -91,7 +91,7 @@ view Offer(seconds: Int) {
     <span id="offer-trail">"Trail of {words.clock(seconds)}"</span>
     <button
       aria-describedby="offer-trail"
-      aria-disabled={not session.can_let_go}
+      aria-disabled={not session.can_ask_for_walk}
       on.click={session.bring_back()}
     >
       "Bring this gait back"
