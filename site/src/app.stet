@@ -7,7 +7,11 @@ import ./rules/advice { advise }
 import ./rules/hour { Hour }
 import ./rules/parting { question_about }
 import ./saves
-import ./session
+
+// These two import each other. The one that's named second starts first, and play needs the hour.
+import ./session/play
+import ./session/current
+import ./session/new_calf
 import ./stage/scene { Scene }
 import ./views/controls { Controls }
 import ./views/footfalls { Footfalls }
@@ -21,7 +25,7 @@ import ./views/strip { Strip }
 import ./views/unread { UnreadNotices }
 
 // A calf is never replaced without asking.
-claim before session.start_again(_, _) { dialog.confirm returned true }
+claim before new_calf.start_again(_, _) { dialog.confirm returned true }
 
 // A stored calf that has walked is written over only once a herd that it has joined is saved.
 claim before saves.store_hour(_) {
@@ -33,7 +37,7 @@ claim before saves.store_hour(_) {
 }
 
 // The slot is given only an hour that has been stored, so it's no way around that.
-claim before session.switch_to(hour) {
+claim before current.switch_to(hour) {
   saves.store_hour(hour) returned true or any saves.stored_hour() returned stored { stored == hour }
 }
 
@@ -46,11 +50,11 @@ claim before saves.store_joining(herd, joining, _) {
 
 // Nothing else writes to the browser's storage but a try, a walk alone or a nap.
 claim never uses Storage.set except [
-  session.start_again,
-  session.save_practice,
-  session.save_bring_back,
-  session.save_walk_alone,
-  session.save_nap,
+  new_calf.start_again,
+  current.save_practice,
+  current.save_bring_back,
+  current.save_walk_alone,
+  current.save_nap,
 ]
 
 // A slot writes by this call, and never does so in place of the deed that was asked for.
@@ -90,9 +94,9 @@ claim before Hour.walk_alone(hour, ground) {
 }
 
 // A replay is started only by the code that brings the picture into view.
-claim never uses session.replay except [paddock.watch]
+claim never uses play.replay except [paddock.watch]
 
-live advice = advise(session.hour, session.conditions, is_practicing: session.is_practicing)
+live advice = advise(current.hour, play.conditions, is_practicing: play.is_practicing)
 
 view Page() {
   var listener = shortcuts.Listener()
@@ -115,11 +119,11 @@ view Page() {
       <section aria-labelledby="gait-title">
         <h2 id="gait-title">"The gait it has kept"</h2>
         <p>"Loose legs swing farther, but only stiff ones can carry it."</p>
-        <Footfalls gait={session.calf.gait}/>
+        <Footfalls gait={current.calf.gait}/>
       </section>
     </div>
     <HerdTable/>
-    if session.shows_report { <Report/> }
+    if play.shows_report { <Report/> }
     <toasts.ToastList/>
     <tooltips.Tooltips/>
     <dialog.ConfirmDialog/>

@@ -2,7 +2,9 @@
 import icons { Icon }
 import ../rules/calf { drowsy_energy }
 import ../rules/ground { Ground }
-import ../session
+import ../session/current
+import ../session/pace
+import ../session/play
 
 table ground_hint(ground: Ground) -> Str {
   :straw  => "Slow but steadying, and falls are soft."
@@ -22,20 +24,16 @@ pub view Controls() {
 
 view PracticeControl() {
   <div class="pair">
-    <button
-      class="primary"
-      disabled={session.calf.is_worn_out()}
-      on.click={session.toggle_practice()}
-    >
-      if session.is_practicing {
+    <button class="primary" disabled={current.calf.is_worn_out()} on.click={play.toggle_practice()}>
+      if play.is_practicing {
         <Icon name={icons.pause}/>"Pause"
       } else {
         <Icon name={icons.play}/>"Practice"
       }
     </button>
     <div class="segmented" role="group" aria-label="Speed of practice">
-      for speed in session.speeds {
-        <button aria-pressed={session.speed == speed} on.click={session.set_speed(speed)}>
+      for speed in pace.speeds {
+        <button aria-pressed={pace.speed == speed} on.click={pace.set_speed(speed)}>
           "{speed}×"
         </button>
       }
@@ -48,7 +46,7 @@ view SlingControl() {
     <div class="heading">
       <label for="sling">"Sling height"</label>
       <span id="sling-setting">
-        if session.conditions.support == 0 { "Off" } else { "{session.conditions.support}" }
+        if play.conditions.support == 0 { "Off" } else { "{play.conditions.support}" }
       </span>
     </div>
     <input
@@ -56,12 +54,12 @@ view SlingControl() {
       type="range"
       min="0"
       max="100"
-      value={session.conditions.support}
-      on.input={session.set_support(value)}
+      value={play.conditions.support}
+      on.input={play.set_support(value)}
     />
     <div class="pair">
       <small>"See what it can do with no sling at all."</small>
-      <button disabled={not session.can_ask_for_walk} on.click={session.let_go()}>
+      <button disabled={not play.can_ask_for_walk} on.click={play.let_go()}>
         <Icon name={icons.hand}/>"Let go"
       </button>
     </div>
@@ -75,19 +73,19 @@ view GroundControl() {
       for ground in Ground.all {
         <button
           class="ground-{ground.name}"
-          aria-pressed={session.conditions.ground == ground}
-          on.click={session.set_ground(ground)}
+          aria-pressed={play.conditions.ground == ground}
+          on.click={play.set_ground(ground)}
         >
           {ground.label}
         </button>
       }
     </div>
-    <small>{ground_hint(session.conditions.ground)}</small>
+    <small>{ground_hint(play.conditions.ground)}</small>
   </div>
 }
 
 view NapControl() {
-  live energy = session.calf.energy
+  live energy = current.calf.energy
 
   <div class="control">
     <div class="heading">
@@ -101,8 +99,8 @@ view NapControl() {
       <small>"A nap takes 3 minutes of the hour, and loses nothing."</small>
       <button
         class.primary={@energy == 0}
-        disabled={not session.calf.can_nap()}
-        on.click={session.nap()}
+        disabled={not current.calf.can_nap()}
+        on.click={play.nap()}
       >
         <Icon name={icons.moon}/>"Nap"
       </button>

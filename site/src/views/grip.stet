@@ -3,7 +3,7 @@
 import ../art/camera { view_height }
 import ../art/rig { hand_travel }
 import ../rules/sling { Support }
-import ../session
+import ../session/play
 
 // Which pointer has hold of the sling, and where both of them were when it took hold.
 data Hold { pointer: Int, y: F64, support: Support }
@@ -13,7 +13,7 @@ pub view Grip() {
 
   fn take_hold(event: PointerEvent) {
     if event.button != 0 or @hold is not none { return }
-    @hold = Hold { pointer: event.id, y: event.y, support: session.conditions.support }
+    @hold = Hold { pointer: event.id, y: event.y, support: play.conditions.support }
   }
 
   // The hand in the picture moves just as far as the pointer does.
@@ -22,7 +22,7 @@ pub view Grip() {
     if event.id != start.pointer { return }
     meters = (start.y - event.y) / event.height * view_height
     support = (F64(start.support) + meters / hand_travel).round().to_int_clamped(0, 100)
-    if support != session.conditions.support { session.set_support(support) }
+    if support != play.conditions.support { play.set_support(support) }
   }
 
   fn release(event: PointerEvent) {

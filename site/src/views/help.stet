@@ -2,7 +2,7 @@
 import widgets/dialog
 import widgets/shortcuts { Command }
 import ../rules/herd { herd_limit }
-import ../session
+import ../session/play
 
 pub type Order = practice | let_go | bring_back | nap | raise | lower
 
@@ -16,14 +16,14 @@ pub const commands: List<Command<Order>> = [
 ]
 
 pub fn obey(order: Order) {
-  support = session.conditions.support
+  support = play.conditions.support
   match order {
-    :practice => session.toggle_practice()
-    :let_go => session.let_go()
-    :bring_back => session.bring_back()
-    :nap => session.nap()
-    :raise => session.set_support(min(100, support + 5))
-    :lower => session.set_support(max(0, support - 5))
+    :practice => play.toggle_practice()
+    :let_go => play.let_go()
+    :bring_back => play.bring_back()
+    :nap => play.nap()
+    :raise => play.set_support(min(100, support + 5))
+    :lower => play.set_support(max(0, support - 5))
   }
 }
 

@@ -7,7 +7,8 @@ import ../rules/ground { Ground }
 import ../rules/herd { herd_limit }
 import ../rules/member { Lift, Member }
 import ../rules/walk { Outcome }
-import ../session
+import ../session/current
+import ../session/play
 import ../words
 import ./paddock
 import ./question
@@ -23,7 +24,7 @@ fn columns() -> List<data_table.Column> {
 }
 
 pub view HerdTable() {
-  live ranked = session.herd.ranked()
+  live ranked = current.herd.ranked()
   live rows = List.filled_by(@ranked.size, i => Row { rank: i + 1, number: @ranked[i].number })
   live table = data_table.table(@rows, row => "{row.number}", columns())
 
@@ -71,8 +72,8 @@ view Choices(member: Member) {
     <button
       class="small"
       aria-label="Race {member.label()}"
-      aria-disabled={not session.can_ask_for_walk}
-      on.click={if session.start_race(member) { paddock.bring_into_view() }}
+      aria-disabled={not play.can_ask_for_walk}
+      on.click={if play.start_race(member) { paddock.bring_into_view() }}
     >
       <Icon name={icons.flag}/>"Race"
     </button>

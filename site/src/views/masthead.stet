@@ -1,7 +1,8 @@
 // The title, the calf's clock, and the way to start again.
 import ../rules/calf { hour_seconds, nap_seconds }
 import ../rules/summary { has_report }
-import ../session
+import ../session/current
+import ../session/play
 import ../words
 import ./help { Help }
 import ./question
@@ -20,12 +21,12 @@ pub view Masthead() {
     </hgroup>
     <div class="clock">
       <p>
-        <b id="name">{session.calf.name()}</b>
-        <span id="clock">{words.age(session.calf.seconds)}</span>
+        <b id="name">{current.calf.name()}</b>
+        <span id="clock">{words.age(current.calf.seconds)}</span>
       </p>
       <div class="hour" aria-hidden="true">
-        <div class="spent" style.width="{percent_of_hour(session.calf.seconds)}%"></div>
-        for start in session.hour.naps {
+        <div class="spent" style.width="{percent_of_hour(current.calf.seconds)}%"></div>
+        for start in current.hour.naps {
           <div
             class="nap"
             style.left="{percent_of_hour(start)}%"
@@ -35,13 +36,13 @@ pub view Masthead() {
       </div>
     </div>
     <div class="buttons">
-      if has_report(session.hour) {
-        <button class="ghost" on.click={session.open_report()}>"Report"</button>
+      if has_report(current.hour) {
+        <button class="ghost" on.click={play.open_report()}>"Report"</button>
       }
       <button
         class="ghost"
         on.click={
-          session.pause()
+          play.pause()
           @is_helping = true
         }
       >

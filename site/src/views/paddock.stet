@@ -2,14 +2,17 @@
 import browser
 import ../art/picture
 import ../rules/calf { Verdict }
-import ../session
+import ../session/current
+import ../session/pace
+import ../session/play
+import ../session/results
 import ../words
 import ./grip { Grip }
 
 live doing = describe_scene()
 
 fn describe_scene() -> Text {
-  (scene, name) = (session.scene, session.calf.name())
+  (scene, name) = (play.scene, current.calf.name())
   if scene.is_disturbed() and scene.act is :replay(_) {
     return "The sling moved, so this is no longer how it went."
   }
@@ -24,17 +27,17 @@ fn describe_scene() -> Text {
     :alone if scene.racer is some(racer) => "No sling. {name} is racing {racer.label}."
     :alone => "No sling. {name} is on its own."
     :bring_back(choice) => "Trying the gait of {words.clock(choice.trail.seconds)} again."
-    :replay(index) => "Replay. {session.hour.diary.get(index).map(words.story) else ""}"
+    :replay(index) => "Replay. {current.hour.diary.get(index).map(words.story) else ""}"
     :nap => "{name} is napping, and will remember every step."
-    else => if session.calf.is_worn_out() { "{name} is worn out." } else { "{name} is waiting." }
+    else => if current.calf.is_worn_out() { "{name} is worn out." } else { "{name} is waiting." }
   }
 }
 
 // The verdict on the try that's on the screen, if it has had one.
 fn verdict_shown() -> Bool? {
-  scene = session.scene
+  scene = play.scene
   if scene.rival is none or scene.actor.is_walking() or scene.is_disturbed() { return none }
-  if session.news is some(:tried(_, verdict) | :tried_again(_, verdict)) {
+  if results.news is some(:tried(_, verdict) | :tried_again(_, verdict)) {
     verdict.is_kept
   } else {
     none
@@ -47,9 +50,9 @@ fn animate(canvas: HTMLCanvasElement) {
     now = await Window.next_frame()
 
     // A hidden tab gets no frames, so a long gap counts as a short one.
-    session.pass_time(min(now - last_frame, 250.0) / 1000.0)
+    pace.pass_time(min(now - last_frame, 250.0) / 1000.0)
     last_frame = now
-    picture.draw(canvas, session.scene, session.calf, verdict_shown(), now / 1000.0)
+    picture.draw(canvas, play.scene, current.calf, verdict_shown(), now / 1000.0)
   }
 }
 
@@ -60,7 +63,7 @@ pub fn bring_into_view() {
 
 // On a small screen, the calf may have been scrolled out of sight.
 pub fn watch(index: Size) {
-  session.replay(index)
+  play.replay(index)
   document.element("canvas#paddock").scroll_into_view(block: :nearest)
 }
 
@@ -76,7 +79,7 @@ pub view Paddock() {
         ></canvas>
         <Grip/>
       </div>
-      if session.offer is some(offer) { <Offer seconds={offer.trail.seconds}/> }
+      if play.offer is some(offer) { <Offer seconds={offer.trail.seconds}/> }
     </div>
     <figcaption>
       <p id="doing">{@doing}</p>
@@ -91,8 +94,8 @@ view Offer(seconds: Int) {
     <span id="offer-trail">"Trail of {words.clock(seconds)}"</span>
     <button
       aria-describedby="offer-trail"
-      aria-disabled={not session.can_ask_for_walk}
-      on.click={session.bring_back()}
+      aria-disabled={not play.can_ask_for_walk}
+      on.click={play.bring_back()}
     >
       "Bring this gait back"
     </button>
@@ -100,15 +103,15 @@ view Offer(seconds: Int) {
 }
 
 view News() {
-  match session.news {
-    none => if session.scene.rival is not none {
+  match results.news {
+    none => if play.scene.rival is not none {
       "The pale calf that walks beside each try is the gait it has to beat."
     }
     some(:alone(outcome)) => {
       <b>"On its own: "</b>
       "{words.how_far(outcome)}."
     }
-    some(:racing(rival)) => if session.scene.racer is none {
+    some(:racing(rival)) => if play.scene.racer is none {
       "The race with {rival} was cut short, so nobody wins."
     } else {
       "{rival} has the blue-gray coat, and walks in the gait of its trial."
@@ -137,8 +140,8 @@ view TrailNews(seconds: Int, verdict: Verdict) {
   "{other} {words.how_far(verdict.usual)}."
 }
 
-view RaceNews(race: session.RaceResult) {
-  name = session.calf.name()
+view RaceNews(race: results.RaceResult) {
+  name = current.calf.name()
 
   <b class.kept={race.winner == :calf}>
     match race.winner {

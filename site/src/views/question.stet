@@ -2,7 +2,9 @@
 import widgets/dialog
 import ../rules/member { Member }
 import ../rules/parting { Question, question_about }
-import ../session
+import ../session/current
+import ../session/new_calf
+import ../session/play
 import ./paddock
 
 fn what_will_happen(question: Question, name: Str) -> Text {
@@ -18,8 +20,8 @@ fn what_will_happen(question: Question, name: Str) -> Text {
 pub action ask_for_new_calf(twin: Member? = none) {
   skip if running
 
-  session.pause()
-  (question, name) = (question_about(session.hour, session.herd), session.calf.name())
+  play.pause()
+  (question, name) = (question_about(current.hour, current.herd), current.calf.name())
   newborn = twin.map(member => " The newborn will be a twin of {member.label()}.") else ""
   is_sure = await dialog.confirm(
     "Start again with a new calf?",
@@ -29,8 +31,8 @@ pub action ask_for_new_calf(twin: Member? = none) {
     is_destructive: true,
   )
   if not is_sure { return }
-  session.start_again(question, twin)
+  new_calf.start_again(question, twin)
 
   // A twin is asked for at the foot of the page.
-  if twin is not none and session.hour.calf_id() != question.calf { paddock.bring_into_view() }
+  if twin is not none and current.hour.calf_id() != question.calf { paddock.bring_into_view() }
 }

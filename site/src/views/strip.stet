@@ -4,7 +4,8 @@ import icons { Icon }
 import ../art/prints { draw_trail_upward }
 import ../rules/hour { Entry }
 import ../rules/walk
-import ../session
+import ../session/current
+import ../session/play
 import ../words
 import ./paddock
 
@@ -24,15 +25,15 @@ pub view Strip() {
       <div class="ruler" aria-hidden="true">
         <span>"10 m"</span><span>"5 m"</span><span>"0 m"</span>
       </div>
-      if session.hour.diary.is_empty() {
+      if current.hour.diary.is_empty() {
         <p class="blank">
-          "No prints yet. Each gait that {session.calf.name()} keeps will leave a trail here."
+          "No prints yet. Each gait that {current.calf.name()} keeps will leave a trail here."
         </p>
       } else {
         <div class="scroller">
-          <ol key={session.hour.calf_id()}>
-            for i, entry in session.hour.diary key entry.seconds {
-              if session.hour.napped_before(i) {
+          <ol key={current.hour.calf_id()}>
+            for i, entry in current.hour.diary key entry.seconds {
+              if current.hour.napped_before(i) {
                 <li class="slept" data-tip="A nap">
                   <Icon name={icons.moon}/><span class="sr-only">"A nap"</span>
                 </li>
@@ -52,7 +53,7 @@ view Trail(index: Size, entry: Entry) {
     class.unaided={entry.outcome.is_unaided()}
     aria-label={words.story(entry)}
     data-tip={words.story(entry)}
-    aria-pressed={session.act == :replay(index)}
+    aria-pressed={play.act == :replay(index)}
     on.click={paddock.watch(index)}
   >
     <span class="result">{words.briefly(entry.outcome)}</span>

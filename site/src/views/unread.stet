@@ -1,11 +1,11 @@
 // The notices that a newborn or an empty herd has taken the place of a save that couldn't be read.
-import ../session
+import ../session/current
 
 pub view UnreadNotices() {
-  <Notice id="unread" is_unreadable={session.is_save_unreadable}>
+  <Notice id="unread" is_unreadable={current.is_hour_unreadable}>
     "The saved calf couldn’t be read, so this is a newborn. The old save is being kept aside."
   </Notice>
-  <Notice id="unread-herd" is_unreadable={session.is_herd_unreadable}>
+  <Notice id="unread-herd" is_unreadable={current.is_herd_unreadable}>
     "The saved herd couldn’t be read, so this one is empty. The old save is being kept aside."
   </Notice>
 }
