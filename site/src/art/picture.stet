@@ -27,16 +27,19 @@ pub fn draw(canvas: HTMLCanvasElement, scene: Scene, calf: Calf, is_kept: Bool?,
   draw_savanna(pen, camera, progress(F64(calf.seconds), 0.0, F64(hour_seconds)))
   draw_track(pen, camera, scene.conditions.ground)
   if scene.actor.walk is some(walk) { draw_trail(pen, camera, walk) }
-  if scene.rival is some(rival) {
+  if scene.pale_calf is some(pale_calf) {
     // It walks a little farther from the eye, and so a little higher.
-    pen.placed(at(0.0, 0.04), () => draw_calf(pen, Pose.of(rival, seconds, 0.0), ghostly, () => {}))
+    pen.placed(
+      at(0.0, 0.04),
+      () => draw_calf(pen, Pose.of(pale_calf, seconds, 0.0), ghostly, () => {}),
+    )
   }
 
-  if scene.racer is some(racer) {
+  if scene.member is some(member) {
     // Its lane is farther off still, so that it shows even when the two are level.
     pen.placed(at(0.0, 0.07), () => {
-      pen.oval(shadow, at(racer.actor.body.position.x, 0.0), 0.5, 0.035)
-      draw_calf(pen, Pose.of(racer.actor, seconds, 0.0), slate, () => {})
+      pen.oval(shadow, at(member.actor.body.position.x, 0.0), 0.5, 0.035)
+      draw_calf(pen, Pose.of(member.actor, seconds, 0.0), slate, () => {})
     })
   }
 
@@ -51,7 +54,7 @@ pub fn draw(canvas: HTMLCanvasElement, scene: Scene, calf: Calf, is_kept: Bool?,
 
   draw_load(pen, scene)
   draw_course(pen, camera, scene)
-  if scene.racer is some(racer) { draw_name(pen, camera, racer) }
+  if scene.member is some(member) { draw_name(pen, camera, member) }
   if is_kept is some(kept) {
     place = at(pose.center.x + 0.7, 1.32 + 0.04 * min(scene.actor.still_seconds(), 1.0))
     (word, color) = if kept { ("Kept!", "#3f7d2c") } else { ("Dropped", "#7a6a5c") }
@@ -62,7 +65,7 @@ pub fn draw(canvas: HTMLCanvasElement, scene: Scene, calf: Calf, is_kept: Bool?,
 // The camera follows the calf. If a member is still walking when that's done, it glides over there.
 fn point_of_interest(scene: Scene) -> F64 {
   calf = scene.actor
-  member = scene.racer?.actor else return calf.body.position.x
+  member = scene.member?.actor else return calf.body.position.x
   if member.still_ticks >= calf.still_ticks { return calf.body.position.x }
   glide = progress(calf.still_seconds(), 0.5, 1.3)
   mix(calf.body.position, member.body.position, glide * glide * (3.0 - 2.0 * glide)).x

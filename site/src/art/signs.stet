@@ -1,7 +1,7 @@
 // Draws the words and markers that float over the scene.
 import ../rules/vector { Vector, at, progress }
 import ../stage/actor { Actor }
-import ../stage/scene { Racer, Scene }
+import ../stage/scene { RacingMember, Scene }
 import ./camera { Camera }
 import ./figure { slate }
 import ./pen { Pen }
@@ -28,14 +28,14 @@ pub fn draw_load(pen: Pen, scene: Scene) {
 }
 
 // A member's name goes over its back, or at the picture's edge while it's out of sight.
-pub fn draw_name(pen: Pen, camera: Camera, racer: Racer) {
-  body = racer.actor.body.position
+pub fn draw_name(pen: Pen, camera: Camera, member: RacingMember) {
+  body = member.actor.body.position
   text = if body.x > camera.right() {
-    "{racer.label} →"
+    "{member.label} →"
   } else if body.x < camera.left {
-    "← {racer.label}"
+    "← {member.label}"
   } else {
-    racer.label
+    member.label
   }
 
   draw_tag(pen, text, name_place(camera, body), slate.far_fur, size: 0.08)
@@ -56,13 +56,13 @@ pub fn draw_course(pen: Pen, camera: Camera, scene: Scene) {
   pen.line(paper, 0.008, start, end)
   pen.line("#ffffff", 0.045, end + at(0.05, -0.025), end + at(0.05, 0.01))
   pen.line("#d9705a", 0.018, end + at(0.05, 0.035), end + at(0.05, 0.05))
-  if scene.rival is some(rival) {
-    pen.disc("rgb(255 255 255 / 0.7)", along(rival, start, end), 0.03)
+  if scene.pale_calf is some(pale_calf) {
+    pen.disc("rgb(255 255 255 / 0.7)", along(pale_calf, start, end), 0.03)
   }
 
-  if scene.racer is some(racer) {
-    pen.disc(paper, along(racer.actor, start, end), 0.056)
-    pen.disc(slate.far_fur, along(racer.actor, start, end), 0.048)
+  if scene.member is some(member) {
+    pen.disc(paper, along(member.actor, start, end), 0.056)
+    pen.disc(slate.far_fur, along(member.actor, start, end), 0.048)
   }
 
   pen.disc(paper, along(scene.actor, start, end), 0.036)

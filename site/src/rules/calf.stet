@@ -19,7 +19,8 @@ const names: List<Text> = [
   "Pili", "Tamu", "Kito", "Zuri", "Bahati", "Neema", "Jua", "Wimbo", "Upepo", "Asali", "Nyota",
 ]
 
-// How the gait that was tried and the old one each did, under the same conditions.
+// How the gait that was tried and the calf's usual one each did, under the same conditions.
+// `is_kept` says that the tried one won.
 pub data Verdict { tried: Outcome, usual: Outcome, is_kept: Bool }
 
 pub type Calf {
@@ -95,13 +96,13 @@ pub fn Calf.practice(edit self, conditions: Conditions) -> Verdict? {
 // score that it earned with another support or on other ground says nothing about these.
 pub fn Calf.try_gait(edit self, candidate: Gait, conditions: Conditions) -> Verdict? {
   if @is_worn_out() { return none }
-  (new, kept) = (outcome_of(candidate, conditions), outcome_of(@gait, conditions))
-  is_kept = new.score() > kept.score()
+  (tried, usual) = (outcome_of(candidate, conditions), outcome_of(@gait, conditions))
+  is_kept = tried.score() > usual.score()
   if is_kept { @gait = candidate }
   @hunch = none
   @tries += 1
-  @spend_walk(new, conditions)
-  Verdict { tried: new, usual: kept, is_kept }
+  @spend_walk(tried, conditions)
+  Verdict { tried, usual, is_kept }
 }
 
 // Walks the gait that it has with no sling, to see what it has really learned.

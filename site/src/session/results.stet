@@ -8,7 +8,7 @@ import ../rules/walk { Outcome }
 import ./current { StaleWalk }
 import ./play
 
-pub data RaceResult { rival: Text, calf: Outcome, member: Outcome, winner: Winner }
+pub data RaceResult { member_label: Text, calf: Outcome, member: Outcome, winner: Winner }
 
 // The result of the latest walk that counted, or of the latest race. A race that's still `racing`
 // when its scene has gone was cut short.
@@ -16,7 +16,7 @@ pub type News =
   | tried(number: Int, verdict: Verdict)
   | tried_again(trail_seconds: Int, verdict: Verdict)
   | alone(Outcome)
-  | racing(rival: Text)
+  | racing(member_label: Text)
   | raced(RaceResult)
 
 // This is only for showing. Nothing that's saved or judged goes by it.
@@ -74,11 +74,11 @@ pub fn finish_race() {
   // The calf's own walk has been counted by now, and the result adds nothing to that.
   claim never uses Storage.set
 
-  racer = play.scene.racer else panic("a race has a member")
+  member = play.scene.member else panic("a race has a member")
   mine = play.scene.actor.walk?.outcome() else panic("the calf has walked")
-  theirs = racer.actor.walk?.outcome() else panic("the member has walked")
+  theirs = member.actor.walk?.outcome() else panic("the member has walked")
   @news = :raced(RaceResult {
-    rival: racer.label,
+    member_label: member.label,
     calf: mine,
     member: theirs,
     winner: judge(@counted_alone, theirs),

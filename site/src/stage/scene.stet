@@ -21,8 +21,7 @@ pub type Act = waiting | practice | bring_back(Choice) | alone | replay(Size) | 
 // the later of its two walks, fair or not.
 pub type Cue = fair_walk_ended | race_ended | over
 
-// A member of the herd, as it walks in a race.
-pub data Racer { label: Text, actor: Actor }
+pub data RacingMember { label: Text, actor: Actor }
 
 pub type Scene {
   pub readonly act: Act,
@@ -30,10 +29,10 @@ pub type Scene {
   pub readonly conditions: Conditions,
   pub readonly support: Support,
   pub readonly actor: Actor,
-  // In a try, the calf's own gait walks beside the one that's being tried.
-  pub readonly rival: Actor? = none,
-  // A race is a walk alone that has one of these beside it.
-  pub readonly racer: Racer? = none,
+  // In a try, this walks in the calf's usual gait, beside the one that's being tried.
+  pub readonly pale_calf: Actor? = none,
+  // A race is a walk alone that has a member of the herd beside it.
+  pub readonly member: RacingMember? = none,
   pub readonly ticks: Int = 0,
   // When the sling last moved during the walk.
   disturbed_at: Int? = none,
@@ -46,8 +45,8 @@ pub type Scene {
     @actor.gait == choice.trail.gait and @conditions == choice.trail.conditions
   }
   // However the sling is moved, it never touches a member.
-  claim if @racer is some(racer) {
-    @act == :alone and racer.actor.follows(Conditions { support: 0, ground: @conditions.ground })
+  claim if @member is some(member) {
+    @act == :alone and member.actor.follows(Conditions { support: 0, ground: @conditions.ground })
   }
 
 pub fn Scene.waiting(gait: Gait, conditions: Conditions) -> Scene {
@@ -69,10 +68,10 @@ pub fn Scene.practice(calf: Calf, conditions: Conditions) -> Scene {
   // It starts the two walks that the calf will compare, under the same conditions.
   claim result.act == :practice and result.conditions == conditions
   claim result.actor.gait == calf.next_gait() and result.actor.follows(conditions)
-  claim result.rival is some(usual) and usual.gait == calf.gait and usual.follows(conditions)
+  claim result.pale_calf is some(pale) and pale.gait == calf.gait and pale.follows(conditions)
 
-  rival = Actor.walking(calf.gait, conditions.ground)
-  Scene { ..Scene.walking(:practice, calf.next_gait(), conditions), rival }
+  pale_calf = Actor.walking(calf.gait, conditions.ground)
+  Scene { ..Scene.walking(:practice, calf.next_gait(), conditions), pale_calf }
 }
 
 pub fn Scene.bring_back(calf: Calf, choice: Choice) -> Scene {
@@ -80,20 +79,22 @@ pub fn Scene.bring_back(calf: Calf, choice: Choice) -> Scene {
   spec held = choice.trail.conditions
   claim result.act == :bring_back(choice) and result.conditions == held
   claim result.actor.gait == choice.trail.gait and result.actor.follows(held)
-  claim result.rival is some(usual) and usual.gait == calf.gait and usual.follows(held)
+  claim result.pale_calf is some(pale) and pale.gait == calf.gait and pale.follows(held)
 
   trail = choice.trail
-  rival = Actor.walking(calf.gait, trail.conditions.ground)
-  Scene { ..Scene.walking(:bring_back(choice), trail.gait, trail.conditions), rival }
+  pale_calf = Actor.walking(calf.gait, trail.conditions.ground)
+  Scene { ..Scene.walking(:bring_back(choice), trail.gait, trail.conditions), pale_calf }
 }
 
 pub fn Scene.race(gait: Gait, ground: Ground, member: Member) -> Scene {
   // For the calf, it's a walk alone. The member walks in the gait of its trial.
   claim result.act == :alone and result.actor.gait == gait and result.conditions.ground == ground
-  claim result.racer is some(racer) and racer.actor.gait == member.gait
+  claim result.member is some(shown) and shown.actor.gait == member.gait
 
-  racer = Racer { label: member.label(), actor: Actor.walking(member.gait, ground) }
-  Scene { ..Scene.walking(:alone, gait, Conditions { support: 0, ground }), racer }
+  Scene {
+    ..Scene.walking(:alone, gait, Conditions { support: 0, ground }),
+    member: RacingMember { label: member.label(), actor: Actor.walking(member.gait, ground) },
+  }
 }
 
 pub fn Scene.nap(gait: Gait, ground: Ground) -> Scene {
@@ -134,22 +135,22 @@ pub fn Scene.advance(edit self) -> Cue? {
 
   // A race is neither judged nor over until both have walked to their ends. The member has then
   // done just what its gait does with no sling.
-  claim @racer?.actor.gait == old @racer?.actor.gait
-  claim if @racer is some(racer) and (result == Cue.race_ended or result == Cue.over) {
+  claim @member?.actor.gait == old @member?.actor.gait
+  claim if @member is some(member) and (result == Cue.race_ended or result == Cue.over) {
     no_sling = Conditions { support: 0, ground: @conditions.ground }
     not @actor.is_walking()
-      and racer.actor.walk is some(walk)
-      and walk.outcome() == outcome_of(racer.actor.gait, no_sling)
+      and member.actor.walk is some(walk)
+      and walk.outcome() == outcome_of(member.actor.gait, no_sling)
   }
 
   was_walking = @actor.is_walking()
   @ticks += 1
   @actor.advance(@support)
-  if edit @rival is some(rival) { rival.advance(@support) }
-  if edit @racer is some(racer) { racer.actor.advance(0) }
+  if edit @pale_calf is some(pale_calf) { pale_calf.advance(@support) }
+  if edit @member is some(member) { member.actor.advance(0) }
 
   if was_walking and not @actor.is_walking() and not @is_disturbed() { return :fair_walk_ended }
-  if @racer is some(racer) { return race_cue(@actor, racer.actor) }
+  if @member is some(member) { return race_cue(@actor, member.actor) }
   if @disturbed_at is some(then) {
     return if @ticks - then >= linger_ticks { :over } else { none }
   }

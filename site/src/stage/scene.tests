@@ -18,12 +18,12 @@ test "a try shows the same two walks that the calf then compares" (
   var calf = Calf(seed), scene = Scene.practice(calf, conditions)
   expect play(edit scene) == [:fair_walk_ended, :over]
 
-  var rival = scene.rival else panic("a try has a rival")
-  while rival.is_walking() { rival.advance(conditions.support) }
+  var pale_calf = scene.pale_calf else panic("a try has a pale calf")
+  while pale_calf.is_walking() { pale_calf.advance(conditions.support) }
 
   verdict = calf.practice(conditions) else panic("it's worn out")
   expect scene.actor.walk?.outcome() == verdict.tried
-  expect rival.walk?.outcome() == verdict.usual
+  expect pale_calf.walk?.outcome() == verdict.usual
 }
 
 test "a walk isn't fair if the sling moved, even if it moved straight back" {
@@ -66,7 +66,7 @@ test "whoever ends first, a race is reported once, and the member walks its tria
         is_fair = support == 0
         expect play(edit scene)
           == [Cue.fair_walk_ended, :race_ended, :over][if is_fair { 0 } else { 1 }..]
-        expect scene.racer?.actor.walk?.outcome() == member.result_on(ground)
+        expect scene.member?.actor.walk?.outcome() == member.result_on(ground)
         expect (scene.actor.walk?.outcome() == calf.result_on(ground)) == is_fair
       }
     }

@@ -18,13 +18,13 @@ fn describe_scene() -> Text {
   }
 
   if scene.is_disturbed() { return "The sling moved, so this walk won’t count." }
-  if scene.act == :practice and scene.rival is some(rival) {
-    return "Trying {words.difference(rival.gait, scene.actor.gait)}."
+  if scene.act == :practice and scene.pale_calf is some(pale_calf) {
+    return "Trying {words.difference(pale_calf.gait, scene.actor.gait)}."
   }
 
   match scene.act {
     :alone if scene.support > 0 => "{name} is back in the sling."
-    :alone if scene.racer is some(racer) => "No sling. {name} is racing {racer.label}."
+    :alone if scene.member is some(member) => "No sling. {name} is racing {member.label}."
     :alone => "No sling. {name} is on its own."
     :bring_back(choice) => "Trying the gait of {words.clock(choice.trail.seconds)} again."
     :replay(index) => "Replay. {current.hour.diary.get(index).map(words.story) else ""}"
@@ -36,7 +36,7 @@ fn describe_scene() -> Text {
 // The verdict on the try that's on the screen, if it has had one.
 fn verdict_shown() -> Bool? {
   scene = play.scene
-  if scene.rival is none or scene.actor.is_walking() or scene.is_disturbed() { return none }
+  if scene.pale_calf is none or scene.actor.is_walking() or scene.is_disturbed() { return none }
   if results.news is some(:tried(_, verdict) | :tried_again(_, verdict)) {
     verdict.is_kept
   } else {
@@ -104,17 +104,17 @@ view Offer(seconds: Int) {
 
 view News() {
   match results.news {
-    none => if play.scene.rival is not none {
+    none => if play.scene.pale_calf is not none {
       "The pale calf that walks beside each try is the gait it has to beat."
     }
     some(:alone(outcome)) => {
       <b>"On its own: "</b>
       "{words.how_far(outcome)}."
     }
-    some(:racing(rival)) => if play.scene.racer is none {
-      "The race with {rival} was cut short, so nobody wins."
+    some(:racing(member_label)) => if play.scene.member is none {
+      "The race with {member_label} was cut short, so nobody wins."
     } else {
-      "{rival} has the blue-gray coat, and walks in the gait of its trial."
+      "{member_label} has the blue-gray coat, and walks in the gait of its trial."
     }
     some(:raced(race)) => <RaceNews race={race}/>
     some(:tried_again(seconds, verdict)) => <TrailNews seconds={seconds} verdict={verdict}/>
@@ -146,12 +146,12 @@ view RaceNews(race: results.RaceResult) {
   <b class.kept={race.winner == :calf}>
     match race.winner {
       :calf => "{name} wins: "
-      :member => "{race.rival} wins: "
+      :member => "{race.member_label} wins: "
       :tie => "It’s a tie: "
       :nobody => "Nobody wins, since {name}’s walk doesn’t count: "
     }
   </b>
   "{name} {words.how_far(race.calf)}"
   if not race.calf.is_unaided() { " {words.how_helped(race.calf)}" }
-  ", and {race.rival} {words.how_far(race.member)}."
+  ", and {race.member_label} {words.how_far(race.member)}."
 }
