@@ -31,7 +31,7 @@ claim before new_calf.start_again(_, _) { dialog.confirm returned true }
 claim before saves.store_hour(_) {
   any saves.stored_hour() returned stored {
     if stored is some(leaving) and leaving.calf.seconds > 0 {
-      any saves.store_herd(save) returned true { save.takes_in(leaving) }
+      any saves.store_herd(save) returned some(_) { save.takes_in(leaving) }
     }
   }
 }
@@ -48,7 +48,8 @@ claim before saves.store_joining(herd, joining, _) {
   }
 }
 
-// Nothing else writes to the browser's storage but a try, a walk alone or a nap.
+// Nothing writes to the browser's storage but a yes to "New calf", a try, a gait that's brought
+// back, a walk alone and a nap.
 claim never uses Storage.set except [
   new_calf.start_again,
   current.save_practice,

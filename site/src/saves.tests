@@ -118,7 +118,7 @@ fn slips(sound: Str) -> List<Text> {
 fn expect_no_slip_erased<T: Json + Owned>(key: Str, sample: T) {
   for damaged in slips(json.encode(sample)) {
     with Storage = page.FakeStorage.new() {
-      expect Storage.set(:local, key, damaged) and store(key, sample)
+      expect Storage.set(:local, key, damaged) and store(key, sample) is not none
       is_whole =
         json.try_decode<T>(damaged) is some(value) and json.equals(json.encode(value), damaged)
       expect Storage.get(:local, "{key}.unread") == (if is_whole { none } else { some(damaged) })
