@@ -21,6 +21,7 @@ import ./views/masthead { Masthead }
 import ./views/milestones { Milestones }
 import ./views/paddock { Paddock }
 import ./views/report { Report }
+import ./views/scrolling
 import ./views/strip { Strip }
 import ./views/unread { UnreadNotices }
 
@@ -95,7 +96,7 @@ claim before Hour.walk_alone(hour, ground) {
 }
 
 // A replay is started only by the code that brings the picture into view.
-claim never uses play.replay except [paddock.watch]
+claim never uses play.replay except [scrolling.show_replay]
 
 live advice = advise(current.hour, play.conditions, is_practicing: play.is_practicing)
 

@@ -10,8 +10,8 @@ import ../rules/walk { Outcome }
 import ../session/current
 import ../session/play
 import ../words
-import ./paddock
 import ./question
+import ./scrolling
 
 data Row { rank: Size, number: Size }
 Row is fields.Fields
@@ -73,7 +73,7 @@ view Choices(member: Member) {
       class="small"
       aria-label="Race {member.label()}"
       aria-disabled={not play.can_ask_for_walk}
-      on.click={if play.start_race(member) { paddock.bring_into_view() }}
+      on.click={if play.start_race(member) { scrolling.show_picture_and_caption() }}
     >
       <Icon name={icons.flag}/>"Race"
     </button>

@@ -5,7 +5,7 @@ import ../rules/parting { Question, question_about }
 import ../session/current
 import ../session/new_calf
 import ../session/play
-import ./paddock
+import ./scrolling
 
 fn what_will_happen(question: Question, name: Str) -> Text {
   if not question.joins {
@@ -34,5 +34,7 @@ pub action ask_for_new_calf(twin: Member? = none) {
   new_calf.start_again(question, twin)
 
   // A twin is asked for at the foot of the page.
-  if twin is not none and current.hour.calf_id() != question.calf { paddock.bring_into_view() }
+  if twin is not none and current.hour.calf_id() != question.calf {
+    scrolling.show_picture_and_caption()
+  }
 }

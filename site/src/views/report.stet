@@ -5,8 +5,8 @@ import ../session/current
 import ../session/play
 import ../words
 import ./milestones { Milestones }
-import ./paddock
 import ./question
+import ./scrolling
 
 pub view Report() {
   live summary = summarize(current.hour)
@@ -39,7 +39,7 @@ pub view Report() {
         <button
           on.click={
             play.close_report()
-            paddock.watch(index)
+            scrolling.show_replay(index)
           }
         >
           "Watch its best walk"

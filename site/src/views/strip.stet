@@ -7,7 +7,7 @@ import ../rules/walk
 import ../session/current
 import ../session/play
 import ../words
-import ./paddock
+import ./scrolling
 
 pub view Strip() {
   <section aria-labelledby="strip-title">
@@ -54,7 +54,7 @@ view Trail(index: Size, entry: Entry) {
     aria-label={words.story(entry)}
     data-tip={words.story(entry)}
     aria-pressed={play.act == :replay(index)}
-    on.click={paddock.watch(index)}
+    on.click={scrolling.show_replay(index)}
   >
     <span class="result">{words.briefly(entry.outcome)}</span>
     <canvas
