@@ -132,9 +132,12 @@ def main():
 
     names = [os.environ.get("CHROME"), os.environ.get("CHROME_PATH"), "chromium", "chromium-browser", "google-chrome"]
     program = next(name for name in names if name and shutil.which(name))
+
+    # Root can't have Chromium's sandbox. Stet's page tests go without it only when this is set.
+    sandbox = ["--no-sandbox"] if os.environ.get("STET_NO_BROWSER_SANDBOX") == "1" else []
     with tempfile.TemporaryDirectory(ignore_cleanup_errors=True) as profile:
         # Chromium reads the protocol from descriptor 3, and answers on 4.
-        command = ["sh", "-c", 'exec "$@" 3<&0 4>&1 >/dev/null 2>&1', "sh", program, "--headless", "--no-sandbox",
+        command = ["sh", "-c", 'exec "$@" 3<&0 4>&1 >/dev/null 2>&1', "sh", program, "--headless", *sandbox,
                    "--disable-background-networking", "--remote-debugging-pipe", f"--user-data-dir={profile}"]
         with subprocess.Popen(command, stdin=subprocess.PIPE, stdout=subprocess.PIPE) as chromium:
             check(Tab(chromium), f"http://127.0.0.1:{server.server_port}/")
